@@ -1,0 +1,19 @@
+// How many machines to buy.
+import ./machines { Work }
+
+// Spare capacity, as a percentage on top of the peak work.
+pub type Headroom = Int where 0 <= it <= 100, "Give from 0 to 100 percent."
+
+pub spec fn covers(count: Int, capacity: Int, peak_work: Int, headroom: Int) -> Bool {
+  count * capacity * 100 >= peak_work * (100 + headroom)
+}
+
+pub fn machines_needed(peak_work: Work, headroom: Headroom, capacity: Work) -> Int {
+  claim covers(result, capacity, peak_work, headroom)
+  claim not covers(result - 1, capacity, peak_work, headroom)
+
+  // Whatever the headroom, the service is never left with less than it needs at its peak.
+  claim result >= 1 and result * capacity >= peak_work
+
+  (peak_work * (100 + headroom)).ceil_div(capacity * 100)
+}
