@@ -1,0 +1,21 @@
+// What a set of machines draws.
+import ./machines { Machine, Work }
+import ./sites { Pue }
+
+// Returns the watts at the site's meter, to the nearest one, while `count` machines share `work`.
+// A machine's draw rises in a straight line from idle to full load, so every machine pays for its
+// idling, and the rest depends only on the work.
+pub fn watts_drawn(machine: Machine, count: Int, work: Work, pue: Pue) -> i128 {
+  require count >= 1
+
+  // Machines that can carry the work draw between what they would at idle and at full load.
+  claim result >= count * machine.idle_watts * pue.units / 100
+  claim if work <= count * machine.capacity {
+    result <= count * machine.full_watts * pue.units / 100 + 1
+  }
+
+  idling = i128(count) * machine.idle_watts * machine.capacity
+  working = i128(work) * (machine.full_watts - machine.idle_watts)
+  divisor = i128(machine.capacity) * 100
+  ((idling + working) * pue.units + divisor / 2) / divisor
+}

@@ -1,0 +1,72 @@
+// A site's electricity, and how much carbon comes with it in each year.
+import ./machines { Name }
+
+pub type Year = Int where 2000 <= it <= 2100, "Give a year from 2000 to 2100."
+pub type Share = Int where 0 <= it <= 100, "Give from 0 to 100."
+
+// Power usage effectiveness is what the whole building draws for each watt that its servers do.
+pub type Pue = Decimal(2) where 1 <= it <= 3, "Give a ratio from 1 to 3, such as 1.15."
+
+// Grams of CO2e for each kilowatt-hour, which is also milligrams for each watt-hour.
+pub type Intensity = Int where 11 <= it <= 820
+
+// These are the life-cycle medians in the IPCC's Fifth Assessment Report (WG III, Annex III).
+pub table Source | label: Str   | intensity: Intensity {
+  coal           | "Coal"       | 820
+  gas            | "Gas"        | 490
+  biomass        | "Biomass"    | 230
+  solar          | "Solar"      | 48
+  geothermal     | "Geothermal" | 38
+  hydro          | "Hydro"      | 24
+  nuclear        | "Nuclear"    | 12
+  wind           | "Wind"       | 11
+}
+
+pub data Mix {
+  coal: Share = 0,
+  gas: Share = 0,
+  biomass: Share = 0,
+  solar: Share = 0,
+  geothermal: Share = 0,
+  hydro: Share = 0,
+  nuclear: Share = 0,
+  wind: Share = 0,
+}
+  where coal + gas + biomass + solar + geothermal + hydro + nuclear + wind == 100,
+    "The shares have to add up to 100%."
+
+pub fn Mix.share(self, source: Source) -> Share {
+  match source {
+    :coal => @coal
+    :gas => @gas
+    :biomass => @biomass
+    :solar => @solar
+    :geothermal => @geothermal
+    :hydro => @hydro
+    :nuclear => @nuclear
+    :wind => @wind
+  }
+}
+
+pub fn Mix.intensity(self) -> Intensity {
+  (Source.all.sum(source => @share(source) * source.intensity) + 50) / 100
+}
+
+pub data Supply { year: Year, mix: Mix }
+
+pub data Site { name: Name, pue: Pue, now: Supply, later: Supply }
+  where now.year < later.year, "The later mix needs a later year."
+
+// The intensity moves in equal yearly steps from one mix to the other, and is level outside them.
+pub fn Site.intensity_in(self, year: Int) -> Intensity {
+  spec first = @now.mix.intensity()
+  spec last = @later.mix.intensity()
+  claim if year <= @now.year { result == first }
+  claim if year >= @later.year { result == last }
+  claim min(first, last) <= result <= max(first, last)
+
+  span = @later.year - @now.year
+  passed = year.clamp(@now.year, @later.year) - @now.year
+  weighted = @now.mix.intensity() * (span - passed) + @later.mix.intensity() * passed
+  (weighted + span / 2) / span
+}
