@@ -1,0 +1,18 @@
+// The rules count in numbered days, and these turn those to and from the calendar.
+import time { Date }
+import ./machines { Life }
+
+pub type Day = time.DayNumber
+pub type SwitchDate = Date where 2000 <= it.year <= 2100, "Give a date from 2000 to 2100."
+
+pub fn year_of(day: Day) -> Int { Date.from_day_number(day).year }
+
+pub fn first_day_of(year: time.Year) -> Day { Date { year, month: 1, day: 1 }.day_number() }
+
+pub fn last_day_of(year: time.Year) -> Day { first_day_of(year + 1) - 1 }
+
+// A machine's life ends on the eve of an anniversary of its first day.
+pub fn last_day_of_life(start: SwitchDate, years: Life) -> Day {
+  anniversary = start.plus_months(12 * years) else panic("a life ends long before the year 9999")
+  anniversary.day_number() - 1
+}

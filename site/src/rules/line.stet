@@ -1,0 +1,103 @@
+// One line of the order: a group to retire, and the machines that take over its work.
+import ./days { Day, SwitchDate, last_day_of_life }
+import ./machines { Group, Model }
+import ./meter { Meter, Milligrams }
+import ./power { watts_drawn }
+import ./sites { Site }
+import ./sizing { Headroom, covers, machines_needed }
+
+pub const milligrams_per_kg = 1_000_000
+
+pub type Line {
+  pub readonly group: Group,
+  pub readonly site: Site,
+  pub readonly model: Model,
+  pub readonly headroom: Headroom,
+  pub readonly count: Int,
+  pub readonly old_watts: i128,
+  pub readonly new_watts: i128,
+  // The new machines' life includes both of these days.
+  pub readonly first_day: Day,
+  pub readonly last_day: Day,
+  pub readonly meter: Meter,
+}
+  // A line buys the fewest whole machines that cover its group's peak work and the headroom.
+  claim covers(@count, @model.machine.capacity, @group.peak_work, @headroom)
+  claim not covers(@count - 1, @model.machine.capacity, @group.peak_work, @headroom)
+
+pub fn Line.new(
+  group: Group,
+  site: Site,
+  model: Model,
+  start: SwitchDate,
+  headroom: Headroom,
+) -> Line {
+  claim result.group == group and result.model == model and result.headroom == headroom
+
+  count = machines_needed(group.peak_work, headroom, model.machine.capacity)
+  first_day = start.day_number()
+  last_day = last_day_of_life(start, model.life_years)
+  Line {
+    group,
+    site,
+    model,
+    headroom,
+    count,
+    old_watts: watts_drawn(group.machine, group.count, group.average_work, site.pue),
+    new_watts: watts_drawn(model.machine, count, group.average_work, site.pue),
+    first_day,
+    last_day,
+    meter: Meter(site, first_day, last_day),
+  }
+}
+
+pub fn Line.manufacturing(self) -> Milligrams {
+  i128(@count) * @model.manufacturing_kg * milligrams_per_kg
+}
+
+// This is negative if the new machines draw more than the old ones.
+pub fn Line.watts_saved(self) -> i128 { @old_watts - @new_watts }
+
+// What keeping the old machines emits over some period, and what replacing them does.
+pub data Bill {
+  old_electricity: Milligrams = 0,
+  new_electricity: Milligrams = 0,
+  manufacturing: Milligrams = 0,
+}
+
+pub fn Bill.electricity_saved(self) -> Milligrams { @old_electricity - @new_electricity }
+
+// How much more replacing emits than keeping does. At zero or below, it has paid back.
+pub fn Bill.balance(self) -> Milligrams { @manufacturing - @electricity_saved() }
+
+// Returns the bill up to the end of `day`. Nothing is counted outside the new machines' life.
+pub fn Line.bill_by(self, day: Day) -> Bill {
+  reading = @meter.reading(day)
+  Bill {
+    old_electricity: @old_watts * reading,
+    new_electricity: @new_watts * reading,
+    manufacturing: if day >= @first_day { @manufacturing() } else { 0 },
+  }
+}
+
+pub fn Line.final_bill(self) -> Bill { @bill_by(@last_day) }
+
+// Whatever it took to build the old machines, the bill is the same on every day.
+pub proof fn sunk_carbon_never_counts(
+  group: Group,
+  site: Site,
+  model: Model,
+  start: SwitchDate,
+  headroom: Headroom,
+  day: Day,
+) {
+  spec stated = Line(group, site, model, start, headroom)
+  spec unstated = Line(Group { ..group, sunk_kg: none }, site, model, start, headroom)
+  claim stated.bill_by(day) == unstated.bill_by(day)
+}
+
+// Only electricity can earn a credit. With none saved, all of the manufacturing is still owed.
+pub proof fn no_saving_without_less_power(line: Line, day: Day) {
+  require line.new_watts >= line.old_watts and day >= line.first_day
+  claim line.bill_by(day).balance() >= line.count * line.model.manufacturing_kg * 1_000_000
+}

@@ -1,0 +1,39 @@
+import ./samples { date, day, swift, valley, web }
+
+fn sample() -> Line { Line(web, valley, swift, date("2027-07-01"), 25) }
+
+test "a line is sized for the peak, and draws power for the average" {
+  line = sample()
+  expect (line.count, line.old_watts, line.new_watts) == (25, 25_000, 10_000)
+  expect line.last_day == day("2030-06-30")
+}
+
+test "nothing is owed before the switch, and all of the manufacturing is on its day" {
+  expect sample().bill_by(day("2027-06-30")) == Bill {}
+  expect sample().bill_by(day("2027-07-01")) == Bill {
+    old_electricity: 25_000 * 24 * 820,
+    new_electricity: 10_000 * 24 * 820,
+    manufacturing: 50_000_000_000,
+  }
+}
+
+test "each day of the life has its own year's intensity, including a leap day" {
+  per_watt: i128 = 24 * (184 * 820 + 366 * 710 + 365 * 600 + 181 * 490)
+  expect sample().final_bill().balance() == 50_000_000_000 - 15_000 * per_watt
+}
+
+test "nothing more is saved once the new machines' life is over" {
+  expect sample().bill_by(day("2040-01-01")) == sample().final_bill()
+}
+
+test "a bill matches one that's added up a day at a time" (site: Site, model: Model, offset: u16) {
+  start = date("2000-01-01").plus_days(offset % 36_500) else panic("that's in range")
+  line = Line(web, site, model, start, 25)
+  var saved: i128 = 0
+  for today in line.first_day..=line.last_day {
+    saved += line.watts_saved() * 24 * site.intensity_in(days.year_of(today))
+    if today % 97 == 0 { expect line.bill_by(today).electricity_saved() == saved }
+  }
+
+  expect line.final_bill().electricity_saved() == saved
+}

@@ -1,0 +1,45 @@
+// Round figures that the tests share, so that their answers can be worked out by hand.
+import time { Date }
+import ./days { Day }
+import ./machines { Group, Machine, Model }
+import ./sites { Mix, Pue, Site, Supply }
+
+pub fn date(text: Str) -> Date { Date.parse(text) else panic("that isn't a date") }
+pub fn day(text: Str) -> Day { date(text).day_number() }
+
+fn site(name: Str, pue: Pue, now: Mix, later: Mix) -> Site {
+  Site { name, pue, now: Supply { year: 2027, mix: now }, later: Supply { year: 2030, mix: later } }
+}
+
+// Its intensity is 820 g in 2027, and then 710, 600 and 490.
+pub const valley = site("Valley", 1.25, Mix { coal: 100 }, Mix { gas: 100 })
+
+// Its intensity is always 24 g.
+pub const fjord = site("Fjord", 1, Mix { hydro: 100 }, Mix { hydro: 100 })
+
+// Before the building's overhead, these draw 10 kW to idle and 10 kW to work.
+pub const web = Group {
+  name: "Web",
+  site_id: "valley",
+  count: 100,
+  machine: Machine { capacity: 100, idle_watts: 100, full_watts: 300 },
+  peak_work: 8000,
+  average_work: 5000,
+  sunk_kg: 900,
+}
+
+// With 25% headroom, Web needs 25 of these. They take 50 t to build, and draw 3 kW + 5 kW.
+pub const swift = Model {
+  name: "Swift",
+  machine: Machine { capacity: 400, idle_watts: 120, full_watts: 520 },
+  manufacturing_kg: 2000,
+  life_years: 3,
+}
+
+// With 25% headroom, Web needs 10 of these. They take 30 t to build, and draw 12 kW + 10 kW.
+pub const furnace = Model {
+  name: "Furnace",
+  machine: Machine { capacity: 1000, idle_watts: 1200, full_watts: 3200 },
+  manufacturing_kg: 3000,
+  life_years: 2,
+}
