@@ -4,7 +4,7 @@ import ./machines { Group, Model }
 import ./meter { Meter, Milligrams }
 import ./power { watts_drawn }
 import ./sites { Site }
-import ./sizing { Headroom, covers, machines_needed }
+import ./sizing { Headroom, Needed, covers, machines_needed }
 
 pub const milligrams_per_kg = 1_000_000
 
@@ -13,9 +13,9 @@ pub type Line {
   pub readonly site: Site,
   pub readonly model: Model,
   pub readonly headroom: Headroom,
-  pub readonly count: Int,
-  pub readonly old_watts: i128,
-  pub readonly new_watts: i128,
+  pub readonly count: Needed,
+  pub readonly old_watts: Int,
+  pub readonly new_watts: Int,
   // The new machines' life includes both of these days.
   pub readonly first_day: Day,
   pub readonly last_day: Day,
@@ -24,6 +24,7 @@ pub type Line {
   // A line buys the fewest whole machines that cover its group's peak work and the headroom.
   claim covers(@count, @model.machine.capacity, @group.peak_work, @headroom)
   claim not covers(@count - 1, @model.machine.capacity, @group.peak_work, @headroom)
+  claim @first_day <= @last_day
 
 pub fn Line.new(
   group: Group,
@@ -56,7 +57,9 @@ pub fn Line.manufacturing(self) -> Milligrams {
 }
 
 // This is negative if the new machines draw more than the old ones.
-pub fn Line.watts_saved(self) -> i128 { @old_watts - @new_watts }
+pub fn Line.watts_saved(self) -> i128 { i128(@old_watts) - @new_watts }
+
+pub fn Line.life_hours(self) -> Int { 24 * (@last_day + 1 - @first_day) }
 
 // What keeping the old machines emits over some period, and what replacing them does.
 pub data Bill {
@@ -74,8 +77,8 @@ pub fn Bill.balance(self) -> Milligrams { @manufacturing - @electricity_saved() 
 pub fn Line.bill_by(self, day: Day) -> Bill {
   reading = @meter.reading(day)
   Bill {
-    old_electricity: @old_watts * reading,
-    new_electricity: @new_watts * reading,
+    old_electricity: i128(@old_watts) * reading,
+    new_electricity: i128(@new_watts) * reading,
     manufacturing: if day >= @first_day { @manufacturing() } else { 0 },
   }
 }
@@ -91,9 +94,11 @@ pub proof fn sunk_carbon_never_counts(
   headroom: Headroom,
   day: Day,
 ) {
-  spec stated = Line(group, site, model, start, headroom)
-  spec unstated = Line(Group { ..group, sunk_kg: none }, site, model, start, headroom)
-  claim stated.bill_by(day) == unstated.bill_by(day)
+  claim if Line(group, site, model, start, headroom) returns stated {
+    if Line(Group { ..group, sunk_kg: none }, site, model, start, headroom) returns unstated {
+      stated.bill_by(day) == unstated.bill_by(day)
+    }
+  }
 }
 
 // Only electricity can earn a credit. With none saved, all of the manufacturing is still owed.

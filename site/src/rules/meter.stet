@@ -5,14 +5,17 @@ import ./sites { Intensity, Site }
 // Carbon is counted in milligrams of CO2e, so that no sum ever has to be rounded.
 pub type Milligrams = i128
 
+type DayCount = Int where 0 <= it <= 366
+
 // Some days within one calendar year, which all have the same intensity.
-type Stretch { first_day: Day, day_count: Size, intensity: Intensity }
+type Stretch { first_day: Day, day_count: DayCount, intensity: Intensity }
 
 fn Stretch.reading(self, day: Day) -> Int {
   (day + 1 - @first_day).clamp(0, @day_count) * 24 * @intensity
 }
 
-pub type Meter { stretches: List<Stretch> }
+// The longest life is 20 years, which can touch 21 calendar years.
+pub type Meter { stretches: List<Stretch> } where stretches.size <= 21
 
 pub fn Meter.new(site: Site, first_day: Day, last_day: Day) -> Meter {
   var stretches = List<Stretch>()
@@ -31,7 +34,7 @@ pub fn Meter.new(site: Site, first_day: Day, last_day: Day) -> Meter {
 
 // Returns the milligrams that one watt has emitted by the end of `day`.
 pub fn Meter.reading(self, day: Day) -> Int {
-  claim result >= 0
+  claim 0 <= result <= 21 * 366 * 24 * 820
 
   @stretches.sum(stretch => stretch.reading(day))
 }

@@ -1,13 +1,12 @@
 // What a set of machines draws.
 import ./machines { Machine, Work }
 import ./sites { Pue }
+import ./sizing { Needed }
 
 // Returns the watts at the site's meter, to the nearest one, while `count` machines share `work`.
 // A machine's draw rises in a straight line from idle to full load, so every machine pays for its
 // idling, and the rest depends only on the work.
-pub fn watts_drawn(machine: Machine, count: Int, work: Work, pue: Pue) -> i128 {
-  require count >= 1
-
+pub fn watts_drawn(machine: Machine, count: Needed, work: Work, pue: Pue) -> Int {
   // Machines that can carry the work draw between what they would at idle and at full load.
   claim result >= count * machine.idle_watts * pue.units / 100
   claim if work <= count * machine.capacity {
@@ -17,5 +16,5 @@ pub fn watts_drawn(machine: Machine, count: Int, work: Work, pue: Pue) -> i128 {
   idling = i128(count) * machine.idle_watts * machine.capacity
   working = i128(work) * (machine.full_watts - machine.idle_watts)
   divisor = i128(machine.capacity) * 100
-  ((idling + working) * pue.units + divisor / 2) / divisor
+  Int(((idling + working) * pue.units + divisor / 2) / divisor)
 }

@@ -4,16 +4,20 @@ import ./machines { Work }
 // Spare capacity, as a percentage on top of the peak work.
 pub type Headroom = Int where 0 <= it <= 100, "Give from 0 to 100 percent."
 
+// The most that can be needed is for a trillion units of work, doubled, on machines that do one
+// each.
+pub type Needed = Int where 1 <= it <= 2_000_000_000_000
+
 pub spec fn covers(count: Int, capacity: Int, peak_work: Int, headroom: Int) -> Bool {
   count * capacity * 100 >= peak_work * (100 + headroom)
 }
 
-pub fn machines_needed(peak_work: Work, headroom: Headroom, capacity: Work) -> Int {
+pub fn machines_needed(peak_work: Work, headroom: Headroom, capacity: Work) -> Needed {
   claim covers(result, capacity, peak_work, headroom)
   claim not covers(result - 1, capacity, peak_work, headroom)
 
   // Whatever the headroom, the service is never left with less than it needs at its peak.
-  claim result >= 1 and result * capacity >= peak_work
+  claim result * capacity >= peak_work
 
   (peak_work * (100 + headroom)).ceil_div(capacity * 100)
 }
