@@ -2,6 +2,7 @@
 import time { Date }
 import ./days { Day }
 import ./machines { Group, Machine, Model }
+import ./plan { Plan, Purchase }
 import ./sites { Mix, Pue, Site, Supply }
 
 pub fn date(text: Str) -> Date { Date.parse(text) else panic("that isn't a date") }
@@ -42,4 +43,26 @@ pub const furnace = Model {
   machine: Machine { capacity: 1000, idle_watts: 1200, full_watts: 3200 },
   manufacturing_kg: 3000,
   life_years: 2,
+}
+
+pub fn from_july(model_id: Str) -> Purchase { Purchase { model_id, start: date("2027-07-01") } }
+
+// Cache is Web's twin on clean electricity. Each is replaced by Swift, and Batch is kept.
+pub fn sample_plan() -> Plan {
+  var sample = Plan()
+  sample.put_site("valley", valley)
+  sample.put_site("fjord", fjord)
+  sample.put_model("furnace", furnace)
+  sample.put_model("swift", swift)
+  {
+    sample.put_group("web", web)
+    sample.put_group("cache", Group { ..web, name: "Cache", site_id: "fjord", sunk_kg: 500 })
+    sample.put_group("batch", Group { ..web, name: "Batch", count: 200, sunk_kg: 100 })
+    sample.replace("cache", from_july("swift"))
+    sample.replace("web", from_july("swift"))
+  } catch _ {
+    panic("the sample names only what it has")
+  }
+
+  sample
 }

@@ -1,0 +1,89 @@
+// All that the planner has entered. This is what's saved.
+import json { Json }
+import ./days { SwitchDate }
+import ./line { Line }
+import ./machines { Group, Model }
+import ./sites { Site }
+import ./sizing { Headroom }
+
+// A purchase has no count. That's worked out afresh each time, so it can't go stale.
+pub data Purchase { model_id: Text, start: SwitchDate }
+
+pub type Plan {
+  pub readonly sites: Map<Text, Site>,
+  pub readonly models: Map<Text, Model>,
+  pub readonly groups: Map<Text, Group>,
+  // This is keyed by the group that's replaced, so no group can be retired twice.
+  pub readonly order: Map<Text, Purchase>,
+  pub readonly headroom: Headroom,
+}
+  claim every _, group in @groups { @sites.has(group.site_id) }
+  claim every id, purchase in @order { @groups.has(id) and @models.has(purchase.model_id) }
+
+pub Plan is Json
+
+pub fn Plan.new() -> Plan {
+  Plan { sites: Map(), models: Map(), groups: Map(), order: Map(), headroom: 25 }
+}
+
+pub fn Plan.set_headroom(edit self, headroom: Headroom) { @headroom = headroom }
+pub fn Plan.put_site(edit self, id: Str, site: Site) { @sites[id] = site }
+pub fn Plan.put_model(edit self, id: Str, model: Model) { @models[id] = model }
+
+pub table Refusal | reason: Str {
+  missing         | "That has been deleted, perhaps in another tab."
+  site_in_use     | "That site still has servers. Move or delete its groups first."
+  model_in_use    | "That model is on the order. Choose another for its lines first."
+}
+
+pub fn Plan.put_group(edit self, id: Str, group: Group) {
+  if not @sites.has(group.site_id) { fail Refusal.missing }
+  @groups[id] = group
+}
+
+pub fn Plan.replace(edit self, group_id: Str, purchase: Purchase) {
+  if not @groups.has(group_id) or not @models.has(purchase.model_id) { fail Refusal.missing }
+  @order[group_id] = purchase
+}
+
+pub fn Plan.keep(edit self, group_id: Str) { @order.retain((id, _) => id != group_id) }
+
+pub fn Plan.delete_group(edit self, group_id: Str) {
+  @keep(group_id)
+  @groups.retain((id, _) => id != group_id)
+}
+
+pub fn Plan.delete_site(edit self, site_id: Str) {
+  if @groups.any((_, group) => group.site_id == site_id) { fail Refusal.site_in_use }
+  @sites.retain((id, _) => id != site_id)
+}
+
+pub fn Plan.delete_model(edit self, model_id: Str) {
+  if @order.any((_, purchase) => purchase.model_id == model_id) { fail Refusal.model_in_use }
+  @models.retain((id, _) => id != model_id)
+}
+
+// The line that this purchase would make, whether or not it's on the order.
+pub fn Plan.quote(self, group: Group, purchase: Purchase) -> Line {
+  Line(group, @sites[group.site_id], @models[purchase.model_id], purchase.start, @headroom)
+}
+
+pub data OrderLine { key group_id: Text, purchase: Purchase, line: Line }
+
+// The order's lines, in the same order as the fleet's groups.
+pub fn Plan.order_lines(self) -> List<OrderLine> {
+  claim every entry in result {
+    @groups.get(entry.group_id) == entry.line.group
+      and @order.get(entry.group_id) == entry.purchase
+      and @models.get(entry.purchase.model_id) == entry.line.model
+      and entry.line.headroom == @headroom
+  }
+
+  var entries = List<OrderLine>()
+  for group_id, group in @groups {
+    purchase = @order.get(group_id) else continue
+    entries.push(OrderLine { group_id, purchase, line: @quote(group, purchase) })
+  }
+
+  entries
+}

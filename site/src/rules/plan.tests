@@ -1,0 +1,52 @@
+import ./samples { from_july, sample_plan, web }
+
+fn summary(plan: Plan) -> List<Text> {
+  plan.order_lines()
+    .map(it => "{it.line.group.name} at {it.line.site.name}: {it.line.count} {it.line.model.name}")
+}
+
+test "each ordered group has one line, at its own site" {
+  var plan = sample_plan()
+  plan.replace("web", from_july("furnace"))
+  expect summary(plan) == ["Web at Valley: 10 Furnace", "Cache at Fjord: 25 Swift"]
+}
+
+test "the counts follow the work and the headroom" {
+  var plan = sample_plan()
+  plan.put_group("web", Group { ..web, peak_work: 6000 })
+  plan.set_headroom(50)
+  expect summary(plan) == ["Web at Valley: 23 Swift", "Cache at Fjord: 30 Swift"]
+}
+
+test "a site or a model can be deleted only once nothing uses it" {
+  var plan = sample_plan()
+  expect plan.delete_site("fjord") fails Refusal.site_in_use
+  expect plan.delete_model("swift") fails Refusal.model_in_use
+  plan.delete_group("cache")
+  plan.keep("web")
+  plan.delete_site("fjord")
+  plan.delete_model("swift")
+  expect plan.order.is_empty()
+    and plan.sites.keys() == ["valley"]
+    and plan.models.keys() == ["furnace"]
+}
+
+test "nothing can refer to what isn't there" {
+  var plan = sample_plan()
+  expect plan.put_group("new", Group { ..web, site_id: "moon" }) fails Refusal.missing
+  expect plan.replace("web", from_july("abacus")) fails Refusal.missing
+  expect plan.replace("nobody", from_july("swift")) fails Refusal.missing
+  expect plan == sample_plan()
+}
+
+test "a saved plan reads back, unless it has been made to break a rule" {
+  text = json.encode(sample_plan())
+  expect json.try_decode<Plan>(text) == sample_plan()
+  (good, bad) = each(
+    (`"model_id":"swift"`, `"model_id":"abacus"`),
+    (`"site_id":"fjord"`, `"site_id":"moon"`),
+    (`"coal":100`, `"coal":99`),
+    (`"capacity":400`, `"capacity":0`),
+  )
+  expect json.try_decode<Plan>(text.replace(good, bad)) is none
+}
