@@ -56,6 +56,12 @@ pub fn Line.manufacturing(self) -> Milligrams {
   i128(@count) * @model.manufacturing_kg * milligrams_per_kg
 }
 
+// What it took to build the old machines. No bill includes this.
+pub fn Line.sunk_carbon(self) -> Milligrams {
+  each_kg = @group.sunk_kg else return 0
+  i128(@group.count) * each_kg * milligrams_per_kg
+}
+
 // This is negative if the new machines draw more than the old ones.
 pub fn Line.watts_saved(self) -> i128 { i128(@old_watts) - @new_watts }
 

@@ -1,0 +1,13 @@
+// Page tests start from the sample plan, whose figures are in rules/samples.tests.
+import json
+import test_tabs { BrowserTab, open_tab }
+import ./rules/plan { Plan }
+import ./rules/samples { sample_plan }
+
+pub fn open_with(saved: Plan) -> BrowserTab {
+  tab = open_tab("/")
+  tab.store(:local, "plan", json.encode(saved))
+  tab
+}
+
+pub fn open_sample() -> BrowserTab { open_with(sample_plan()) }

@@ -1,0 +1,30 @@
+// How figures are written. Carbon is rounded here, and nowhere before.
+import ./meter { Milligrams }
+
+pub const milligrams_per_tonne = 1_000_000_000
+
+pub fn with_commas(number: i128) -> Text {
+  require number >= 0
+
+  if number < 1000 { return "{number}" }
+  "{with_commas(number / 1000)},{Int(number % 1000).zero_pad(3)}"
+}
+
+// The sign survives even if the digits round to zero, since it says which side of even this is on.
+fn to_one_place(amount: i128, unit: Int) -> Text {
+  tenths = (amount.abs() * 10 + unit / 2) / unit
+  sign = if amount < 0 { "−" } else { "" }
+  "{sign}{with_commas(tenths / 10)}.{tenths % 10}"
+}
+
+pub fn tonnes(carbon: Milligrams) -> Text { "{to_one_place(carbon, milligrams_per_tonne)} t" }
+
+// As on any bill, a plus is a charge and a minus is a credit.
+pub fn signed_tonnes(carbon: Milligrams) -> Text {
+  if carbon > 0 { "+{tonnes(carbon)}" } else { tonnes(carbon) }
+}
+
+expect tonnes(1_002_034_950_000_000) == "1,002,035.0 t"
+expect signed_tonnes(-1_250_000_000) == "−1.3 t"
+expect signed_tonnes(49_999_999) == "+0.0 t"
+expect signed_tonnes(0) == "0.0 t"
