@@ -30,3 +30,21 @@ body { background: var(--desk) }
 .owed { color: var(--owed) }
 .saved { color: var(--saved) }
 .amount { font-weight: 600; font-variant-numeric: tabular-nums }
+
+.panel {
+  display: flex;
+  flex-direction: column;
+  gap: 1rem;
+  min-width: 0;
+  padding: clamp(0.9rem, 2.5vw, 1.5rem);
+  border-radius: var(--radius);
+  outline: none;
+  background: var(--paper);
+  --background: var(--paper);
+}
+
+.panel > header { display: flex; flex-wrap: wrap; align-items: center; justify-content: space-between; gap: 0.75rem 1.5rem }
+.panel h2 { font-size: 1.35rem }
+
+.titled { display: grid; justify-items: start; overflow-wrap: anywhere }
+.titled small { color: var(--muted-foreground); font-weight: 400 }

@@ -1,5 +1,9 @@
+import widgets/toasts
+import widgets/tooltips
 import ./store
+import ./views/order { Order }
 import ./views/receipt { Receipt }
+import ./views/toolbar { Toolbar }
 
 view Page() {
   <main class="page">
@@ -10,7 +14,11 @@ view Page() {
           "New servers use less power, but building them emits carbon. See when each swap pays that back, if it ever does."
         </p>
       </hgroup>
+      <Toolbar/>
     </header>
     <Receipt lines={store.lines}/>
+    <Order/>
+    <toasts.ToastList/>
+    <tooltips.Tooltips/>
   </main>
 }

@@ -1,9 +1,62 @@
 // The page's state, which is the saved plan and what follows from it.
 import storage
+import extra/undo
+import widgets/toasts
 import ./rules/example { example_plan }
+import ./rules/plan { OrderLine, Plan, Purchase, Refusal }
+import ./rules/sizing { Headroom }
 
-live saved = storage.slot("plan", example_plan())
+var history = undo.History<Plan>.new(max_steps: 100)
+var is_sliding = false
 
-pub live plan = @saved.value
-pub live order_lines = @plan.order_lines()
+// After another tab's change, Undo here would erase that tab's work.
+live saved = storage.slot("plan", example_plan(), on.outside_change: @history.clear())
+
+pub live current = @saved.value
+pub live order_lines = @current.order_lines()
 pub live lines = @order_lines.map(entry => entry.line)
+pub live can_undo = @history.can_undo()
+pub live can_redo = @history.can_redo()
+
+pub fn order_line(group_id: Str) -> OrderLine? {
+  @order_lines.first_where(entry => entry.group_id == group_id)
+}
+
+// Makes one step that can be undone. If the plan refuses it, this says why and returns false.
+pub fn change(make_change: pure fn(edit Plan) fails Refusal) -> ignorable Bool {
+  before = copy @current
+  @saved.change(make_change) catch refusal {
+    toasts.show(refusal.reason, kind: :error)
+    return false
+  }
+
+  if @current != before { @history.record(before) }
+  @is_sliding = false
+  true
+}
+
+pub fn replace(group_id: Str, purchase: Purchase) { change(it => it.replace(group_id, purchase)) }
+pub fn keep(group_id: Str) { change(it => it.keep(group_id)) }
+
+// A whole drag of the slider is one step, which `end_slide` finishes.
+pub fn slide_headroom(headroom: Headroom) {
+  if @is_sliding {
+    @saved.change(it => it.set_headroom(headroom))
+  } else {
+    change(it => it.set_headroom(headroom))
+    @is_sliding = true
+  }
+}
+
+pub fn end_slide() { @is_sliding = false }
+
+pub fn step_back() {
+  var restored = copy @current
+  if @history.undo(edit restored) { @saved.set(restored) }
+  @is_sliding = false
+}
+
+pub fn step_forward() {
+  var restored = copy @current
+  if @history.redo(edit restored) { @saved.set(restored) }
+}

@@ -16,3 +16,14 @@ pub fn last_day_of_life(start: SwitchDate, years: Life) -> Day {
   anniversary = start.plus_months(12 * years) else panic("a life ends long before the year 9999")
   anniversary.day_number() - 1
 }
+
+// The month that begins on `first_day` is month 1.
+pub fn month_of_life(first_day: Day, day: Day) -> Int {
+  Date.from_day_number(first_day).months_until(Date.from_day_number(day)) + 1
+}
+
+test "a month of life runs from one monthly anniversary to the eve of the next" {
+  january_15 = first_day_of(2027) + 14
+  expect [0, 30, 31, 364].map(passed => month_of_life(january_15, january_15 + passed))
+    == [1, 1, 2, 12]
+}

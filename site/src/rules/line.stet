@@ -65,7 +65,7 @@ pub fn Line.sunk_carbon(self) -> Milligrams {
 // This is negative if the new machines draw more than the old ones.
 pub fn Line.watts_saved(self) -> i128 { i128(@old_watts) - @new_watts }
 
-pub fn Line.life_hours(self) -> Int { 24 * (@last_day + 1 - @first_day) }
+pub fn Line.life_days(self) -> Int { @last_day + 1 - @first_day }
 
 // What keeping the old machines emits over some period, and what replacing them does.
 pub data Bill {
@@ -78,6 +78,9 @@ pub fn Bill.electricity_saved(self) -> Milligrams { @old_electricity - @new_elec
 
 // How much more replacing emits than keeping does. At zero or below, it has paid back.
 pub fn Bill.balance(self) -> Milligrams { @manufacturing - @electricity_saved() }
+
+// This rounds down, so that 100% is never said of a bill that's still owing.
+pub fn Bill.percent_repaid(self) -> i128 { 100 * @electricity_saved() / @manufacturing }
 
 // Returns the bill up to the end of `day`. Nothing is counted outside the new machines' life.
 pub fn Line.bill_by(self, day: Day) -> Bill {

@@ -71,6 +71,6 @@ pub fn payback_of(line: Line) -> Payback {
 // back.
 pub fn intensity_needed(line: Line) -> i128? {
   if line.watts_saved() <= 0 { return none }
-  watt_hours = line.watts_saved() * line.life_hours()
+  watt_hours = line.watts_saved() * 24 * line.life_days()
   (line.manufacturing() + watt_hours - 1) / watt_hours
 }

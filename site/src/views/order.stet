@@ -1,0 +1,116 @@
+// The order's lines, with the controls that change them.
+import fields
+import icons { Icon }
+import extra/data_table { column }
+import ../rules/plan { OrderLine, Purchase }
+import ../rules/payback { payback_of }
+import ../rules/wording { signed_tonnes }
+import ../store
+import ./verdict { Balance, Verdict }
+
+// The table sorts by these, and each cell is drawn from the line itself.
+data Row {
+  id: Text,
+  group: Text,
+  model: Text,
+  manufacturing: F64,
+  electricity: F64,
+  net: F64,
+  break_even: Int?,
+}
+
+pub Row is fields.Fields
+
+fn row_of(entry: OrderLine) -> Row {
+  bill = entry.line.final_bill()
+  Row {
+    id: entry.group_id,
+    group: entry.line.group.name,
+    model: entry.line.model.name,
+    manufacturing: F64(bill.manufacturing),
+    electricity: F64(-bill.electricity_saved()),
+    net: F64(bill.balance()),
+    break_even: if payback_of(entry.line) is :on(day) { day } else { none },
+  }
+}
+
+pub view Order() {
+  live columns = [
+    column("group", "Retire", cell_class: "wrap"),
+    column("model", "Buy"),
+    column("manufacturing", "Manufacturing"),
+    column("electricity", "Electricity"),
+    column("net", "Net"),
+    column("break_even", "Breaks even"),
+    data_table.actions_column("Actions"),
+  ]
+  live table =
+    data_table.table(store.order_lines.map(row_of), row => row.id, @columns, is_paged: false)
+
+  <section class="panel" id="order" tabindex="-1">
+    <header>
+      <hgroup>
+        <h2>"The order"</h2>
+        <p>"Each line buys the fewest whole machines that carry its peak work, plus headroom."</p>
+      </hgroup>
+      <HeadroomSlider/>
+    </header>
+    <data_table.Table table={@table} label="Order lines" empty="Nothing is on the order yet.">
+      view cell(row, field) {
+        if store.order_line(row.id) is some(entry) { <Cell entry={entry} field={field}/> }
+      }
+    </data_table.Table>
+  </section>
+}
+
+view HeadroomSlider() {
+  <label class="headroom">
+    <span>"Headroom " <output>"{store.current.headroom}%"</output></span>
+    <input
+      type="range"
+      aria-label="Headroom"
+      min="0"
+      max="100"
+      value={store.current.headroom}
+      on.input={store.slide_headroom(value)}
+      on.change={store.end_slide()}
+    />
+  </label>
+}
+
+view Cell(entry: OrderLine, field: Str) {
+  line = entry.line
+
+  match field {
+    "group" => <div class="titled">
+      <strong>{line.group.name}</strong>
+      <small>"{line.group.count.with_commas()} in {line.site.name}"</small>
+    </div>
+    "model" => <ModelChoice entry={entry}/>
+    "manufacturing" => "{signed_tonnes(line.manufacturing())}"
+    "electricity" => "{signed_tonnes(-line.final_bill().electricity_saved())}"
+    "net" => <Balance amount={line.final_bill().balance()}/>
+    "break_even" => <Verdict line={line}/>
+    else => <button
+      class="ghost icon"
+      aria-label="Keep {line.group.name}"
+      data-tip="Take off the order"
+      on.click={store.keep(entry.group_id)}
+    >
+      <Icon name={icons.x}/>
+    </button>
+  }
+}
+
+view ModelChoice(entry: OrderLine) {
+  <div class="purchase">
+    <strong>"{entry.line.count.with_commas()} ×"</strong>
+    <select
+      aria-label="Model for {entry.line.group.name}"
+      value={entry.purchase.model_id}
+      on.change={store.replace(entry.group_id, Purchase { ..entry.purchase, model_id: value })}
+    >
+      for id, model in store.current.models { <option value={id}>{model.name}</option> }
+    </select>
+  </div>
+}

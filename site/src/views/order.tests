@@ -1,0 +1,66 @@
+import test_tabs { BrowserTab, css, open_tab }
+import ../opening { open_sample }
+
+with test_tabs
+
+fn counts(tab: BrowserTab) -> List<Text> { tab.texts(css(".purchase strong")) }
+
+fn cells(tab: BrowserTab, position: Int) -> List<Text> {
+  tab.texts(css("#order td:nth-child({position})"))
+}
+
+test "each line shows its size, its carbon, and its break-even date or that it has none" {
+  tab = open_sample()
+  expect tab.texts(css("#order .titled small")) == ["100 in Valley", "100 in Fjord"]
+  expect counts(tab) == ["25 ×", "25 ×"]
+  expect cells(tab, 3) == ["+50.0 t", "+50.0 t"]
+  expect cells(tab, 4) == ["−258.6 t", "−7.6 t"]
+  expect cells(tab, 5) == ["−208.6 t", "+42.4 t"]
+  expect tab.texts(css("#order .verdict strong")) == ["Dec 17, 2027", "Not within its life"]
+  expect tab.texts(css("#order .verdict small")) == ["in month 6 of 36", "15% repaid after 3 years"]
+}
+
+test "another model resizes just its own line, and outlasts a reload" {
+  tab = open_sample()
+  tab.type("Model for Web", "Furnace")
+  tab.reload()
+  expect counts(tab) == ["10 ×", "25 ×"]
+  expect cells(tab, 4) == ["+31.2 t", "−7.6 t"]
+  expect tab.texts(css("#order .verdict strong")) == ["Never", "Not within its life"]
+}
+
+test "a drag of the headroom resizes every line, and is undone in one step" {
+  tab = open_sample()
+  box = tab.bounding_box("Headroom")
+  tab.point_at("Headroom", 1.0, box.height / 2.0)
+  tab.pointer_down()
+  expect counts(tab) == ["20 ×", "20 ×"]
+  tab.point_at("Headroom", box.width - 1.0, box.height / 2.0)
+  tab.pointer_up()
+  expect counts(tab) == ["40 ×", "40 ×"]
+  tab.click("Undo")
+  expect counts(tab) == ["25 ×", "25 ×"]
+    and tab.value("Headroom") == "25"
+    and tab.is_disabled("Undo")
+  tab.click("Redo")
+  expect counts(tab) == ["40 ×", "40 ×"]
+}
+
+test "after a sort, a row's button still takes off its own line" {
+  tab = open_sample()
+  tab.click("Retire")
+  expect cells(tab, 5) == ["+42.4 t", "−208.6 t"]
+  tab.click("Keep Cache")
+  expect cells(tab, 5) == ["−208.6 t"]
+  tab.click("Keep Web")
+  expect tab.is_visible("Nothing is on the order yet.") and tab.count(css(".stamp")) == 0
+}
+
+test "Undo can't erase what another tab has done" {
+  first = open_sample()
+  second = open_tab("/")
+  first.click("Keep Cache")
+  expect first.is_enabled("Undo")
+  second.type("Model for Web", "Furnace")
+  expect counts(first) == ["10 ×"] and first.is_disabled("Undo")
+}
