@@ -1,8 +1,6 @@
 import widgets/toasts
 import widgets/tooltips
-import ./store
-import ./views/order { Order }
-import ./views/receipt { Receipt }
+import ./views/statement { Statement }
 import ./views/toolbar { Toolbar }
 
 view Page() {
@@ -16,8 +14,7 @@ view Page() {
       </hgroup>
       <Toolbar/>
     </header>
-    <Receipt lines={store.lines}/>
-    <Order/>
+    <Statement/>
     <toasts.ToastList/>
     <tooltips.Tooltips/>
   </main>

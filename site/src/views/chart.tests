@@ -1,0 +1,35 @@
+import test_tabs { BrowserTab, css }
+import ../opening { open_with }
+import ../rules/samples { sample_plan }
+
+with test_tabs
+
+fn open_web_alone() -> BrowserTab {
+  var only_web = sample_plan()
+  only_web.keep("cache")
+  open_with(only_web)
+}
+
+test "the chart draws the balance at the switch, each year's end and the end of life" {
+  // The chart is 1,461 days wide, and runs from +50 t to −250 t. Days 181, 182, 365, 731, 1,096 and
+  // 1,277 end at 0, 49.70, −4.32, −97.87, −176.71 and −208.63 t, and it crosses zero at day 350.4.
+  tab = open_web_alone()
+  expect tab.texts(css(".levels span"))
+    == ["+50 t", "0 t", "−50 t", "−100 t", "−150 t", "−200 t", "−250 t"]
+  expect tab.texts(css(".year")) == ["2027", "2028", "2029", "2030"]
+  expect tab.attribute(css(".chart polyline"), "points")
+    == "12.39,16.67 12.46,0.10 23.98,16.67 24.98,18.11 50.03,49.29 75.02,75.57 87.41,86.21"
+  expect tab.attribute(css("polygon.owed"), "points")
+    == "12.39,16.67 12.46,0.10 23.98,16.67 24.98,16.67 50.03,16.67 75.02,16.67 87.41,16.67 87.41,16.67"
+  expect tab.attribute(css("polygon.saved"), "points")
+    == "12.39,16.67 12.46,16.67 23.98,16.67 24.98,18.11 50.03,49.29 75.02,75.57 87.41,86.21 87.41,16.67"
+}
+
+test "pointing at the chart reads off a day, and leaving it goes back to the break-even date" {
+  tab = open_web_alone()
+  width = tab.bounding_box(css(".drawing")).width
+  tab.point_at(css(".drawing"), width * 731.0 / 1461.0, 20.0)
+  expect tab.texts(css(".flag")) == ["Dec 31, 2028: −97.9 t"]
+  tab.hover(css("h1"))
+  expect tab.texts(css(".flag")) == ["Even on Dec 17, 2027"]
+}
