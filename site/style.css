@@ -5,8 +5,8 @@
 :root {
   --font-heading: "Iowan Old Style", "Palatino Linotype", Charter, Georgia, serif;
   --font-receipt: ui-monospace, "SF Mono", Menlo, Consolas, "DejaVu Sans Mono", monospace;
-  --desk: light-dark(#f1ede4, #151412);
-  --paper: light-dark(#fffefb, #22201d);
+  --desk: light-dark(#ece7dc, #090908);
+  --paper: var(--background);
   /* All through the page, rust is carbon that's added and green is carbon that's saved. */
   --owed: light-dark(#b0400f, #f59a68);
   --saved: light-dark(#0f6b57, #5fd0b0);
@@ -40,11 +40,10 @@ body { background: var(--desk) }
   border-radius: var(--radius);
   outline: none;
   background: var(--paper);
-  --background: var(--paper);
 }
 
 .panel > header { display: flex; flex-wrap: wrap; align-items: center; justify-content: space-between; gap: 0.75rem 1.5rem }
-.panel h2 { font-size: 1.35rem }
+h2 { font-family: var(--font-heading); font-size: 1.45rem; letter-spacing: 0 }
 
 .titled { display: grid; justify-items: start; overflow-wrap: anywhere }
 .titled small { color: var(--muted-foreground); font-weight: 400 }

@@ -1,6 +1,7 @@
 // The order's lines, with the controls that change them.
 import fields
 import icons { Icon }
+import time
 import extra/data_table { column }
 import ../rules/plan { OrderLine, Purchase }
 import ../rules/payback { payback_of }
@@ -16,7 +17,7 @@ data Row {
   manufacturing: F64,
   electricity: F64,
   net: F64,
-  break_even: Int?,
+  break_even: time.Date?,
 }
 
 pub Row is fields.Fields
@@ -30,18 +31,22 @@ fn row_of(entry: OrderLine) -> Row {
     manufacturing: F64(bill.manufacturing),
     electricity: F64(-bill.electricity_saved()),
     net: F64(bill.balance()),
-    break_even: if payback_of(entry.line) is :on(day) { day } else { none },
+    break_even: if payback_of(entry.line) is :on(day) {
+      time.Date.from_day_number(day)
+    } else {
+      none
+    },
   }
 }
 
 pub view Order() {
   live columns = [
     column("group", "Retire", cell_class: "wrap"),
-    column("model", "Buy"),
-    column("manufacturing", "Manufacturing"),
-    column("electricity", "Electricity"),
-    column("net", "Net"),
-    column("break_even", "Breaks even"),
+    column("model", "Buy", width: 260),
+    column("manufacturing", "Manufacturing", width: 140),
+    column("electricity", "Electricity", width: 125),
+    column("net", "Net", width: 125),
+    column("break_even", "Breaks even", width: 210),
     data_table.actions_column("Actions"),
   ]
   live table =
