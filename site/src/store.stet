@@ -1,13 +1,17 @@
 // The page's state, which is the saved plan and what follows from it.
+import locale
 import storage
+import time
 import extra/undo
 import widgets/toasts
+import ./rules/advice
 import ./rules/example { example_plan }
 import ./rules/plan { OrderLine, Plan, Purchase, Refusal }
 import ./rules/sizing { Headroom }
 
 var history = undo.History<Plan>.new(max_steps: 100)
 var is_sliding = false
+pub var usual_start = advice.usual_start(locale.local_date(Clock.now()) else time.date(Clock.now()))
 
 // After another tab's change, Undo here would erase that tab's work.
 live saved = storage.slot("plan", example_plan(), on.outside_change: @history.clear())
@@ -37,6 +41,12 @@ pub fn change(make_change: pure fn(edit Plan) fails Refusal) -> ignorable Bool {
 
 pub fn replace(group_id: Str, purchase: Purchase) { change(it => it.replace(group_id, purchase)) }
 pub fn keep(group_id: Str) { change(it => it.keep(group_id)) }
+
+pub fn order_the_best() {
+  (before, start) = (copy @current, @usual_start)
+  change(it => advice.order_the_best(edit it, start))
+  if @current == before { toasts.show("This is already the lowest-carbon order.") }
+}
 
 // A whole drag of the slider is one step, which `end_slide` finishes.
 pub fn slide_headroom(headroom: Headroom) {

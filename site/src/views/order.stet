@@ -7,6 +7,7 @@ import ../rules/plan { OrderLine, Purchase }
 import ../rules/payback { payback_of }
 import ../rules/wording { signed_tonnes }
 import ../store
+import ./kept { KeptGroups }
 import ./verdict { Balance, Verdict }
 
 // The table sorts by these, and each cell is drawn from the line itself.
@@ -58,13 +59,19 @@ pub view Order() {
         <h2>"The order"</h2>
         <p>"Each line buys the fewest whole machines that carry its peak work, plus headroom."</p>
       </hgroup>
-      <HeadroomSlider/>
+      <div class="row controls">
+        <HeadroomSlider/>
+        <button class="primary" on.click={store.order_the_best()}>
+          <Icon name={icons.leaf}/>"Pick the lowest-carbon order"
+        </button>
+      </div>
     </header>
     <data_table.Table table={@table} label="Order lines" empty="Nothing is on the order yet.">
       view cell(row, field) {
         if store.order_line(row.id) is some(entry) { <Cell entry={entry} field={field}/> }
       }
     </data_table.Table>
+    <KeptGroups/>
   </section>
 }
 

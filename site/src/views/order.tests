@@ -11,7 +11,7 @@ fn cells(tab: BrowserTab, position: Int) -> List<Text> {
 
 test "each line shows its size, its carbon, and its break-even date or that it has none" {
   tab = open_sample()
-  expect tab.texts(css("#order .titled small")) == ["100 in Valley", "100 in Fjord"]
+  expect tab.texts(css("#order td .titled small")) == ["100 in Valley", "100 in Fjord"]
   expect counts(tab) == ["25 ×", "25 ×"]
   expect cells(tab, 3) == ["+50.0 t", "+50.0 t"]
   expect cells(tab, 4) == ["−258.6 t", "−7.6 t"]

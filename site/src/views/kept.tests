@@ -1,0 +1,36 @@
+import test_tabs { css }
+import ../opening { open_sample, open_with }
+import ../rules/samples { fjord, sample_plan }
+import ../rules/sites { Mix }
+
+with test_tabs
+
+// The mixes are steady here, so the answers don't depend on which years the tests' clock gives.
+test "a kept group is offered its best model, and told if even that would add carbon" {
+  var steady = sample_plan(), gas_works = fjord
+  gas_works.now.mix = Mix { gas: 100 }
+  gas_works.later.mix = Mix { gas: 100 }
+  steady.put_site("valley", gas_works)
+  steady.keep("cache")
+  tab = open_with(steady)
+
+  // Batch would save 22 kW for 1,096 days at 490 g, which is 283.6 t.
+  expect tab.texts(css(".kept strong")) == ["Cache", "Batch"]
+  expect tab.texts(css(".kept p"))
+    == ["Best kept. Even Furnace would add 30.8 t.", "Swift would save 233.6 t."]
+  tab.click("Replace Batch")
+  expect tab.texts(css("#order td .amount"))[1] == "−233.6 t"
+  expect tab.texts(css(".kept strong")) == ["Cache"]
+}
+
+test "the lowest-carbon order drops what doesn't pay back, adds what does, and keeps the dates" {
+  tab = open_sample()
+  tab.type("Model for Web", "Furnace")
+  tab.click("Pick the lowest-carbon order")
+  expect tab.texts(css(".kept strong")) == ["Cache"]
+  expect tab.texts(css("#order .verdict strong"))[0] == "Dec 17, 2027"
+  tab.click("Pick the lowest-carbon order")
+  expect tab.is_visible("This is already the lowest-carbon order.")
+  tab.click("Undo")
+  expect tab.texts(css(".kept strong")) == ["Batch"]
+}
