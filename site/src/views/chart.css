@@ -22,6 +22,9 @@ line.zero { stroke: var(--muted-foreground) }
 polygon { fill: currentColor; fill-opacity: 0.3 }
 polyline { fill: none; stroke: var(--foreground); stroke-width: 2; stroke-linejoin: round }
 
+.sketch { position: relative; height: 5rem; margin: 0.4rem 0 }
+.sketch line:not(.zero) { display: none }
+
 .year { top: 100%; padding: 0.3rem 0 0 0.2rem; border-left: 1px solid var(--input) }
 
 .pole { inset-block: -0.5rem 0; border-left: 1px dashed var(--muted-foreground) }

@@ -23,6 +23,13 @@ pub view Chart(lines: [Line]) {
   }
 }
 
+// The same shape, small and without labels.
+pub view Sketch(lines: [Line]) {
+  if Plot.of(lines) is some(layout) {
+    <div class="sketch" aria-hidden="true"><Shapes layout={layout}/></div>
+  }
+}
+
 view Levels(layout: Plot) {
   <div class="levels" aria-hidden="true">
     for i, level in layout.levels() key i { <span>{signed_tonnes(level).replace(".0", "")}</span> }

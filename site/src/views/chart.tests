@@ -19,9 +19,9 @@ test "the chart draws the balance at the switch, each year's end and the end of 
   expect tab.texts(css(".year")) == ["2027", "2028", "2029", "2030"]
   expect tab.attribute(css(".chart polyline"), "points")
     == "12.39,16.67 12.46,0.10 23.98,16.67 24.98,18.11 50.03,49.29 75.02,75.57 87.41,86.21"
-  expect tab.attribute(css("polygon.owed"), "points")
+  expect tab.attribute(css(".chart polygon.owed"), "points")
     == "12.39,16.67 12.46,0.10 23.98,16.67 24.98,16.67 50.03,16.67 75.02,16.67 87.41,16.67 87.41,16.67"
-  expect tab.attribute(css("polygon.saved"), "points")
+  expect tab.attribute(css(".chart polygon.saved"), "points")
     == "12.39,16.67 12.46,16.67 23.98,16.67 24.98,18.11 50.03,49.29 75.02,75.57 87.41,86.21 87.41,16.67"
 }
 

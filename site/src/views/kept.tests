@@ -5,7 +5,7 @@ import ../rules/sites { Mix }
 
 with test_tabs
 
-// The mixes are steady here, so the answers don't depend on which years the tests' clock gives.
+// The tests' clock is in March 2027, so a new line switches on April 1.
 test "a kept group is offered its best model, and told if even that would add carbon" {
   var steady = sample_plan(), gas_works = fjord
   gas_works.now.mix = Mix { gas: 100 }

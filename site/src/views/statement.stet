@@ -1,8 +1,10 @@
 // The main screen, which has the order and all that follows from it.
 import ../store
+import ./by_site { BySite }
 import ./chart { Chart }
 import ./order { Order }
 import ./receipt { Receipt }
+import ./years { YearTable }
 
 pub view Statement() {
   <div class="summary">
@@ -13,4 +15,14 @@ pub view Statement() {
     </section>
   </div>
   <Order/>
+  if not store.lines.is_empty() {
+    <BySite/>
+    <section class="panel">
+      <hgroup>
+        <h2>"Year by year"</h2>
+        <p>"Each line is counted from its switch to the end of its new machines' life."</p>
+      </hgroup>
+      <YearTable lines={store.lines} label="The order's years"/>
+    </section>
+  }
 }

@@ -1,0 +1,29 @@
+import test_tabs { css }
+import ../opening { open_sample }
+
+with test_tabs
+
+test "each site totals just its own lines" {
+  tab = open_sample()
+  expect tab.texts(css(".site h3")) == ["Valley", "Fjord"]
+  expect tab.texts(css(".site small"))[0] == "820 g/kWh in 2027 → 490 in 2030"
+  expect tab.attribute(css(".site:first-child .mix"), "aria-label") == "Coal 100%"
+  expect tab.texts(css(".site .outcome")) == ["Breaks even Dec 17, 2027", "Doesn't break even"]
+  expect tab.texts(css(".site dd"))
+    == ["+50.0 t", "−258.6 t", "−208.6 t", "+50.0 t", "−7.6 t", "+42.4 t"]
+  fjord_path = tab.attribute(css(".site:last-child polyline"), "points")
+  tab.click("Keep Web")
+  expect tab.attribute(css(".chart polyline"), "points") == fjord_path
+  expect tab.texts(css(".site .outcome")) == ["Nothing is replaced here.", "Doesn't break even"]
+}
+
+test "each year uses its own days and each site's intensity in it" {
+  // The years have 184, 366, 365 and 181 days. Valley goes from 25 kW to 10, and Fjord from 20
+  // to 8.
+  expect open_sample().texts(css(".years tbody tr:has(strong)")) == [
+    "2027 92.6 t 37.1 t 100.0 t +44.4 t +44.4 t",
+    "2028 160.1 t 64.1 t – −96.1 t −51.7 t",
+    "2029 135.6 t 54.2 t – −81.4 t −133.0 t",
+    "2030 55.3 t 22.1 t – −33.2 t −166.2 t",
+  ]
+}
