@@ -46,4 +46,5 @@ body { background: var(--desk) }
 h2 { font-family: var(--font-heading); font-size: 1.45rem; letter-spacing: 0 }
 
 .titled { display: grid; justify-items: start; overflow-wrap: anywhere }
+.titled .link { font-weight: 600; text-align: start; text-decoration: underline; white-space: normal }
 .titled small { color: var(--muted-foreground); font-weight: 400 }

@@ -52,6 +52,12 @@ pub fn Line.new(
   }
 }
 
+pub fn Line.capacity_needed(self) -> Int {
+  claim result <= @count * @model.machine.capacity
+
+  (@group.peak_work * (100 + @headroom)).ceil_div(100)
+}
+
 pub fn Line.manufacturing(self) -> Milligrams {
   i128(@count) * @model.manufacturing_kg * milligrams_per_kg
 }

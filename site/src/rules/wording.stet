@@ -24,6 +24,11 @@ pub fn signed_tonnes(carbon: Milligrams) -> Text {
   if carbon > 0 { "+{tonnes(carbon)}" } else { tonnes(carbon) }
 }
 
+pub fn kilowatts(watts: Int) -> Text { "{to_one_place(watts, 1000)} kW" }
+
+pub fn percent(part: Int, whole: Int) -> Text { "{(100 * part + whole / 2) / whole}%" }
+
+expect percent(2, 3) == "67%"
 expect tonnes(1_002_034_950_000_000) == "1,002,035.0 t"
 expect signed_tonnes(-1_250_000_000) == "−1.3 t"
 expect signed_tonnes(49_999_999) == "+0.0 t"

@@ -8,7 +8,18 @@ import ../rules/payback { payback_of }
 import ../rules/wording { signed_tonnes }
 import ../store
 import ./kept { KeptGroups }
+import ./line_sheet { LineSheet }
 import ./verdict { Balance, Verdict }
+
+var opened_id: Text? = none
+live opened = if @opened_id is some(id) { store.order_line(id) } else { none }
+
+// If another tab removes the open line, its sheet mustn't spring back when the line does.
+task forget_removed_line {
+  run while @opened is none
+
+  @opened_id = none
+}
 
 // The table sorts by these, and each cell is drawn from the line itself.
 data Row {
@@ -57,7 +68,7 @@ pub view Order() {
     <header>
       <hgroup>
         <h2>"The order"</h2>
-        <p>"Each line buys the fewest whole machines that carry its peak work, plus headroom."</p>
+        <p>"Whole machines, sized for peak work plus headroom. Open a line for its workings."</p>
       </hgroup>
       <div class="row controls">
         <HeadroomSlider/>
@@ -73,6 +84,9 @@ pub view Order() {
     </data_table.Table>
     <KeptGroups/>
   </section>
+  if @opened is some(entry) {
+    <LineSheet key={entry.group_id} entry={entry} on.close={@opened_id = none}/>
+  }
 }
 
 view HeadroomSlider() {
@@ -95,7 +109,7 @@ view Cell(entry: OrderLine, field: Str) {
 
   match field {
     "group" => <div class="titled">
-      <strong>{line.group.name}</strong>
+      <button class="link" on.click={@opened_id = entry.group_id}>{line.group.name}</button>
       <small>"{line.group.count.with_commas()} in {line.site.name}"</small>
     </div>
     "model" => <ModelChoice entry={entry}/>

@@ -1,0 +1,10 @@
+.line-sheet { width: min(54rem, 100vw); max-width: none }
+.contents { display: grid; grid-template-columns: minmax(0, 1fr); gap: 1.6rem }
+
+header { display: flex; align-items: start; justify-content: space-between; gap: 1rem; overflow-wrap: anywhere }
+
+.lead { display: flex; flex-wrap: wrap; align-items: start; gap: 1rem 2.5rem }
+form { display: flex; flex-direction: row; align-items: end; gap: 0.4rem }
+form button { align-self: end }
+.conclusion { flex: 1 1 18rem }
+.conclusion strong { display: block; font-size: 1.2rem }

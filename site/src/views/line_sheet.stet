@@ -1,0 +1,87 @@
+// One line of the order in full, in a sheet beside the statement.
+import icons { Icon }
+import widgets/dialog
+import ../rules/days { SwitchDate }
+import ../rules/line { Line }
+import ../rules/payback { intensity_needed, payback_of }
+import ../rules/plan { OrderLine, Purchase }
+import ../rules/wording { tonnes, with_commas }
+import ../store
+import ./chart { Chart }
+import ./verdict { date_text }
+import ./workings { Workings }
+import ./years { YearTable }
+
+pub view LineSheet(entry: OrderLine, on.close) {
+  line = entry.line
+
+  <dialog.Sheet side={:right} class="line-sheet" aria-label={line.group.name} on.close={on.close()}>
+    <div class="contents">
+      <header>
+        <hgroup>
+          <h2>{line.group.name}</h2>
+          <p>"Replaced by {line.model.name} in {line.site.name}"</p>
+        </hgroup>
+        <button class="ghost icon" aria-label="Close" on.click={on.close()}>
+          <Icon name={icons.x}/>
+        </button>
+      </header>
+      <div class="lead">
+        <Conclusion line={line}/>
+        <SwitchDateForm entry={entry}/>
+      </div>
+      <Chart lines={[line]}/>
+      <Workings line={line}/>
+      <section>
+        <h3>"Year by year"</h3>
+        <YearTable lines={[line]} label="This line's years"/>
+      </section>
+    </div>
+  </dialog.Sheet>
+}
+
+// A date field passes through other valid dates as it's typed, so this saves only when it's sent.
+view SwitchDateForm(entry: OrderLine) {
+  var typed: SwitchDate? = entry.purchase.start
+
+  task follow_saved_date {
+    restart on entry.purchase.start
+
+    @typed = entry.purchase.start
+  }
+
+  fn save() {
+    start = @typed else return
+    store.replace(entry.group_id, Purchase { ..entry.purchase, start })
+  }
+
+  <form on.submit={save()}>
+    <label>"Switch date" <input type="date" required value={edit @typed}/></label>
+    <button class.primary={@typed != entry.purchase.start}>"Set"</button>
+  </form>
+}
+
+view Conclusion(line: Line) {
+  balance = line.final_bill().balance()
+  end = "the new machines' life ends on {date_text(line.last_day)}"
+
+  <p class="conclusion">
+    match payback_of(line) {
+      :on(day) => {
+        <strong class="saved">"Breaks even on {date_text(day)}. "</strong>
+        "It's {tonnes(-balance)} ahead when {end}. "
+      }
+      :too_slow => {
+        <strong class="owed">"Doesn't break even within its life. "</strong>
+        "It's still {tonnes(balance)} behind when {end}. "
+      }
+      :no_saving => {
+        <strong class="owed">"Never breaks even. "</strong>
+        "It saves no electricity, and is {tonnes(balance)} behind when {end}."
+      }
+    }
+    if intensity_needed(line) is some(grams) {
+      "Payback needs this site to average {with_commas(grams)} g/kWh or more."
+    }
+  </p>
+}

@@ -1,0 +1,68 @@
+import test_tabs { BrowserTab, css, open_tab, role }
+import ../opening { open_sample }
+
+with test_tabs
+
+test "a line's sheet shows how its figures were reached" {
+  tab = open_sample()
+  tab.type("Headroom", "26")
+  tab.click("Web")
+  expect tab.texts(css(".sums dd")) == ["8,000", "10,080", "400", "10,400", "52.0 t"]
+  expect tab.texts(css(".rack p"))
+    == ["100 old at 50% load: 25.0 kW", "26 new at 48% load: 10.2 kW"]
+  expect tab.count(css(".rack span")) == 63 and tab.count(css(".rack.new span")) == 13
+}
+
+fn conclusion(tab: BrowserTab) -> List<Text> {
+  tab.texts(css(".conclusion")).join("").split_text(". ").list().map(sentence => "{sentence}")
+}
+
+test "the sheet says how each kind of line ends" {
+  tab = open_sample()
+  tab.click("Cache")
+  expect conclusion(tab) == [
+    "Doesn't break even within its life",
+    "It's still 42.4 t behind when the new machines' life ends on Jun 30, 2030",
+    "Payback needs this site to average 159 g/kWh or more.",
+  ]
+  expect tab.texts(css("dialog .years .amount")) == ["+48.7 t", "+46.2 t", "+43.7 t", "+42.4 t"]
+  tab.click("Close")
+  tab.click("Web")
+  expect conclusion(tab) == [
+    "Breaks even on Dec 17, 2027",
+    "It's 208.6 t ahead when the new machines' life ends on Jun 30, 2030",
+    "Payback needs this site to average 127 g/kWh or more.",
+  ]
+  tab.press("escape")
+  tab.type("Model for Web", "Furnace")
+  tab.click("Web")
+  expect conclusion(tab) == [
+    "Never breaks even",
+    "It saves no electricity, and is 61.2 t behind when the new machines' life ends on Jun 30, 2029.",
+  ]
+}
+
+test "a later switch meets a cleaner grid, and a date that's blank or out of range changes nothing" {
+  // At 490 g, 15 kW saves 176.4 kg a day, so 50 t takes 283.4 days.
+  tab = open_sample()
+  tab.click("Web")
+  for typed in ["2030-01-01", "1999-12-31", ""] {
+    tab.type("Switch date", typed)
+    tab.click("Set")
+    expect conclusion(tab)[0] == "Breaks even on Oct 11, 2030"
+  }
+
+  tab.click("Close")
+  tab.click("Web")
+  expect tab.value("Switch date") == "2030-01-01"
+}
+
+test "the sheet closes for good if another tab takes its line off the order" {
+  first = open_sample()
+  first.click("Web")
+  expect first.is_visible(role(:dialog))
+  second = open_tab("/")
+  second.click("Keep Web")
+  second.click("Replace Web")
+  expect not first.is_visible(role(:dialog))
+}
