@@ -8,6 +8,7 @@ import ../rules/plan { OrderLine, Purchase }
 import ../rules/wording { tonnes, with_commas }
 import ../store
 import ./chart { Chart }
+import ./comparisons { Comparisons }
 import ./verdict { date_text }
 import ./workings { Workings }
 import ./years { YearTable }
@@ -31,6 +32,7 @@ pub view LineSheet(entry: OrderLine, on.close) {
         <SwitchDateForm entry={entry}/>
       </div>
       <Chart lines={[line]}/>
+      <Comparisons entry={entry}/>
       <Workings line={line}/>
       <section>
         <h3>"Year by year"</h3>
