@@ -48,3 +48,11 @@ h2 { font-family: var(--font-heading); font-size: 1.45rem; letter-spacing: 0 }
 .titled { display: grid; justify-items: start; overflow-wrap: anywhere }
 .titled .link { font-weight: 600; text-align: start; text-decoration: underline; white-space: normal }
 .titled small { color: var(--muted-foreground); font-weight: 400 }
+
+.screen { display: grid; grid-template-columns: minmax(0, 1fr); gap: 1.25rem; margin: 0; padding: 0 }
+
+.form-dialog { width: 38rem }
+.form-dialog form { max-width: none }
+.fields { display: grid; grid-template-columns: repeat(auto-fit, minmax(8.5rem, 1fr)); align-items: start; gap: 0.6rem 0.75rem }
+.fields input { width: 100%; min-width: 0 }
+.fields > small { grid-column: 1 / -1; order: 1 }

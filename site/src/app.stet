@@ -1,9 +1,18 @@
+import widgets/tabs
 import widgets/toasts
 import widgets/tooltips
+import ./editors/models { Models }
 import ./views/statement { Statement }
 import ./views/toolbar { Toolbar }
 
+table Screen | title: Str {
+  statement  | "Statement"
+  models     | "Models"
+}
+
 view Page() {
+  var screen = Screen.statement
+
   <main class="page">
     <header class="masthead">
       <hgroup>
@@ -14,7 +23,21 @@ view Page() {
       </hgroup>
       <Toolbar/>
     </header>
-    <Statement/>
+    <tabs.Tabs
+      id="screens"
+      aria-label="Screens"
+      items={Screen.all}
+      selected={@screen}
+      on.select={@screen = value}
+    >
+      view label(item) { {item.title} }
+    </tabs.Tabs>
+    <tabs.Panel id="screens" class="screen">
+      match @screen {
+        :statement => <Statement/>
+        :models => <Models/>
+      }
+    </tabs.Panel>
     <toasts.ToastList/>
     <tooltips.Tooltips/>
   </main>

@@ -1,6 +1,6 @@
 // Page tests start from the sample plan, whose figures are in rules/samples.tests.
 import json
-import test_tabs { BrowserTab, open_tab }
+import test_tabs { BrowserTab, css, open_tab }
 import ./rules/plan { Plan }
 import ./rules/samples { sample_plan }
 
@@ -11,3 +11,9 @@ pub fn open_with(saved: Plan) -> BrowserTab {
 }
 
 pub fn open_sample() -> BrowserTab { open_with(sample_plan()) }
+
+pub fn fill(tab: BrowserTab, entries: [(Str, Str)]) {
+  for (label, text) in entries { tab.type(label, text) }
+}
+
+pub fn rows(tab: BrowserTab) -> List<Text> { tab.texts(css("tbody tr:has(button)")) }

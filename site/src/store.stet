@@ -6,6 +6,7 @@ import extra/undo
 import widgets/toasts
 import ./rules/advice
 import ./rules/example { example_plan }
+import ./rules/machines { Model }
 import ./rules/plan { OrderLine, Plan, Purchase, Refusal }
 import ./rules/sizing { Headroom }
 
@@ -27,7 +28,7 @@ pub fn order_line(group_id: Str) -> OrderLine? {
 }
 
 // Makes one step that can be undone. If the plan refuses it, this says why and returns false.
-pub fn change(make_change: pure fn(edit Plan) fails Refusal) -> ignorable Bool {
+fn change(make_change: pure fn(edit Plan) fails Refusal) -> ignorable Bool {
   before = copy @current
   @saved.change(make_change) catch refusal {
     toasts.show(refusal.reason, kind: :error)
@@ -41,6 +42,9 @@ pub fn change(make_change: pure fn(edit Plan) fails Refusal) -> ignorable Bool {
 
 pub fn replace(group_id: Str, purchase: Purchase) { change(it => it.replace(group_id, purchase)) }
 pub fn keep(group_id: Str) { change(it => it.keep(group_id)) }
+
+pub fn put_model(id: Str, model: Model) -> Bool { change(it => it.put_model(id, model)) }
+pub fn delete_model(id: Str) { change(it => it.delete_model(id)) }
 
 pub fn order_the_best() {
   (before, start) = (copy @current, @usual_start)

@@ -1,0 +1,83 @@
+// The screen of models that could be bought.
+import editing { Draft }
+import fields
+import icons { Icon }
+import page
+import extra/data_table { column }
+import ../rules/machines { Model }
+import ../store
+import ./parts { Figure, FormButtons, FormDialog, MachineFields, RowButtons }
+
+data Row { id: Text, model: Model }
+pub Row is fields.Fields
+
+pub view Models() {
+  var edited_id: Text? = none
+  live rows = store.current.models.map((id, model) => Row { id, model })
+  live columns = [
+    column("model.name", "Model", cell_class: "wrap"),
+    column("model.machine.capacity", "Work at full load"),
+    column("model.machine.idle_watts", "Idle (W)"),
+    column("model.machine.full_watts", "Full load (W)"),
+    column("model.manufacturing_kg", "To build (kg CO₂e)"),
+    column("model.life_years", "Life (years)"),
+    data_table.actions_column("Actions", width: 96),
+  ]
+  live table = data_table.table(@rows, row => row.id, @columns, is_paged: false)
+
+  <section class="panel" tabindex="-1">
+    <header>
+      <hgroup>
+        <h2>"Models to buy"</h2>
+        <p>
+          "Measure work in any unit, such as requests a second, as long as the fleet uses it too."
+        </p>
+      </hgroup>
+      <button class="primary" on.click={@edited_id = page.uuid()}>
+        <Icon name={icons.plus}/>"Add a model"
+      </button>
+    </header>
+    <data_table.Table table={@table} label="Models to buy" empty="There are no models yet.">
+      view cell(row, field) {
+        match field {
+          "actions" => <RowButtons
+            name={row.model.name}
+            on.edit={@edited_id = row.id}
+            on.delete={store.delete_model(row.id)}
+          />
+          "model.name" => <strong>{row.model.name}</strong>
+          else => <Figure digits={@table.cell_text(row, field)}/>
+        }
+      }
+    </data_table.Table>
+  </section>
+  if @edited_id is some(id) {
+    <ModelForm key={id} id={id} on.close={@edited_id = none}/>
+  }
+}
+
+view ModelForm(id: Str, on.close) {
+  live existing = store.current.models.get(id)
+  var draft = Draft.of(@existing)
+
+  fn save(model: Model) {
+    if store.put_model(id, model) { on.close() }
+  }
+
+  <FormDialog
+    title={if @existing is none { "New model" } else { "Edit model" }}
+    on.close={on.close()}
+  >
+    <form edits={edit @draft} key={id} on.submit={save(form)}>
+      <label>"Name" <input value={edit @draft.name}/></label>
+      <MachineFields machine={edit @draft.machine}/>
+      <div class="fields">
+        <label>
+          "kg CO₂e to build one" <input inputmode="numeric" value={edit @draft.manufacturing_kg}/>
+        </label>
+        <label>"Life in years" <input inputmode="numeric" value={edit @draft.life_years}/></label>
+      </div>
+      <FormButtons on.cancel={on.close()}/>
+    </form>
+  </FormDialog>
+}

@@ -1,0 +1,57 @@
+import test_tabs { css }
+import ../opening { fill, open_sample, rows }
+
+with test_tabs
+
+test "an edited model reprices its lines" {
+  tab = open_sample()
+  tab.click("Models")
+  tab.click("Edit Swift")
+  fill(tab, [("Work at full load", "500"), ("kg CO₂e to build one", "1000")])
+  tab.click("Save")
+  expect rows(tab) == ["Furnace 1,000 1,200 3,200 3,000 2", "Swift 500 120 520 1,000 3"]
+  tab.click("Statement")
+  expect tab.texts(css(".receipt dd"))[1..3] == ["40", "+40.0 t"]
+}
+
+test "a new model is saved only once all its figures make sense" {
+  tab = open_sample()
+  tab.click("Models")
+  tab.click("Add a model")
+  tab.click("Save")
+  expect tab.count(css(".field-error")) == 6
+  fill(tab, [("Name", "Lark"), ("Work at full load", "300"), ("Watts at idle", "400")])
+  fill(tab, [
+    ("Watts at full load", "350"),
+    ("kg CO₂e to build one", "900"),
+    ("Life in years", "0"),
+  ])
+  tab.click("Save")
+  expect tab.is_visible("Give from 1 to 20 years.")
+  tab.type("Life in years", "4")
+  tab.click("Save")
+  expect tab.is_visible("A machine can't draw more at idle than at full load.")
+  tab.type("Watts at idle", "40")
+  tab.double_click("Save")
+  expect rows(tab)[2..] == ["Lark 300 40 350 900 4"]
+}
+
+test "Cancel leaves a model as it was" {
+  tab = open_sample()
+  tab.click("Models")
+  tab.click("Edit Swift")
+  tab.type("Name", "Swallow")
+  tab.click("Cancel")
+  expect tab.is_disabled("Undo")
+  tab.click("Edit Swift")
+  expect tab.value("Name") == "Swift"
+}
+
+test "only a model that isn't on the order can be deleted" {
+  tab = open_sample()
+  tab.click("Models")
+  tab.click("Delete Swift")
+  expect tab.is_visible("That model is on the order. Choose another for its lines first.")
+  tab.click("Delete Furnace")
+  expect rows(tab) == ["Swift 400 120 520 2,000 3"]
+}
