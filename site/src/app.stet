@@ -1,12 +1,14 @@
 import widgets/tabs
 import widgets/toasts
 import widgets/tooltips
+import ./editors/fleet { Fleet }
 import ./editors/models { Models }
 import ./views/statement { Statement }
 import ./views/toolbar { Toolbar }
 
 table Screen | title: Str {
   statement  | "Statement"
+  fleet      | "Fleet"
   models     | "Models"
 }
 
@@ -35,6 +37,7 @@ view Page() {
     <tabs.Panel id="screens" class="screen">
       match @screen {
         :statement => <Statement/>
+        :fleet => <Fleet/>
         :models => <Models/>
       }
     </tabs.Panel>

@@ -6,7 +6,7 @@ import extra/undo
 import widgets/toasts
 import ./rules/advice
 import ./rules/example { example_plan }
-import ./rules/machines { Model }
+import ./rules/machines { Group, Model }
 import ./rules/plan { OrderLine, Plan, Purchase, Refusal }
 import ./rules/sizing { Headroom }
 
@@ -43,6 +43,8 @@ fn change(make_change: pure fn(edit Plan) fails Refusal) -> ignorable Bool {
 pub fn replace(group_id: Str, purchase: Purchase) { change(it => it.replace(group_id, purchase)) }
 pub fn keep(group_id: Str) { change(it => it.keep(group_id)) }
 
+pub fn put_group(id: Str, group: Group) -> Bool { change(it => it.put_group(id, group)) }
+pub fn delete_group(id: Str) { change(it => it.delete_group(id)) }
 pub fn put_model(id: Str, model: Model) -> Bool { change(it => it.put_model(id, model)) }
 pub fn delete_model(id: Str) { change(it => it.delete_model(id)) }
 

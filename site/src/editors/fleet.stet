@@ -1,0 +1,124 @@
+// The screen of servers that are already owned.
+import editing { Draft }
+import fields
+import icons { Icon }
+import page
+import extra/data_table { column }
+import ../rules/machines { Group }
+import ../store
+import ./parts { Figure, FormButtons, FormDialog, MachineFields, RowButtons }
+
+data Row { id: Text, site: Text, group: Group }
+pub Row is fields.Fields
+
+pub view Fleet() {
+  var edited_id: Text? = none
+  live has_no_sites = store.current.sites.is_empty()
+  live rows = store.current.groups.map((id, group) => Row {
+    id,
+    site: store.current.sites[group.site_id].name,
+    group,
+  })
+
+  live columns = [
+    column("group.name", "Group", cell_class: "wrap"),
+    column("site", "Site", cell_class: "wrap"),
+    column("group.count", "Machines"),
+    column("group.machine.capacity", "Work each"),
+    column("group.machine.idle_watts", "Idle (W)"),
+    column("group.machine.full_watts", "Full load (W)"),
+    column("group.peak_work", "Peak work"),
+    column("group.average_work", "Average work"),
+    data_table.actions_column("Actions", width: 96),
+  ]
+  live table = data_table.table(@rows, row => row.id, @columns, is_paged: false)
+
+  <section class="panel" tabindex="-1">
+    <header>
+      <hgroup>
+        <h2>"Servers you own"</h2>
+        <p>"A group is servers of one kind, at one site, that share one job."</p>
+      </hgroup>
+      <button class="primary" disabled={@has_no_sites} on.click={@edited_id = page.uuid()}>
+        <Icon name={icons.plus}/>"Add a group"
+      </button>
+    </header>
+    <data_table.Table
+      table={@table}
+      label="Groups"
+      empty={
+        if @has_no_sites {
+          "Add a site first, and then its servers."
+        } else {
+          "There are no groups yet."
+        }
+      }
+    >
+      view cell(row, field) {
+        match field {
+          "actions" => <RowButtons
+            name={row.group.name}
+            on.edit={@edited_id = row.id}
+            on.delete={store.delete_group(row.id)}
+          />
+          "group.name" => <strong>{row.group.name}</strong>
+          "site" => "{row.site}"
+          else => <Figure digits={@table.cell_text(row, field)}/>
+        }
+      }
+    </data_table.Table>
+  </section>
+  if @edited_id is some(id) {
+    <GroupForm key={id} id={id} on.close={@edited_id = none}/>
+  }
+}
+
+view GroupForm(id: Str, on.close) {
+  live existing = store.current.groups.get(id)
+  var draft = Draft.of(@existing)
+
+  fn save(group: Group) {
+    if store.put_group(id, group) { on.close() }
+  }
+
+  <FormDialog
+    title={if @existing is none { "New group" } else { "Edit group" }}
+    on.close={on.close()}
+  >
+    <form edits={edit @draft} key={id} on.submit={save(form)}>
+      <div class="fields">
+        <label>"Name" <input value={edit @draft.name}/></label>
+        <label>
+          "Located at"
+          <select value={edit @draft.site_id} required>
+            <option value="">"Choose a site"</option>
+            for site_id, site in store.current.sites {
+              <option value={site_id}>{site.name}</option>
+            }
+          </select>
+        </label>
+        <label>"Number of machines" <input inputmode="numeric" value={edit @draft.count}/></label>
+      </div>
+      <MachineFields machine={edit @draft.machine}/>
+      <fieldset class="fields">
+        <legend>"The whole group"</legend>
+        <label>"Work at peak" <input inputmode="numeric" value={edit @draft.peak_work}/></label>
+        <label>
+          "Work on average" <input inputmode="numeric" value={edit @draft.average_work}/>
+        </label>
+        <small class="muted">
+          "The peak decides how many to buy, and the average decides the electricity."
+        </small>
+      </fieldset>
+      <div class="fields">
+        <label>
+          "kg CO₂e to build one" <input inputmode="numeric" value={edit @draft.sunk_kg}/>
+        </label>
+        <small class="muted">
+          "Optional. It's already emitted, so it never counts as a saving."
+        </small>
+      </div>
+      <FormButtons on.cancel={on.close()}/>
+    </form>
+  </FormDialog>
+}
