@@ -1,6 +1,7 @@
 import widgets/tabs
 import widgets/toasts
 import widgets/tooltips
+import ./editors/electricity { Sites }
 import ./editors/fleet { Fleet }
 import ./editors/models { Models }
 import ./views/statement { Statement }
@@ -10,6 +11,7 @@ table Screen | title: Str {
   statement  | "Statement"
   fleet      | "Fleet"
   models     | "Models"
+  sites      | "Sites"
 }
 
 view Page() {
@@ -39,6 +41,7 @@ view Page() {
         :statement => <Statement/>
         :fleet => <Fleet/>
         :models => <Models/>
+        :sites => <Sites/>
       }
     </tabs.Panel>
     <toasts.ToastList/>

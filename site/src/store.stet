@@ -8,6 +8,7 @@ import ./rules/advice
 import ./rules/example { example_plan }
 import ./rules/machines { Group, Model }
 import ./rules/plan { OrderLine, Plan, Purchase, Refusal }
+import ./rules/sites { Site }
 import ./rules/sizing { Headroom }
 
 var history = undo.History<Plan>.new(max_steps: 100)
@@ -43,6 +44,8 @@ fn change(make_change: pure fn(edit Plan) fails Refusal) -> ignorable Bool {
 pub fn replace(group_id: Str, purchase: Purchase) { change(it => it.replace(group_id, purchase)) }
 pub fn keep(group_id: Str) { change(it => it.keep(group_id)) }
 
+pub fn put_site(id: Str, site: Site) -> Bool { change(it => it.put_site(id, site)) }
+pub fn delete_site(id: Str) { change(it => it.delete_site(id)) }
 pub fn put_group(id: Str, group: Group) -> Bool { change(it => it.put_group(id, group)) }
 pub fn delete_group(id: Str) { change(it => it.delete_group(id)) }
 pub fn put_model(id: Str, model: Model) -> Bool { change(it => it.put_model(id, model)) }
