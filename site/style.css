@@ -12,7 +12,7 @@
   --saved: light-dark(#0f6b57, #5fd0b0);
 }
 
-body { background: var(--desk) }
+:root, body { background: var(--desk) }
 :root:has(:modal) { overflow: hidden }
 
 .page {
@@ -24,8 +24,23 @@ body { background: var(--desk) }
   padding: 1.75rem clamp(0.75rem, 3vw, 2rem) 4rem;
 }
 
-.masthead { display: flex; flex-wrap: wrap; align-items: start; justify-content: space-between; gap: 0.75rem }
-.masthead h1 { font-size: clamp(1.5rem, 4vw, 2.2rem) }
+h1 { font-size: clamp(1.5rem, 4vw, 2.2rem) }
+
+/* This stays in view, so that Undo is at hand wherever a change is made. */
+.bar {
+  position: sticky;
+  top: 0;
+  z-index: 5;
+  display: flex;
+  flex-wrap: wrap;
+  align-items: center;
+  justify-content: space-between;
+  margin: -0.6rem 0;
+  padding: 0.3rem 0;
+  background: var(--desk);
+}
+
+.toolbar { --gap: 0 }
 
 .owed { color: var(--owed) }
 .saved { color: var(--saved) }
@@ -53,6 +68,7 @@ h2 { font-family: var(--font-heading); font-size: 1.45rem; letter-spacing: 0 }
 
 .form-dialog { width: 38rem }
 .form-dialog form { max-width: none }
+legend { font-weight: 700 }
 .fields { display: grid; grid-template-columns: repeat(auto-fit, minmax(8.5rem, 1fr)); align-items: start; gap: 0.6rem 0.75rem }
 .fields input { width: 100%; min-width: 0 }
 .fields > small { grid-column: 1 / -1; order: 1 }

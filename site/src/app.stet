@@ -18,24 +18,26 @@ view Page() {
   var screen = Screen.statement
 
   <main class="page">
-    <header class="masthead">
+    <header>
       <hgroup>
         <h1>"Server Replacement Carbon Bill"</h1>
         <p>
           "New servers use less power, but building them emits carbon. See when each swap pays that back, if it ever does."
         </p>
       </hgroup>
-      <Toolbar/>
     </header>
-    <tabs.Tabs
-      id="screens"
-      aria-label="Screens"
-      items={Screen.all}
-      selected={@screen}
-      on.select={@screen = value}
-    >
-      view label(item) { {item.title} }
-    </tabs.Tabs>
+    <div class="bar">
+      <tabs.Tabs
+        id="screens"
+        aria-label="Screens"
+        items={Screen.all}
+        selected={@screen}
+        on.select={@screen = value}
+      >
+        view label(item) { {item.title} }
+      </tabs.Tabs>
+      <Toolbar/>
+    </div>
     <tabs.Panel id="screens" class="screen">
       match @screen {
         :statement => <Statement/>

@@ -7,27 +7,24 @@ import extra/data_table { column }
 import ../rules/sites { Share, Site, Source, Supply }
 import ../store
 import ../views/mix { MixBar, MixLegend, SourceName }
+import ../views/tables { all_rows }
 import ./parts { FormButtons, FormDialog, RowButtons }
 
-// The table sorts by `now` and `later`, which are intensities.
-data Row { id: Text, site: Site, now: Int, later: Int }
+data Row { id: Text, site: Site }
 pub Row is fields.Fields
-
-fn row_of(id: Str, site: Site) -> Row {
-  Row { id, site, now: site.now.mix.intensity(), later: site.later.mix.intensity() }
-}
 
 pub view Sites() {
   var edited_id: Text? = none
-  live rows = store.current.sites.map((id, site) => row_of(id, site))
+  var query = all_rows
+  live rows = store.current.sites.map((id, site) => Row { id, site })
   live columns = [
     column("site.name", "Site", cell_class: "wrap"),
-    column("site.pue", "PUE", width: 90),
-    column("now", "Mix now"),
-    column("later", "Mix later"),
+    column("site.pue", "PUE"),
+    column("now", "Mix now", has_data: false),
+    column("later", "Mix later", has_data: false),
     data_table.actions_column("Actions", width: 96),
   ]
-  live table = data_table.table(@rows, row => row.id, @columns, is_paged: false)
+  live table = data_table.table(@rows, row => row.id, @columns, @query, on.query: @query = value)
 
   <section class="panel" tabindex="-1">
     <header>

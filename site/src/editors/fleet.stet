@@ -6,6 +6,7 @@ import page
 import extra/data_table { column }
 import ../rules/machines { Group }
 import ../store
+import ../views/tables { all_rows }
 import ./parts { Figure, FormButtons, FormDialog, MachineFields, RowButtons }
 
 data Row { id: Text, site: Text, group: Group }
@@ -13,6 +14,7 @@ pub Row is fields.Fields
 
 pub view Fleet() {
   var edited_id: Text? = none
+  var query = all_rows
   live has_no_sites = store.current.sites.is_empty()
   live rows = store.current.groups.map((id, group) => Row {
     id,
@@ -31,7 +33,7 @@ pub view Fleet() {
     column("group.average_work", "Average work"),
     data_table.actions_column("Actions", width: 96),
   ]
-  live table = data_table.table(@rows, row => row.id, @columns, is_paged: false)
+  live table = data_table.table(@rows, row => row.id, @columns, @query, on.query: @query = value)
 
   <section class="panel" tabindex="-1">
     <header>

@@ -6,6 +6,7 @@ import page
 import extra/data_table { column }
 import ../rules/machines { Model }
 import ../store
+import ../views/tables { all_rows }
 import ./parts { Figure, FormButtons, FormDialog, MachineFields, RowButtons }
 
 data Row { id: Text, model: Model }
@@ -13,6 +14,7 @@ pub Row is fields.Fields
 
 pub view Models() {
   var edited_id: Text? = none
+  var query = all_rows
   live rows = store.current.models.map((id, model) => Row { id, model })
   live columns = [
     column("model.name", "Model", cell_class: "wrap"),
@@ -23,7 +25,7 @@ pub view Models() {
     column("model.life_years", "Life (years)"),
     data_table.actions_column("Actions", width: 96),
   ]
-  live table = data_table.table(@rows, row => row.id, @columns, is_paged: false)
+  live table = data_table.table(@rows, row => row.id, @columns, @query, on.query: @query = value)
 
   <section class="panel" tabindex="-1">
     <header>

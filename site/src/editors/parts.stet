@@ -20,12 +20,14 @@ pub view FormButtons(on.cancel) {
 }
 
 pub view RowButtons(name: Str, on.edit, on.delete) {
-  <button class="ghost icon" aria-label="Edit {name}" data-tip="Edit" on.click={on.edit()}>
-    <Icon name={icons.pencil}/>
-  </button>
-  <button class="ghost icon" aria-label="Delete {name}" data-tip="Delete" on.click={on.delete()}>
-    <Icon name={icons.trash_2}/>
-  </button>
+  <div class="row-buttons">
+    <button class="ghost icon" aria-label="Edit {name}" data-tip="Edit" on.click={on.edit()}>
+      <Icon name={icons.pencil}/>
+    </button>
+    <button class="ghost icon" aria-label="Delete {name}" data-tip="Delete" on.click={on.delete()}>
+      <Icon name={icons.trash_2}/>
+    </button>
+  </div>
 }
 
 // A data table writes a number with no commas, which makes a long one hard to read.

@@ -10,4 +10,5 @@ li {
   border-radius: var(--radius);
 }
 
-p { flex: 1 1 9rem; font-size: 0.85rem; overflow-wrap: anywhere }
+h3 { margin: 0.5rem 0 0 }
+p { margin: 0; flex: 1 1 9rem; font-size: 0.85rem; overflow-wrap: anywhere }

@@ -9,6 +9,7 @@ import ../rules/wording { signed_tonnes }
 import ../store
 import ./kept { KeptGroups }
 import ./line_sheet { LineSheet }
+import ./tables { all_rows }
 import ./verdict { Balance, Verdict }
 
 var opened_id: Text? = none
@@ -52,17 +53,23 @@ fn row_of(entry: OrderLine) -> Row {
 }
 
 pub view Order() {
+  var query = all_rows
   live columns = [
     column("group", "Retire", cell_class: "wrap"),
-    column("model", "Buy", width: 260),
-    column("manufacturing", "Manufacturing", width: 140),
-    column("electricity", "Electricity", width: 125),
-    column("net", "Net", width: 125),
-    column("break_even", "Breaks even", width: 210),
+    column("model", "Buy"),
+    column("manufacturing", "Manufacturing"),
+    column("electricity", "Electricity"),
+    column("net", "Net"),
+    column("break_even", "Breaks even"),
     data_table.actions_column("Actions"),
   ]
-  live table =
-    data_table.table(store.order_lines.map(row_of), row => row.id, @columns, is_paged: false)
+  live table = data_table.table(
+    store.order_lines.map(row_of),
+    row => row.id,
+    @columns,
+    @query,
+    on.query: @query = value,
+  )
 
   <section class="panel" id="order" tabindex="-1">
     <header>

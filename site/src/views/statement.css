@@ -1,5 +1,5 @@
 .summary { display: grid; grid-template-columns: minmax(0, 1fr); gap: 1.25rem }
 
-@media (min-width: 52rem), print {
+@media (min-width: 46rem), print {
   .summary { grid-template-columns: 21rem minmax(0, 1fr) }
 }

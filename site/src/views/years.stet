@@ -4,6 +4,7 @@ import extra/data_table { column }
 import ../rules/line { Line }
 import ../rules/totals { YearTotal }
 import ../rules/wording { signed_tonnes, tonnes }
+import ./tables { all_rows }
 import ./verdict { Balance }
 
 data Row { year: Text, position: Int }
@@ -15,14 +16,14 @@ pub view YearTable(lines: [Line], label: Str) {
 
   // A running balance only reads in the order of the years, so no column sorts.
   live columns = [
-    column("year", "Year", sortable: false, width: 64),
+    column("year", "Year", sortable: false),
     figure("old", "Running the old"),
     figure("new", "Running the new"),
     figure("manufacturing", "Building the new"),
     figure("net", "Net"),
     figure("balance", "Balance"),
   ]
-  live table = data_table.table(@rows, row => row.year, @columns, is_paged: false)
+  live table = data_table.table(@rows, row => row.year, @columns, all_rows)
 
   <data_table.Table table={@table} label={label} class="years pin-first" cards={false}>
     view cell(row, field) {
