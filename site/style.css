@@ -72,3 +72,10 @@ legend { font-weight: 700 }
 .fields { display: grid; grid-template-columns: repeat(auto-fit, minmax(8.5rem, 1fr)); align-items: start; gap: 0.6rem 0.75rem }
 .fields input { width: 100%; min-width: 0 }
 .fields > small { grid-column: 1 / -1; order: 1 }
+
+@media print {
+  :root { --desk: white; --paper: white }
+  .page { padding: 0; zoom: 0.66 }
+  .panel { break-inside: avoid }
+  .bar, .page button:not(.link, th button), input[type=range] { display: none }
+}

@@ -41,6 +41,8 @@ fn change(make_change: pure fn(edit Plan) fails Refusal) -> ignorable Bool {
   true
 }
 
+pub fn load(next: Plan) { change(it => it = copy next) }
+
 pub fn replace(group_id: Str, purchase: Purchase) { change(it => it.replace(group_id, purchase)) }
 pub fn keep(group_id: Str) { change(it => it.keep(group_id)) }
 

@@ -1,0 +1,48 @@
+// The statement as CSV.
+import csv
+import time { Date }
+import ./line { Line }
+import ./meter { Milligrams }
+import ./payback { payback_of }
+import ./wording { tonnes }
+
+const headings: List<Text> = [
+  "Group", "Site", "Machines retired", "Model", "Machines bought", "Headroom (%)", "Switch date",
+  "End of life", "Manufacturing (t CO2e)", "Electricity (t CO2e)", "Net (t CO2e)", "Breaks even",
+]
+
+pub fn statement_csv(lines: [Line]) -> Text {
+  var writer = csv.Writer.for_people(',')
+  writer.write_row(headings)
+  for line in lines { writer.write_row(cells(line)) }
+
+  // Without this byte-order mark, Excel garbles any name that isn't ASCII.
+  "\u{feff}{writer.take_text()}"
+}
+
+fn cells(line: Line) -> List<Text> {
+  bill = line.final_bill()
+  [
+    line.group.name,
+    line.site.name,
+    "{line.group.count}",
+    line.model.name,
+    "{line.count}",
+    "{line.headroom}",
+    "{Date.from_day_number(line.first_day)}",
+    "{Date.from_day_number(line.last_day)}",
+    plain_number(bill.manufacturing),
+    plain_number(-bill.electricity_saved()),
+    plain_number(bill.balance()),
+    match payback_of(line) {
+      :on(day) => "{Date.from_day_number(day)}"
+      :too_slow => "Not within its life"
+      :no_saving => "Never"
+    },
+  ]
+}
+
+// This starts from the page's wording, so that the two always round alike.
+fn plain_number(carbon: Milligrams) -> Text {
+  tonnes(carbon).replace(",", "").replace("−", "-").replace(" t", "")
+}

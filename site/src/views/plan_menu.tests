@@ -1,0 +1,54 @@
+import csv
+import test_tabs { BrowserTab, css, open_tab, role }
+import ../opening { open_sample }
+
+with test_tabs
+
+fn pick(tab: BrowserTab, item: Str) {
+  tab.click("Save and more")
+  tab.click(item)
+}
+
+fn choose_file(tab: BrowserTab, contents: [u8]) {
+  tab.add_file("plan.json", "application/json", contents)
+  tab.type(css("input[type=file]"), "plan.json")
+}
+
+fn net(tab: BrowserTab) -> Text { tab.texts(css(".receipt .amount")).join("") }
+
+test "a saved plan opens in another browser" {
+  mine = open_sample()
+  pick(mine, "Save the plan to a file")
+  theirs = open_tab("/", browser: "colleague")
+  choose_file(theirs, mine.downloads()[0].body)
+  expect theirs.texts(role(:tabpanel)) == mine.texts(role(:tabpanel))
+}
+
+test "a file that isn't a plan changes nothing" {
+  tab = open_sample()
+  choose_file(tab, each(`{}`, "Dear diary").bytes)
+  expect tab.is_visible("That file isn't a valid plan, so nothing has changed.")
+  expect net(tab) == "−166.2 t"
+}
+
+test "the CSV has each line's figures as plain numbers" {
+  tab = open_sample()
+  pick(tab, "Download the order as CSV")
+  rows = csv.rows(tab.downloads()[0].text(), ',')
+  expect rows[1..].map(cells => cells.join(",")) == [
+    "Web,Valley,100,Swift,25,25,2027-07-01,2030-06-30,50.0,-258.6,-208.6,2027-12-17",
+    "Cache,Fjord,100,Swift,25,25,2027-07-01,2030-06-30,50.0,-7.6,42.4,Not within its life",
+  ]
+}
+
+test "starting over asks first, and can be undone" {
+  tab = open_sample()
+  pick(tab, "Start an empty plan")
+  tab.click("Cancel")
+  expect net(tab) == "−166.2 t"
+  pick(tab, "Start an empty plan")
+  tab.click("Replace my plan")
+  expect net(tab) == "0.0 t"
+  tab.click("Undo")
+  expect net(tab) == "−166.2 t"
+}
