@@ -5,18 +5,14 @@ import widgets/tooltips
 import ./editors/electricity { Sites }
 import ./editors/fleet { Fleet }
 import ./editors/models { Models }
+import ./screen { Screen }
+import ./store
+import ./views/guidance { NextStep }
 import ./views/statement { Statement }
 import ./views/toolbar { Toolbar }
 
-table Screen | title: Str {
-  statement  | "Statement"
-  fleet      | "Fleet"
-  models     | "Models"
-  sites      | "Sites"
-}
-
 view Page() {
-  var screen = Screen.statement
+  var shown = Screen.statement
 
   <main class="page">
     <header>
@@ -32,16 +28,24 @@ view Page() {
         id="screens"
         aria-label="Screens"
         items={Screen.all}
-        selected={@screen}
-        on.select={@screen = value}
+        selected={@shown}
+        on.select={@shown = value}
       >
         view label(item) { {item.title} }
       </tabs.Tabs>
       <Toolbar/>
     </div>
+    if store.is_unreadable {
+      <p class="alert warning" role="alert">
+        "Your saved plan couldn't be read, so this is the example."
+      </p>
+    }
     <tabs.Panel id="screens" class="screen">
-      match @screen {
-        :statement => <Statement/>
+      match @shown {
+        :statement => {
+          <NextStep on.go={@shown = value}/>
+          <Statement/>
+        }
         :fleet => <Fleet/>
         :models => <Models/>
         :sites => <Sites/>

@@ -19,6 +19,7 @@ pub var usual_start = advice.usual_start(locale.local_date(Clock.now()) else tim
 live saved = storage.slot("plan", example_plan(), on.outside_change: @history.clear())
 
 pub live current = @saved.value
+pub live is_unreadable = @saved.is_unreadable
 pub live order_lines = @current.order_lines()
 pub live lines = @order_lines.map(entry => entry.line)
 pub live can_undo = @history.can_undo()

@@ -79,7 +79,11 @@ pub view Order() {
       </hgroup>
       <div class="row controls">
         <HeadroomSlider/>
-        <button class="primary" on.click={store.order_the_best()}>
+        <button
+          class="primary"
+          disabled={store.current.groups.is_empty() or store.current.models.is_empty()}
+          on.click={store.order_the_best()}
+        >
           <Icon name={icons.leaf}/>"Pick the lowest-carbon order"
         </button>
       </div>

@@ -19,7 +19,8 @@ h2 {
 }
 
 .basis, .sunk { color: var(--muted-foreground); font-size: 0.72rem; text-wrap: balance }
-.basis { margin-top: -0.6rem }
+.basis { margin: -0.6rem 0 0 }
+.losing, .sunk { margin: 0 }
 
 dl { display: grid; gap: 0.35rem; margin: 0 }
 dl > div { display: flex; flex-wrap: wrap; align-items: baseline; column-gap: 1rem }

@@ -1,5 +1,6 @@
 // The bill for the whole order.
 import ../rules/line { Line }
+import ../rules/payback { payback_of }
 import ../rules/totals
 import ../rules/wording { signed_tonnes, tonnes }
 import ./verdict { Balance, date_text }
@@ -24,6 +25,11 @@ pub view Receipt(lines: [Line]) {
           "Doesn't break even"<small>" within the new machines' life"</small>
         </p>
       }
+    }
+    // A total that pays back can hide lines that don't.
+    losing = lines.count(it => payback_of(it) is not :on(_))
+    if 0 < losing < lines.size {
+      <p class="losing owed">"{losing.with_noun("line doesn't", "lines don't")} break even."</p>
     }
     sunk = lines.sum(it => it.sunk_carbon())
     if sunk > 0 {

@@ -10,6 +10,7 @@ test "the bill totals the ordered groups, and leaves out the old machines' manuf
   tab = open_sample()
   expect tab.texts(css(".receipt dd")) == ["200", "50", "+100.0 t", "−266.2 t", "−166.2 t"]
   expect tab.texts(css(".stamp")) == ["Breaks even Jun 18, 2028"]
+  expect tab.texts(css(".losing")) == ["1 line doesn't break even."]
   expect tab.has_text(css(".sunk"), "Not counted: the 140.0 t")
 }
 

@@ -2,6 +2,7 @@
 import ../store
 import ./by_site { BySite }
 import ./chart { Chart }
+import ./guidance { Method }
 import ./order { Order }
 import ./receipt { Receipt }
 import ./years { YearTable }
@@ -25,4 +26,5 @@ pub view Statement() {
       <YearTable lines={store.lines} label="The order's years"/>
     </section>
   }
+  <Method/>
 }

@@ -1,0 +1,62 @@
+// What someone needs to know before they rely on the statement.
+import ../rules/example { example_plan }
+import ../rules/sites { Source }
+import ../screen { Screen }
+import ../store
+
+// Says what the plan still lacks, or that its fleet is only the example.
+pub view NextStep(on.go: Screen) {
+  plan = store.current
+
+  if plan.sites.is_empty() {
+    <Hint button="Go to Sites" on.click={on.go(:sites)}>
+      "Step 1 of 3: say where your servers run."
+    </Hint>
+  } else if plan.groups.is_empty() {
+    <Hint button="Go to Fleet" on.click={on.go(:fleet)}>
+      "Step 2 of 3: list the servers you own."
+    </Hint>
+  } else if plan.models.is_empty() {
+    <Hint button="Go to Models" on.click={on.go(:models)}>
+      "Step 3 of 3: list what you could buy."
+    </Hint>
+  } else if plan.groups == example_plan().groups {
+    <Hint button="Enter your own" on.click={on.go(:fleet)}>
+      "This fleet is an example, with made-up figures."
+    </Hint>
+  }
+}
+
+view Hint(button: Str, children: view(), on.click) {
+  <p class="hint">children() " " <button class="link" on.click={on.click()}>{button}</button></p>
+}
+
+pub view Method() {
+  intensities = Source.all.map(source => "{source.name} {source.intensity}").join(", ")
+
+  <section class="method">
+    <h2>"How it's counted"</h2>
+    <dl>
+      <Rule title="The comparison">
+        "Each line is set against keeping the old machines on the same work, for as long as the "
+        "new ones last. Failures, growth, resale and disposal are left out."
+      </Rule>
+      <Rule title="Machines">
+        "Headroom goes on top of the peak, so 25% means capacity for 1.25 times the peak. "
+        "All of a purchase's manufacturing is charged on its switch date."
+      </Rule>
+      <Rule title="Power">
+        "A machine's draw rises in a straight line from idle to full load. Spare machines stay "
+        "on, and the site's cooling is added by its PUE."
+      </Rule>
+      <Rule title="Carbon">
+        "A mix is weighed by the IPCC's life-cycle medians, in g/kWh: {intensities}. "
+        "Rounding can make a total differ from its parts in the last digit."
+      </Rule>
+    </dl>
+  </section>
+}
+
+view Rule(title: Str, children: view()) {
+  <div><dt>{title}</dt><dd>children()</dd></div>
+}
