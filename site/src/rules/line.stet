@@ -90,6 +90,12 @@ pub fn Bill.percent_repaid(self) -> i128 { 100 * @electricity_saved() / @manufac
 
 // Returns the bill up to the end of `day`. Nothing is counted outside the new machines' life.
 pub fn Line.bill_by(self, day: Day) -> Bill {
+  claim if day >= @first_day {
+    result.balance()
+      == @count * @model.manufacturing_kg * 1_000_000
+        - (@old_watts - @new_watts) * @meter.reading(day)
+  }
+
   reading = @meter.reading(day)
   Bill {
     old_electricity: i128(@old_watts) * reading,

@@ -79,6 +79,8 @@ pub fn Plan.order_lines(self) -> List<OrderLine> {
       and entry.line.headroom == @headroom
   }
 
+  claim result.map(entry => entry.group_id) == @groups.keys().filter(id => @order.has(id))
+
   var entries = List<OrderLine>()
   for group_id, group in @groups {
     purchase = @order.get(group_id) else continue

@@ -1,0 +1,78 @@
+// The page under rough handling, and with plans at the limits of what it takes.
+import test_tabs { css }
+import ./opening { open_sample, open_with, rows }
+import ./rules/machines { Machine }
+import ./rules/samples { date, from_july, sample_plan, web }
+
+with test_tabs
+
+test "a double click doesn't also hit the row that moves into place" {
+  tab = open_sample()
+  tab.double_click("Keep Web")
+  expect tab.texts(css(".kept strong")) == ["Web", "Batch"]
+  tab.double_click("Replace Web")
+  expect tab.texts(css(".kept strong")) == ["Batch"]
+  tab.click("Fleet")
+  tab.double_click("Delete Web")
+  expect rows(tab).size == 2
+}
+
+test "every line of a long order is listed" {
+  var large = sample_plan()
+  for i in 0..118 {
+    large.put_group("rack {i}", Group { ..web, name: "Rack {i}" })
+    large.replace("rack {i}", from_july("swift"))
+  }
+
+  expect open_with(large).count(css("#order .verdict")) == 120
+}
+
+test "the largest figures, a century apart, don't overflow" {
+  most = 1_000_000_000_000
+  giant = Machine { capacity: most, idle_watts: 0, full_watts: 0 }
+  feeble = Machine { capacity: 1, idle_watts: 100_000, full_watts: 100_000 }
+  var extreme = sample_plan()
+  extreme.set_headroom(100)
+  extreme.put_model("feeble", Model {
+    name: "Feeble",
+    machine: feeble,
+    manufacturing_kg: 1_000_000,
+    life_years: 20,
+  })
+
+  extreme.put_group("web", Group {
+    ..web,
+    count: 1_000_000,
+    machine: giant,
+    peak_work: most,
+    average_work: most,
+  })
+
+  extreme.replace("web", Purchase { model_id: "feeble", start: date("2100-12-31") })
+  extreme.replace("cache", Purchase { model_id: "swift", start: date("2000-01-01") })
+
+  tab = open_with(extreme)
+  expect tab.texts(css(".receipt dd"))[1..3] == ["2,000,000,000,040", "+2,000,000,000,000,080.0 t"]
+  expect tab.count(css(".years .amount")) == 121
+  tab.click("Web")
+  expect tab.is_visible("Never breaks even.")
+}
+
+test "any figures that the forms accept can be drawn" (
+  site: Site,
+  model: Model,
+  headroom: Headroom,
+) {
+  var generated = sample_plan()
+  generated.put_site("valley", site)
+  generated.put_model("swift", model)
+  generated.set_headroom(headroom)
+  tab = open_with(generated)
+  tab.click(css("#order tbody tr:first-child .link"))
+  expect tab.count(css("dialog .verdict")) == 4 and tab.count(css("dialog polyline")) == 1
+}
+
+test "random use never breaks the page" {
+  set_time_limit(3m)
+  open_sample().run_random_steps(150)
+}
