@@ -1,6 +1,8 @@
 // The screen of sites, and the electricity that each one gets.
+import calls
 import editing { Draft }
 import fields
+import form_state
 import icons { Icon }
 import page
 import extra/data_table { column }
@@ -79,11 +81,18 @@ view SiteForm(id: Str, on.close) {
     if store.put_site(id, site) { on.close() }
   }
 
+  // Taking an Edit makes the form stop and show any change that another tab has made meanwhile.
+  fn save_edit(entered: calls.Edit<Site>) { save(form_state.typed(entered)) }
+
   <FormDialog
     title={if @existing is none { "New site" } else { "Edit site" }}
     on.close={on.close()}
   >
-    <form edits={edit @draft} key={id} on.submit={save(form)}>
+    <form
+      edits={edit @draft}
+      key={id}
+      on.submit={if @existing is none { save(form) } else { save_edit(form) }}
+    >
       <div class="fields">
         <label>"Name" <input value={edit @draft.name}/></label>
         <label>"Overhead (PUE)" <input inputmode="decimal" value={edit @draft.pue}/></label>

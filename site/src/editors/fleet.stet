@@ -1,6 +1,8 @@
 // The screen of servers that are already owned.
+import calls
 import editing { Draft }
 import fields
+import form_state
 import icons { Icon }
 import page
 import extra/data_table { column }
@@ -83,11 +85,18 @@ view GroupForm(id: Str, on.close) {
     if store.put_group(id, group) { on.close() }
   }
 
+  // Taking an Edit makes the form stop and show any change that another tab has made meanwhile.
+  fn save_edit(entered: calls.Edit<Group>) { save(form_state.typed(entered)) }
+
   <FormDialog
     title={if @existing is none { "New group" } else { "Edit group" }}
     on.close={on.close()}
   >
-    <form edits={edit @draft} key={id} on.submit={save(form)}>
+    <form
+      edits={edit @draft}
+      key={id}
+      on.submit={if @existing is none { save(form) } else { save_edit(form) }}
+    >
       <div class="fields">
         <label>"Name" <input value={edit @draft.name}/></label>
         <label>

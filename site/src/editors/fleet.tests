@@ -56,6 +56,10 @@ test "two tabs that edit one group at once both keep their changes" {
   first.type("Located at", "Fjord")
   second.type("Number of machines", "120")
   second.click("Save")
+
+  // The first press stops to point out the other tab's change.
+  first.click("Save")
+  expect first.value("Number of machines") == "120"
   first.click("Save")
   expect rows(second)[0] == "Web Fjord 120 100 100 300 8,000 5,000"
 }

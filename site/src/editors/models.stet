@@ -1,6 +1,8 @@
 // The screen of models that could be bought.
+import calls
 import editing { Draft }
 import fields
+import form_state
 import icons { Icon }
 import page
 import extra/data_table { column }
@@ -66,11 +68,18 @@ view ModelForm(id: Str, on.close) {
     if store.put_model(id, model) { on.close() }
   }
 
+  // Taking an Edit makes the form stop and show any change that another tab has made meanwhile.
+  fn save_edit(entered: calls.Edit<Model>) { save(form_state.typed(entered)) }
+
   <FormDialog
     title={if @existing is none { "New model" } else { "Edit model" }}
     on.close={on.close()}
   >
-    <form edits={edit @draft} key={id} on.submit={save(form)}>
+    <form
+      edits={edit @draft}
+      key={id}
+      on.submit={if @existing is none { save(form) } else { save_edit(form) }}
+    >
       <label>"Name" <input value={edit @draft.name}/></label>
       <MachineFields machine={edit @draft.machine}/>
       <div class="fields">

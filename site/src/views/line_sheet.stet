@@ -14,6 +14,8 @@ import ./workings { Workings }
 import ./years { YearTable }
 
 pub view LineSheet(entry: OrderLine, on.close) {
+  live alone: List<Line> = [copy entry.line]
+
   line = entry.line
 
   <dialog.Sheet side={:right} class="line-sheet" aria-label={line.group.name} on.close={on.close()}>
@@ -31,12 +33,12 @@ pub view LineSheet(entry: OrderLine, on.close) {
         <Conclusion line={line}/>
         <SwitchDateForm entry={entry}/>
       </div>
-      <Chart lines={[line]}/>
+      <Chart lines={@alone}/>
       <Comparisons entry={entry}/>
       <Workings line={line}/>
       <section>
         <h3>"Year by year"</h3>
-        <YearTable lines={[line]} label="This line's years"/>
+        <YearTable lines={@alone} label="This line's years"/>
       </section>
     </div>
   </dialog.Sheet>
