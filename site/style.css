@@ -42,6 +42,11 @@ h1 { font-size: clamp(1.5rem, 4vw, 2.2rem) }
 
 .toolbar { --gap: 0 }
 
+@media (max-width: 28rem) {
+  .bar [role=tablist] { gap: 0.75rem }
+  .toolbar > button { width: 1.95rem; min-width: 0; padding-inline: 0 }
+}
+
 .owed { color: var(--owed) }
 .saved { color: var(--saved) }
 .amount { font-weight: 600; font-variant-numeric: tabular-nums }
@@ -74,7 +79,7 @@ legend { font-weight: 700 }
 .fields > small { grid-column: 1 / -1; order: 1 }
 
 @media print {
-  :root { --desk: white; --paper: white }
+  :root { --desk: white; --background: white }
   .page { padding: 0; zoom: 0.66 }
   .panel { break-inside: avoid }
   .bar, .page button:not(.link, th button), input[type=range] { display: none }

@@ -14,11 +14,11 @@
   .panel :global(tr > :is(:nth-child(3), :nth-child(4))) { display: none }
 }
 
-@media (max-width: 54rem) {
+@media screen and (max-width: 54rem) {
   .purchase select { width: 8rem }
 }
 
-@media (width > 40rem) {
+@media screen and (width > 40rem) {
   .panel :global(tr > :nth-child(6)) { padding-inline-start: clamp(0.25rem, 8vw - 3.6rem, 3rem) }
 }
 

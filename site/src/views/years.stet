@@ -25,7 +25,7 @@ pub view YearTable(lines: [Line], label: Str) {
   ]
   live table = data_table.table(@rows, row => row.year, @columns, all_rows)
 
-  <data_table.Table table={@table} label={label} class="years pin-first" cards={false}>
+  <data_table.Table table={@table} label={label} class="years">
     view cell(row, field) {
       if @years.get(row.position) is some(total) { <Cell total={total} field={field}/> }
     }
