@@ -27,9 +27,12 @@ test "the chart draws the balance at the switch, each year's end and the end of 
 
 test "pointing at the chart reads off a day, and leaving it goes back to the break-even date" {
   tab = open_web_alone()
-  width = tab.bounding_box(css(".drawing")).width
-  tab.point_at(css(".drawing"), width * 731.0 / 1461.0, 20.0)
+  drawing = tab.bounding_box(css(".drawing"))
+  tab.point_at(css(".drawing"), drawing.width * 731.0 / 1461.0, 20.0)
   expect tab.texts(css(".flag")) == ["Dec 31, 2028: −97.9 t"]
+  dot = tab.bounding_box(css(".dot"))
+  expect (100.0 * (dot.x + dot.width / 2.0 - drawing.x) / drawing.width).round() == 50.0
+  expect (100.0 * (dot.y + dot.height / 2.0 - drawing.y) / drawing.height).round() == 49.0
   tab.hover(css("h1"))
   expect tab.texts(css(".flag")) == ["Even on Dec 17, 2027"]
 }

@@ -64,3 +64,29 @@ test "Undo can't erase what another tab has done" {
   second.type("Model for Web", "Furnace")
   expect counts(first) == ["10 ×"] and first.is_disabled("Undo")
 }
+
+test "each figure's column sorts by its own figure" {
+  // With Furnace, Web takes the least to build, but does worst on electricity and overall.
+  (heading, expected) = each(
+    ("Manufacturing", "Web Cache Batch"),
+    ("Electricity", "Batch Cache Web"),
+    ("Net", "Batch Cache Web"),
+    ("Breaks even", "Batch Web Cache"),
+  )
+  tab = open_sample()
+  tab.type("Model for Web", "Furnace")
+  tab.click("Replace Batch")
+  tab.click(heading)
+  expect tab.texts(css("#order td .link")).join(" ") == expected
+}
+
+test "two drags of the headroom are two steps" {
+  tab = open_sample()
+  for headroom in ["40", "60"] {
+    tab.type("Headroom", headroom)
+    tab.press("tab")
+  }
+
+  tab.click("Undo")
+  expect tab.value("Headroom") == "40"
+}

@@ -1,4 +1,4 @@
-import test_tabs { css }
+import test_tabs { css, open_tab }
 import ../opening { open_sample }
 
 with test_tabs
@@ -26,4 +26,9 @@ test "each year uses its own days and each site's intensity in it" {
     "2029 135.6 t 54.2 t – −81.4 t −133.0 t",
     "2030 55.3 t 22.1 t – −33.2 t −166.2 t",
   ]
+}
+
+test "a mix's bar is split by its shares" {
+  widths = open_tab("/").bounding_boxes(css(".site:first-child .mix span")).map(box => box.width)
+  expect widths.map(width => (100.0 * width / widths.sum()).round()) == [44.0, 5.0, 3.0, 17.0, 31.0]
 }
