@@ -58,6 +58,8 @@ pub fn payback_of(line: Line) -> Payback {
   var low = line.first_day, high = line.last_day
   while low < high {
     invariant line.first_day <= low <= high <= line.last_day and is_paid_by(line, high)
+
+    // It's still owing on the eve of `low`, so the day that's found is the first.
     invariant low == line.first_day or not is_paid_by(line, low - 1)
 
     middle: Day = low + (high - low) / 2
