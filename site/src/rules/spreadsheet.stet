@@ -21,6 +21,13 @@ pub fn statement_csv(lines: [Line]) -> Text {
 }
 
 fn cells(line: Line) -> List<Text> {
+  claim result.size == headings.size
+
+  // The last cell reads back as the line's break-even date, and as no date if it ends up in debt.
+  spec stated = Date.parse(result[headings.size - 1])
+  claim if payback_of(line) is :on(day) { stated == Date.from_day_number(day) }
+  claim if line.final_bill().balance() > 0 { stated is none }
+
   bill = line.final_bill()
   [
     line.group.name,

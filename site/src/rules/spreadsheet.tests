@@ -1,0 +1,42 @@
+import ./machines { Group, Model }
+import ./samples { date, fjord, furnace, swift, valley, web }
+import ./sites { Site }
+
+fn from_july(group: Group, site: Site, model: Model) -> Line {
+  Line(group, site, model, date("2027-07-01"), 20)
+}
+
+fn rows(lines: [Line]) -> List<Text> {
+  csv.rows(statement_csv(lines), ',')[1..].map(row => row.join("|"))
+}
+
+test "an empty order has just the byte-order mark and the headings" {
+  expect statement_csv([])
+    == "\u{feff}Group,Site,Machines retired,Model,Machines bought,Headroom (%),Switch date,"
+      + "End of life,Manufacturing (t CO2e),Electricity (t CO2e),Net (t CO2e),Breaks even\r\n"
+}
+
+test "only a line that pays back has a date" {
+  // With 20% headroom, 24 Swifts draw 7.88 kW in place of 20, before the building's overhead. Over
+  // their life, a watt emits 17.24232 kg at Valley and 0.631296 kg at Fjord.
+  lines = [
+    from_july(web, valley, swift),
+    from_july(web, fjord, swift),
+    from_july(web, valley, furnace),
+  ]
+  expect rows(lines) == [
+    "Web|Valley|100|Swift|24|20|2027-07-01|2030-06-30|48.0|-261.2|-213.2|2027-12-08",
+    "Web|Fjord|100|Swift|24|20|2027-07-01|2030-06-30|48.0|-7.7|40.3|Not within its life",
+    "Web|Valley|100|Furnace|10|20|2027-07-01|2029-06-30|30.0|31.2|61.2|Never",
+  ]
+}
+
+test "a thousand tonnes or more is still a plain number" {
+  expect plain_number(-1_234_567_800_000_000) == "-1234567.8"
+}
+
+test "a name can't spill into the next column, or run as a formula" {
+  (name, expected) = each((`Web, "old"`, `Web, "old"`), ("Luleå", "Luleå"), ("=1+1", "'=1+1"))
+  row = rows([from_july(Group { ..web, name }, valley, swift)])[0]
+  expect row.starts_with("{expected}|Valley|100|")
+}
