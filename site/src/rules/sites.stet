@@ -1,5 +1,6 @@
 // A site's electricity, and how much carbon comes with it in each year.
 import ./machines { Name }
+import ./rounding { is_nearest }
 
 pub type Year = Int where 2000 <= it <= 2100, "Give a year from 2000 to 2100."
 pub type Share = Int where 0 <= it <= 100, "Give from 0 to 100."
@@ -48,7 +49,19 @@ pub fn Mix.share(self, source: Source) -> Share {
   }
 }
 
+// The average of the sources by their shares, to the nearest gram.
 pub fn Mix.intensity(self) -> Intensity {
+  // The medians are written out again, so that a slip in the table can't pass.
+  spec hundredths = 820 * @coal
+    + 490 * @gas
+    + 230 * @biomass
+    + 48 * @solar
+    + 38 * @geothermal
+    + 24 * @hydro
+    + 12 * @nuclear
+    + 11 * @wind
+  claim is_nearest(result, hundredths, 100)
+
   (Source.all.sum(source => @share(source) * source.intensity) + 50) / 100
 }
 
@@ -64,6 +77,9 @@ pub fn Site.intensity_in(self, year: Int) -> Intensity {
   claim if year <= @now.year { result == first }
   claim if year >= @later.year { result == last }
   claim min(first, last) <= result <= max(first, last)
+  claim if @now.year <= year <= @later.year {
+    is_nearest(result - first, (last - first) * (year - @now.year), @later.year - @now.year)
+  }
 
   span = @later.year - @now.year
   passed = year.clamp(@now.year, @later.year) - @now.year
