@@ -30,6 +30,8 @@ The brief leaves these open, and the page decides them as follows.
   They have to carry its peak, but needn't have the headroom.
 - **How do models with different lives compare?** By what each saves over its own life, which favors
   the longer one. No second replacement is modeled.
+- **When does a life that starts on February 29 end?** On February 27, or February 28 in a leap year.
+  Of the two readings that's the shorter, so no line pays back on a day that it might not have.
 - **When does a site, or the whole order, break even?** On the day that it gets out of debt for good,
   since a later purchase can put it back in.
 
