@@ -9,11 +9,10 @@ pub fn year_of(day: Day) -> time.Year { Date.from_day_number(day).year }
 
 pub fn first_day_of(year: time.Year) -> Day { Date { year, month: 1, day: 1 }.day_number() }
 
-pub fn last_day_of(year: time.Year) -> Day { first_day_of(year + 1) - 1 }
+pub fn last_day_of(year: time.Year) -> Day { Date { year, month: 12, day: 31 }.day_number() }
 
 // A year has just the days from its first to its last.
 pub proof fn days_of_year(year: time.Year, day: Day) {
-  require year < 9999
   claim (day >= first_day_of(year)) == (year_of(day) >= year)
   claim (day <= last_day_of(year)) == (year_of(day) <= year)
 }
