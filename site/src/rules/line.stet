@@ -1,8 +1,8 @@
 // One line of the order: a group to retire, and the machines that take over its work.
 import ./days { Day, SwitchDate, last_day_of_life }
 import ./machines { Group, Model }
-import ./meter { Meter, Milligrams }
-import ./power { watts_drawn }
+import ./meter { Meter, Milligrams, emitted }
+import ./power { draws, watts_drawn }
 import ./sites { Site }
 import ./sizing { Headroom, Needed, covers, machines_needed }
 
@@ -24,7 +24,11 @@ pub type Line {
   // A line buys the fewest whole machines that cover its group's peak work and the headroom.
   claim covers(@count, @model.machine.capacity, @group.peak_work, @headroom)
   claim not covers(@count - 1, @model.machine.capacity, @group.peak_work, @headroom)
+  // Each side draws for its own machines and count, on the same average work at the same site.
+  claim draws(@old_watts, @group.machine, @group.count, @group.average_work, @site.pue)
+  claim draws(@new_watts, @model.machine, @count, @group.average_work, @site.pue)
   claim @first_day <= @last_day
+  claim @meter.measures(@site, @first_day, @last_day)
 
 pub fn Line.new(
   group: Group,
@@ -34,6 +38,8 @@ pub fn Line.new(
   headroom: Headroom,
 ) -> Line {
   claim result.group == group and result.model == model and result.headroom == headroom
+  claim result.site == site and result.first_day == start.day_number()
+  claim result.last_day == last_day_of_life(start, model.life_years)
 
   count = machines_needed(group.peak_work, headroom, model.machine.capacity)
   first_day = start.day_number()
@@ -53,6 +59,8 @@ pub fn Line.new(
 }
 
 pub fn Line.capacity_needed(self) -> Int {
+  claim covers(result, 1, @group.peak_work, @headroom)
+  claim not covers(result - 1, 1, @group.peak_work, @headroom)
   claim result <= @count * @model.machine.capacity
 
   (@group.peak_work * (100 + @headroom)).ceil_div(100)
@@ -86,10 +94,23 @@ pub fn Bill.electricity_saved(self) -> Milligrams { @old_electricity - @new_elec
 pub fn Bill.balance(self) -> Milligrams { @manufacturing - @electricity_saved() }
 
 // This rounds down, so that 100% is never said of a bill that's still owing.
-pub fn Bill.percent_repaid(self) -> i128 { 100 * @electricity_saved() / @manufacturing }
+pub fn Bill.percent_repaid(self) -> i128 {
+  claim if @manufacturing > 0 { (result >= 100) == (@balance() <= 0) }
+
+  100 * @electricity_saved() / @manufacturing
+}
 
 // Returns the bill up to the end of `day`. Nothing is counted outside the new machines' life.
 pub fn Line.bill_by(self, day: Day) -> Bill {
+  spec per_watt = emitted(@site, @first_day, min(day, @last_day))
+  claim result.old_electricity == @old_watts * per_watt
+  claim result.new_electricity == @new_watts * per_watt
+  claim if day < @first_day {
+    result == Bill {}
+  } else {
+    result.manufacturing == @count * @model.manufacturing_kg * 1_000_000
+  }
+
   claim if day >= @first_day {
     result.balance()
       == @count * @model.manufacturing_kg * 1_000_000
@@ -104,7 +125,13 @@ pub fn Line.bill_by(self, day: Day) -> Bill {
   }
 }
 
-pub fn Line.final_bill(self) -> Bill { @bill_by(@last_day) }
+pub fn Line.final_bill(self) -> Bill {
+  claim every day: Day {
+    if day >= @last_day { result == @bill_by(day) }
+  }
+
+  @bill_by(@last_day)
+}
 
 // Whatever it took to build the old machines, the bill is the same on every day.
 pub proof fn sunk_carbon_never_counts(

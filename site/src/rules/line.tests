@@ -37,3 +37,10 @@ test "a bill matches one that's added up a day at a time" (site: Site, model: Mo
 
   expect line.final_bill().electricity_saved() == saved
 }
+
+test "a line that switches on February 29 is billed for that day, and for a whole life" {
+  line = Line(web, valley, swift, date("2028-02-29"), 25)
+  per_watt: i128 = 24 * (307 * 710 + 365 * 600 + 365 * 490 + 58 * 490)
+  expect line.last_day == day("2031-02-27")
+  expect line.final_bill().electricity_saved() == 15_000 * per_watt
+}

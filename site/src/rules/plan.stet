@@ -1,6 +1,6 @@
 // All that the planner has entered. This is what's saved.
 import json { Json }
-import ./days { SwitchDate }
+import ./days { SwitchDate, last_day_of_life }
 import ./line { Line }
 import ./machines { Group, Model }
 import ./sites { Site }
@@ -63,8 +63,21 @@ pub fn Plan.delete_model(edit self, model_id: Str) {
   @models.retain((id, _) => id != model_id)
 }
 
+// Whether `line` has this purchase's model and dates, the group's own site, and the plan's
+// headroom.
+pub spec fn Plan.gives(self, group: Group, purchase: Purchase, line: Line) -> Bool {
+  line.group == group
+    and @sites.get(group.site_id) == line.site
+    and @models.get(purchase.model_id) == line.model
+    and line.headroom == @headroom
+    and line.first_day == purchase.start.day_number()
+    and line.last_day == last_day_of_life(purchase.start, line.model.life_years)
+}
+
 // The line that this purchase would make, whether or not it's on the order.
 pub fn Plan.quote(self, group: Group, purchase: Purchase) -> Line {
+  claim @gives(group, purchase, result)
+
   Line(group, @sites[group.site_id], @models[purchase.model_id], purchase.start, @headroom)
 }
 
@@ -75,8 +88,7 @@ pub fn Plan.order_lines(self) -> List<OrderLine> {
   claim every entry in result {
     @groups.get(entry.group_id) == entry.line.group
       and @order.get(entry.group_id) == entry.purchase
-      and @models.get(entry.purchase.model_id) == entry.line.model
-      and entry.line.headroom == @headroom
+      and @gives(entry.line.group, entry.purchase, entry.line)
   }
 
   claim result.map(entry => entry.group_id) == @groups.keys().filter(id => @order.has(id))
