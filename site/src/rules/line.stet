@@ -100,17 +100,26 @@ pub fn Bill.percent_repaid(self) -> i128 {
   100 * @electricity_saved() / @manufacturing
 }
 
+// What each watt of a line's machines has emitted by the end of `day`.
+pub spec fn Line.per_watt_by(self, day: Int) -> Int {
+  emitted(@site, @first_day, min(day, @last_day))
+}
+
+// All of the manufacturing is charged on the switch date.
+pub spec fn Line.charged_by(self, day: Int) -> Int {
+  if day < @first_day { 0 } else { @count * @model.manufacturing_kg * 1_000_000 }
+}
+
+pub spec fn Line.owed_by(self, day: Int) -> Int {
+  @charged_by(day) - (@old_watts - @new_watts) * @per_watt_by(day)
+}
+
 // Returns the bill up to the end of `day`. Nothing is counted outside the new machines' life.
 pub fn Line.bill_by(self, day: Day) -> Bill {
-  spec per_watt = emitted(@site, @first_day, min(day, @last_day))
-  claim result.old_electricity == @old_watts * per_watt
-  claim result.new_electricity == @new_watts * per_watt
-  claim if day < @first_day {
-    result == Bill {}
-  } else {
-    result.manufacturing == @count * @model.manufacturing_kg * 1_000_000
-  }
-
+  claim result.old_electricity == @old_watts * @per_watt_by(day)
+  claim result.new_electricity == @new_watts * @per_watt_by(day)
+  claim result.manufacturing == @charged_by(day)
+  claim if day < @first_day { result == Bill {} }
   claim if day >= @first_day {
     result.balance()
       == @count * @model.manufacturing_kg * 1_000_000

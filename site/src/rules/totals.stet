@@ -1,10 +1,34 @@
 // Several lines taken together, such as the whole order, or the part of it at one site.
-import ./days { Day, last_day_of, year_of }
+import time
+import ./days { Day, first_day_of, last_day_of, year_of }
 import ./line { Bill, Line }
 import ./meter { Milligrams }
 import ./payback { Payback }
 
+// How much more the lines have emitted by the end of `day` than keeping the old machines would
+// have.
+pub spec fn owed_by(lines: [Line], day: Int) -> Int { lines.sum(line => line.owed_by(day)) }
+
+spec fn old_by(lines: [Line], day: Int) -> Int {
+  lines.sum(line => line.old_watts * line.per_watt_by(day))
+}
+
+spec fn new_by(lines: [Line], day: Int) -> Int {
+  lines.sum(line => line.new_watts * line.per_watt_by(day))
+}
+
+spec fn charged_by(lines: [Line], day: Int) -> Int { lines.sum(line => line.charged_by(day)) }
+
+spec fn is_bill_by(bill: Bill, lines: [Line], day: Int) -> Bool {
+  bill.old_electricity == old_by(lines, day)
+    and bill.new_electricity == new_by(lines, day)
+    and bill.manufacturing == charged_by(lines, day)
+}
+
 pub fn bill_by(lines: [Line], day: Day) -> Bill {
+  claim is_bill_by(result, lines, day)
+  claim result.balance() == owed_by(lines, day)
+
   bills = lines.map(line => line.bill_by(day))
   Bill {
     old_electricity: bills.sum(bill => bill.old_electricity),
@@ -15,21 +39,59 @@ pub fn bill_by(lines: [Line], day: Day) -> Bill {
 
 // From the first switch to the end of the last new machine's life. It's none if there are no lines.
 pub fn period(lines: [Line]) -> (Day, Day)? {
+  claim (result is none) == lines.is_empty()
+  claim if result is some((first, last)) {
+    every line in lines { first <= line.first_day and line.last_day <= last }
+  }
+
+  claim if result is some((first, last)) {
+    lines.any(line => line.first_day == first) and lines.any(line => line.last_day == last)
+  }
+
   (try lines.map(line => line.first_day).min(), try lines.map(line => line.last_day).max())
 }
 
 pub fn final_bill(lines: [Line]) -> Bill {
+  // Each line is counted for the whole of its own life.
+  claim result.manufacturing == lines.sum(line => line.charged_by(line.last_day))
+  claim result.balance() == lines.sum(line => line.owed_by(line.last_day))
+
   (_, last_day) = period(lines) else return Bill {}
+  proof sum_same(lines, line => line.charged_by(last_day), line => line.charged_by(line.last_day))
   bill_by(lines, last_day)
 }
 
 // `bill` is for that year alone, and `balance` is the running total at its end.
-pub data YearTotal { year: Int, bill: Bill, balance: Milligrams }
+pub data YearTotal { year: time.Year, bill: Bill, balance: Milligrams }
+
+spec fn is_year_total(total: YearTotal, lines: [Line]) -> Bool {
+  (eve, end) = (first_day_of(total.year) - 1, last_day_of(total.year))
+  total.balance == owed_by(lines, end)
+    and total.bill.old_electricity == old_by(lines, end) - old_by(lines, eve)
+    and total.bill.new_electricity == new_by(lines, end) - new_by(lines, eve)
+    and total.bill.manufacturing == charged_by(lines, end) - charged_by(lines, eve)
+}
 
 pub fn by_year(lines: [Line]) -> List<YearTotal> {
+  claim every total in result { is_year_total(total, lines) }
+
+  // Each year of the period comes once, in order.
+  claim if period(lines) is some((first, last)) {
+    result.size == year_of(last) + 1 - year_of(first)
+      and every i, total in result { total.year == year_of(first) + i }
+  } else {
+    result.is_empty()
+  }
+
   (first_day, last_day) = period(lines) else return []
   var years = List<YearTotal>(), before = Bill {}
   for year in year_of(first_day)..=year_of(last_day) {
+    invariant is_bill_by(before, lines, first_day_of(year) - 1)
+    invariant years.size == year - year_of(first_day)
+    invariant every i, total in years {
+      total.year == year_of(first_day) + i and is_year_total(total, lines)
+    }
+
     after = bill_by(lines, last_day_of(year))
     bill = Bill {
       old_electricity: after.old_electricity - before.old_electricity,
