@@ -27,7 +27,7 @@ pub type Line {
   // Each side draws for its own machines and count, on the same average work at the same site.
   claim draws(@old_watts, @group.machine, @group.count, @group.average_work, @site.pue)
   claim draws(@new_watts, @model.machine, @count, @group.average_work, @site.pue)
-  claim @first_day <= @last_day
+  claim 0 < @first_day <= @last_day
   claim @meter.measures(@site, @first_day, @last_day)
 
 pub fn Line.new(

@@ -5,6 +5,8 @@ import ./line { Bill, Line }
 import ./meter { Milligrams }
 import ./payback { Payback }
 
+part proofs/totals
+
 // How much more the lines have emitted by the end of `day` than keeping the old machines would
 // have.
 pub spec fn owed_by(lines: [Line], day: Int) -> Int { lines.sum(line => line.owed_by(day)) }
@@ -108,17 +110,84 @@ pub fn by_year(lines: [Line]) -> List<YearTotal> {
 
 pub data Corner { day: Day, balance: Milligrams }
 
-// Returns, in order, the days on which the balance can bend or jump. It's straight between them.
-pub fn corners(lines: [Line]) -> List<Corner> {
+spec fn is_corner(line: Line, day: Day) -> Bool {
+  day == line.first_day - 1
+    or day == line.first_day
+    or day == line.last_day
+    or (year_of(line.first_day) <= year_of(day) < year_of(line.last_day)
+      and day == last_day_of(year_of(day)))
+}
+
+// Returns, in order, the days on which the balance can bend or jump.
+fn corner_days(lines: [Line]) -> List<Day> {
+  claim every i in 1..result.size { result[i - 1] < result[i] }
+  claim every day: Day {
+    result.has(day) == any line in lines { is_corner(line, day) }
+  }
+
   var found = Set<Day>()
-  for line in lines {
+  for at, line in lines {
+    invariant every day: Day {
+      found.has(day) == any done in lines[..at] { is_corner(done, day) }
+    }
+
     found.add(line.first_day - 1)
     found.add(line.first_day)
     found.add(line.last_day)
-    for year in year_of(line.first_day)..year_of(line.last_day) { found.add(last_day_of(year)) }
+    spec before = found
+    for year in year_of(line.first_day)..year_of(line.last_day) {
+      invariant every day: Day {
+        found.has(day)
+          == (before.has(day)
+            or (year_of(line.first_day) <= year_of(day) < year
+              and day == last_day_of(year_of(day))))
+      }
+
+      found.add(last_day_of(year))
+      proof days.days_of_year(year, last_day_of(year))
+    }
   }
 
-  found.keys().sorted().map(day => Corner { day, balance: bill_by(lines, day).balance() })
+  found.keys().sorted()
+}
+
+// Whether the balance changes by the same amount on each day after `from`, through `to`.
+spec fn is_straight(lines: [Line], from: Int, to: Int) -> Bool {
+  daily = owed_by(lines, from + 1) - owed_by(lines, from)
+  every day in from..=to {
+    owed_by(lines, day) == owed_by(lines, from) + (day - from) * daily
+  }
+}
+
+// Whether joining the corners with straight lines gives the true balance on each day between them.
+spec fn traces(path: [Corner], lines: [Line]) -> Bool {
+  (every corner in path { corner.balance == owed_by(lines, corner.day) })
+    and every i in 1..path.size {
+      path[i - 1].day < path[i].day and is_straight(lines, path[i - 1].day, path[i].day)
+    }
+}
+
+// The path of the running balance, from the eve of the first switch to the end of the last life.
+pub fn corners(lines: [Line]) -> List<Corner> {
+  claim traces(result, lines)
+  claim if period(lines) is some((first, last)) {
+    result.size >= 2
+      and result[0].day == first - 1
+      and result[1].day == first
+      and result[result.size - 1].day == last
+  }
+
+  found = corner_days(lines)
+  prove every i in 1..found.size { is_straight(lines, found[i - 1], found[i]) } by {
+    prove every day: Day {
+      if found[i - 1] < day < found[i] { not found.has(day) }
+    }
+
+    straight_between(lines, found[i - 1], found[i])
+  }
+
+  proof corners_span_the_period(lines, found)
+  found.map(day => Corner { day, balance: bill_by(lines, day).balance() })
 }
 
 // A later purchase can put the lines back in debt, so this is when they get out of it for good.
