@@ -194,13 +194,46 @@ pub fn corners(lines: [Line]) -> List<Corner> {
 pub fn payback_of_all(lines: [Line]) -> Payback {
   require not lines.is_empty()
 
+  // Nothing is owed at the end of that date, or of any day after it.
+  claim if result is :on(date) {
+    every day: Day {
+      if day >= date { owed_by(lines, day) <= 0 }
+    }
+  }
+
+  // No earlier date would do, and it's within the new machines' lives.
+  claim if result is :on(date) {
+    period(lines) is some((first, last))
+      and first <= date <= last
+      and (date == first or owed_by(lines, date - 1) > 0)
+  }
+
+  // Lines that end up adding carbon never get a date, and all others do.
+  spec net = lines.sum(line => line.owed_by(line.last_day))
+  claim (result is :on(_)) == (net <= 0)
+  claim (result is :no_saving) == (net >= lines.sum(line => line.charged_by(line.last_day)))
+
+  // Lines that each add carbon can't be made to break even by putting them together.
+  claim if result is :on(_) {
+    any line in lines { line.owed_by(line.last_day) <= 0 }
+  }
+
   bill = final_bill(lines)
+  proof something_is_built(lines)
   if bill.electricity_saved() <= 0 { return :no_saving }
   if bill.balance() > 0 { return :too_slow }
 
   path = corners(lines)
-  last_in_debt = path.find_last_where(corner => corner.balance > 0) else return :on(path[1].day)
+  proof level_after_the_end(lines, path[path.size - 1].day)
+  last_in_debt = path.find_last_where(corner => corner.balance > 0) else {
+    proof clear_from_corner(lines, path, 1)
+    return :on(path[1].day)
+  }
+
   (owing, clear) = (path[last_in_debt], path[last_in_debt + 1])
   daily_saving = (owing.balance - clear.balance) / (clear.day - owing.day)
-  :on(owing.day + Int((owing.balance + daily_saving - 1) / daily_saving))
+  days_to_repay = Int((owing.balance + daily_saving - 1) / daily_saving)
+  proof crosses_once(lines, owing, clear, daily_saving, days_to_repay)
+  proof clear_from_corner(lines, path, last_in_debt + 1)
+  :on(owing.day + days_to_repay)
 }

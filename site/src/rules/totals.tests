@@ -1,4 +1,4 @@
-import ./machines { Model }
+import ./machines { Machine, Model }
 import ./payback { payback_of }
 import ./samples { date, day, fjord, furnace, swift, valley, web }
 
@@ -28,6 +28,34 @@ test "an order that falls back into debt breaks even only when it gets out again
     Line(web, valley, Model { ..swift, manufacturing_kg: 4000 }, date("2028-01-01"), 25),
   ]
   expect payback_of_all(lines) == :on(day("2028-03-23"))
+}
+
+test "an order that gets ahead, and ends in debt, has no date" {
+  // The first line ends 208.6 t ahead, and the second takes 300 t to build.
+  lines = [
+    Line(web, valley, swift, date("2027-07-01"), 25),
+    Line(web, valley, Model { ..furnace, manufacturing_kg: 30_000 }, date("2040-02-29"), 25),
+  ]
+  expect payback_of_all(lines) == :too_slow
+}
+
+test "a purchase that earlier savings cover doesn't move the date" {
+  lines = [
+    Line(web, valley, furnace, date("2040-01-01"), 25),
+    Line(web, valley, Model { ..swift, manufacturing_kg: 1 }, date("2027-07-01"), 25),
+  ]
+  expect payback_of_all(lines) == :on(day("2027-07-01"))
+}
+
+test "lines that tie together on their last day break even, and one more kilogram doesn't" {
+  // Each line's one machine saves exactly 2,628 kg in its year.
+  machine = Machine { capacity: 10_000, idle_watts: 7500, full_watts: 7500 }
+  light = Model { name: "Light", machine, manufacturing_kg: 2000, life_years: 1 }
+  (kg, expected) = each((3256, Payback.on(day("2027-12-31"))), (3257, Payback.too_slow))
+  lines = [light, Model { ..light, manufacturing_kg: kg }].map(
+    model => Line(web, fjord, model, date("2027-01-01"), 25)
+  )
+  expect payback_of_all(lines) == expected
 }
 
 type Pick { is_clean: Bool, is_hungry: Bool, delay: u8, weight: u8 }

@@ -1,4 +1,4 @@
-// Why the balance is straight between its corners.
+// Why the balance is straight between its corners, and so why they are enough to find a payback.
 part of totals
 
 proof fn line_keeps_its_slope(line: Line, day: Day, next: Day) {
@@ -81,4 +81,57 @@ proof fn corners_span_the_period(lines: [Line], found: [Day]) {
 
     ends_of_sorted(found, first - 1, first, last)
   }
+}
+
+spec fn is_clear(lines: [Line], from: Int, through: Int) -> Bool {
+  every day in from..=through { owed_by(lines, day) <= 0 }
+}
+
+proof fn something_is_built(lines: [Line]) {
+  claim lines.sum(line => line.charged_by(line.last_day)) >= lines.size
+}
+
+proof fn level_after_the_end(lines: [Line], end: Day) {
+  require every line in lines { line.last_day <= end }
+  claim every day: Day {
+    if day >= end {
+      owed_by(lines, day) == lines.sum(line => line.owed_by(line.last_day))
+    }
+  } by {
+    sum_same(lines, line => line.owed_by(day), line => line.owed_by(line.last_day))
+  }
+}
+
+proof fn clear_between(lines: [Line], from: Day, to: Day) {
+  require from < to and is_straight(lines, from, to)
+  require owed_by(lines, from) <= 0 and owed_by(lines, to) <= 0
+  claim is_clear(lines, from, to)
+}
+
+proof fn clear_from_corner(lines: [Line], path: [Corner], at: Int) {
+  decreases path.size - at
+  require traces(path, lines) and 0 <= at < path.size
+  require every i in at..path.size { path[i].balance <= 0 }
+  claim is_clear(lines, path[at].day, path[path.size - 1].day)
+
+  if at + 1 < path.size {
+    clear_between(lines, path[at].day, path[at + 1].day)
+    clear_from_corner(lines, path, at + 1)
+  }
+}
+
+// On a straight stretch, the division that gives the daily saving is exact.
+proof fn crosses_once(lines: [Line], owing: Corner, clear: Corner, daily: i128, wait: Int) {
+  require owing.day < clear.day and is_straight(lines, owing.day, clear.day)
+  require owing.balance == owed_by(lines, owing.day) and owing.balance > 0
+  require clear.balance == owed_by(lines, clear.day) and clear.balance <= 0
+  require daily == (owing.balance - clear.balance) / (clear.day - owing.day)
+  require daily != 0 and wait == (owing.balance + daily - 1) / daily
+  claim 0 < wait <= clear.day - owing.day
+  claim owed_by(lines, owing.day + wait - 1) > 0
+  claim is_clear(lines, owing.day + wait, clear.day)
+
+  prove daily == owing.balance - owed_by(lines, owing.day + 1)
+  prove daily > 0
+  prove (wait - 1) * daily < owing.balance <= wait * daily
 }
