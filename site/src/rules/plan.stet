@@ -26,9 +26,36 @@ pub fn Plan.new() -> Plan {
   Plan { sites: Map(), models: Map(), groups: Map(), order: Map(), headroom: 25 }
 }
 
-pub fn Plan.set_headroom(edit self, headroom: Headroom) { @headroom = headroom }
-pub fn Plan.put_site(edit self, id: Str, site: Site) { @sites[id] = site }
-pub fn Plan.put_model(edit self, id: Str, model: Model) { @models[id] = model }
+// Whether `after` has `value` at `id`, or nothing there if that's none, and is otherwise `before`.
+spec fn is_with<T: Equal + Copy>(
+  after: Map<Text, T>,
+  before: Map<Text, T>,
+  id: Str,
+  value: T?,
+) -> Bool {
+  after.get(id) == value
+    and every other: Text { other == id or after.get(other) == before.get(other) }
+}
+
+pub fn Plan.set_headroom(edit self, headroom: Headroom) {
+  claim identical(self, Plan { ..old self, headroom })
+
+  @headroom = headroom
+}
+
+pub fn Plan.put_site(edit self, id: Str, site: Site) {
+  claim is_with(@sites, old @sites, id, site)
+  claim identical(self, Plan { ..old self, sites: @sites })
+
+  @sites[id] = site
+}
+
+pub fn Plan.put_model(edit self, id: Str, model: Model) {
+  claim is_with(@models, old @models, id, model)
+  claim identical(self, Plan { ..old self, models: @models })
+
+  @models[id] = model
+}
 
 pub table Refusal | reason: Str {
   missing         | "That has been deleted, perhaps in another tab."
@@ -37,28 +64,63 @@ pub table Refusal | reason: Str {
 }
 
 pub fn Plan.put_group(edit self, id: Str, group: Group) {
+  claim succeeds == @sites.has(group.site_id)
+  claim if fails { identical(self, old self) } else { is_with(@groups, old @groups, id, group) }
+  claim identical(self, Plan { ..old self, groups: @groups })
+
   if not @sites.has(group.site_id) { fail Refusal.missing }
   @groups[id] = group
 }
 
 pub fn Plan.replace(edit self, group_id: Str, purchase: Purchase) {
+  claim succeeds == (@groups.has(group_id) and @models.has(purchase.model_id))
+  claim if fails {
+    identical(self, old self)
+  } else {
+    is_with(@order, old @order, group_id, purchase)
+  }
+
+  claim identical(self, Plan { ..old self, order: @order })
+
   if not @groups.has(group_id) or not @models.has(purchase.model_id) { fail Refusal.missing }
   @order[group_id] = purchase
 }
 
-pub fn Plan.keep(edit self, group_id: Str) { @order.retain((id, _) => id != group_id) }
+pub fn Plan.keep(edit self, group_id: Str) {
+  claim is_with(@order, old @order, group_id, none)
+  claim identical(self, Plan { ..old self, order: @order })
+
+  @order.retain((id, _) => id != group_id)
+}
 
 pub fn Plan.delete_group(edit self, group_id: Str) {
+  claim is_with(@groups, old @groups, group_id, none)
+    and is_with(@order, old @order, group_id, none)
+  claim identical(self, Plan { ..old self, groups: @groups, order: @order })
+
   @keep(group_id)
   @groups.retain((id, _) => id != group_id)
 }
 
 pub fn Plan.delete_site(edit self, site_id: Str) {
+  claim succeeds == every _, group in @groups { group.site_id != site_id }
+  claim if fails { identical(self, old self) } else { is_with(@sites, old @sites, site_id, none) }
+  claim identical(self, Plan { ..old self, sites: @sites })
+
   if @groups.any((_, group) => group.site_id == site_id) { fail Refusal.site_in_use }
   @sites.retain((id, _) => id != site_id)
 }
 
 pub fn Plan.delete_model(edit self, model_id: Str) {
+  claim succeeds == every _, purchase in @order { purchase.model_id != model_id }
+  claim if fails {
+    identical(self, old self)
+  } else {
+    is_with(@models, old @models, model_id, none)
+  }
+
+  claim identical(self, Plan { ..old self, models: @models })
+
   if @order.any((_, purchase) => purchase.model_id == model_id) { fail Refusal.model_in_use }
   @models.retain((id, _) => id != model_id)
 }
