@@ -1,6 +1,6 @@
 import ./machines { Model }
 import ./payback { payback_of }
-import ./samples { date, from_july, sample_plan }
+import ./samples { date, from_july, sample_plan, swift, web }
 import ./totals
 
 fn balance(plan: Plan) -> Milligrams {
@@ -24,8 +24,15 @@ test "no other choice beats the best order, and all of its lines pay back" (extr
   }
 }
 
+test "of two models that do equally well, the one that's listed first is offered" {
+  var twins = sample_plan()
+  twins.put_model("twin", swift)
+  expect best_offer(twins, web, date("2027-07-01"))?.purchase == from_july("swift")
+}
+
 test "a new line switches on the first of next month" {
   expect usual_start(date("2027-01-31")) == date("2027-02-01")
   expect usual_start(date("2027-12-01")) == date("2028-01-01")
   expect usual_start(date("1970-01-01")) == date("2000-01-01")
+  expect usual_start(date("2100-12-01")) == date("2100-12-01")
 }

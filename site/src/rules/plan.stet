@@ -37,6 +37,14 @@ spec fn is_with<T: Equal + Copy>(
     and every other: Text { other == id or after.get(other) == before.get(other) }
 }
 
+// Whether two plans differ at most in what's on their orders.
+pub spec fn Plan.has_figures_of(self, other: Plan) -> Bool {
+  identical(@sites, other.sites)
+    and identical(@models, other.models)
+    and identical(@groups, other.groups)
+    and @headroom == other.headroom
+}
+
 pub fn Plan.set_headroom(edit self, headroom: Headroom) {
   claim identical(self, Plan { ..old self, headroom })
 
