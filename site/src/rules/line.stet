@@ -37,6 +37,7 @@ pub fn Line.new(
   start: SwitchDate,
   headroom: Headroom,
 ) -> Line {
+  claim never panics
   claim result.group == group and result.model == model and result.headroom == headroom
   claim result.site == site and result.first_day == start.day_number()
   claim result.last_day == last_day_of_life(start, model.life_years)

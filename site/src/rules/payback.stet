@@ -23,6 +23,9 @@ proof fn stays_paid(line: Line, earlier: Day, later: Day) {
 }
 
 pub fn payback_of(line: Line) -> Payback {
+  claim never panics
+  claim terminates
+
   // A date is the first in the new machines' life by whose end their manufacturing is repaid.
   claim if result is :on(date) {
     line.first_day <= date <= line.last_day and every day: Day {
@@ -72,6 +75,12 @@ pub fn payback_of(line: Line) -> Payback {
 // Returns the least that the site's intensity could average, in whole grams, for the line to pay
 // back.
 pub fn intensity_needed(line: Line) -> i128? {
+  spec saved = (line.old_watts - line.new_watts) * 24 * (line.last_day + 1 - line.first_day)
+  claim (result is none) == (saved <= 0)
+  claim if result is some(grams) {
+    (grams - 1) * saved < line.charged_by(line.last_day) <= grams * saved
+  }
+
   if line.watts_saved() <= 0 { return none }
   watt_hours = line.watts_saved() * 24 * line.life_days()
   (line.manufacturing() + watt_hours - 1) / watt_hours

@@ -155,6 +155,7 @@ pub data OrderLine { key group_id: Text, purchase: Purchase, line: Line }
 
 // The order's lines, in the same order as the fleet's groups.
 pub fn Plan.order_lines(self) -> List<OrderLine> {
+  claim never panics
   claim every entry in result {
     @groups.get(entry.group_id) == entry.line.group
       and @order.get(entry.group_id) == entry.purchase
