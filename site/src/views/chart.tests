@@ -36,3 +36,13 @@ test "pointing at the chart reads off a day, and leaving it goes back to the bre
   tab.hover(css("h1"))
   expect tab.texts(css(".flag")) == ["Even on Dec 17, 2027"]
 }
+
+test "the statement's chart has the whole order's date, and a sheet's has just its line's" {
+  tab = open_with(sample_plan())
+  expect tab.texts(css(".flag")) == ["Even on Jun 18, 2028"]
+  tab.click("Web")
+  expect tab.texts(css("dialog .flag")) == ["Even on Dec 17, 2027"]
+  tab.click("Close")
+  tab.click("Cache")
+  expect tab.count(css("dialog polyline")) == 1 and tab.count(css("dialog .flag")) == 0
+}

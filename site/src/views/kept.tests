@@ -1,5 +1,6 @@
 import test_tabs { css }
 import ../opening { open_sample, open_with }
+import ../rules/machines { Machine, Model }
 import ../rules/samples { fjord, sample_plan }
 import ../rules/sites { Mix }
 
@@ -33,4 +34,17 @@ test "the lowest-carbon order drops what doesn't pay back, adds what does, and k
   expect tab.is_visible("This is already the lowest-carbon order.")
   tab.click("Undo")
   expect tab.texts(css(".kept strong")) == ["Batch"]
+}
+
+test "an exact tie is offered and ordered as a line that pays back" {
+  // One machine saves Cache 15,625 W, which at 24 g is exactly 3,294 kg in 366 days.
+  machine = Machine { capacity: 10_000, idle_watts: 4375, full_watts: 4375 }
+  var tied = sample_plan()
+  tied.put_model("tie", Model { name: "Tie", machine, manufacturing_kg: 3294, life_years: 1 })
+  tied.keep("cache")
+  tab = open_with(tied)
+  expect tab.texts(css(".kept p"))[0] == "Tie would save 0.0 t."
+  tab.click("Pick the lowest-carbon order")
+  expect tab.texts(css("#order .verdict strong"))[1] == "Mar 31, 2028"
+  expect tab.texts(css("#order .verdict small"))[1] == "in month 12 of 12"
 }

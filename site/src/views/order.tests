@@ -18,6 +18,8 @@ test "each line shows its size, its carbon, and its break-even date or that it h
   expect cells(tab, 5) == ["−208.6 t", "+42.4 t"]
   expect tab.texts(css("#order .verdict strong")) == ["Dec 17, 2027", "Not within its life"]
   expect tab.texts(css("#order .verdict small")) == ["in month 6 of 36", "15% repaid after 3 years"]
+  expect tab.texts(css("#order td .saved")) == ["−208.6 t"]
+  expect tab.texts(css("#order td .owed")) == ["+42.4 t", "Not within its life"]
 }
 
 test "another model resizes just its own line, and outlasts a reload" {
@@ -27,6 +29,8 @@ test "another model resizes just its own line, and outlasts a reload" {
   expect counts(tab) == ["10 ×", "25 ×"]
   expect cells(tab, 4) == ["+31.2 t", "−7.6 t"]
   expect tab.texts(css("#order .verdict strong")) == ["Never", "Not within its life"]
+  expect tab.texts(css("#order .verdict small"))[0] == "saves no electricity"
+  expect tab.count(css("#order .verdict .owed")) == 2
 }
 
 test "a drag of the headroom resizes every line, and is undone in one step" {

@@ -1,6 +1,7 @@
 import test_tabs { css }
 import ../opening { open_sample, open_with }
-import ../rules/samples { sample_plan }
+import ../rules/machines { Group }
+import ../rules/samples { from_july, sample_plan, web }
 
 with test_tabs
 
@@ -20,4 +21,21 @@ test "an order that doesn't break even is stamped so" {
   tab = open_with(only_cache)
   expect tab.texts(css(".receipt dd")) == ["100", "25", "+50.0 t", "−7.6 t", "+42.4 t"]
   expect tab.texts(css(".stamp")) == ["Doesn't break even within the new machines' life"]
+}
+
+test "a line that saves no electricity is flagged in a total that pays back, until it's taken off" {
+  var mixed = sample_plan()
+  mixed.replace("cache", from_july("furnace"))
+  tab = open_with(mixed)
+  expect tab.texts(css(".losing")) == ["1 line doesn't break even."]
+  tab.click("Keep Cache")
+  expect tab.count(css(".losing")) == 0
+}
+
+test "with no figure for building the old machines, there's no footnote about it" {
+  var unstated = sample_plan()
+  unstated.keep("cache")
+  unstated.put_group("web", Group { ..web, sunk_kg: none })
+  tab = open_with(unstated)
+  expect tab.texts(css(".receipt .amount")) == ["−208.6 t"] and tab.count(css(".sunk")) == 0
 }

@@ -1,5 +1,8 @@
 import test_tabs { css, open_tab }
-import ../opening { open_sample }
+import ../opening { open_sample, open_with }
+import ../rules/machines { Group }
+import ../rules/samples { fjord, from_july, sample_plan, web }
+import ../rules/sites { Site }
 
 with test_tabs
 
@@ -17,6 +20,22 @@ test "each site totals just its own lines" {
   expect tab.texts(css(".site .outcome")) == ["Nothing is replaced here.", "Doesn't break even"]
 }
 
+test "two sites with one name keep their own totals" {
+  var namesakes = sample_plan()
+  namesakes.put_site("fjord", Site { ..fjord, name: "Valley" })
+  expect open_with(namesakes).texts(css(".site .amount")) == ["−208.6 t", "+42.4 t"]
+}
+
+test "a site with two lines breaks even when both together do" {
+  // The twins take 80 t to build and save 12.5 kW. That repays 45,264 kg in 2027, and then 213 kg a
+  // day, so the rest takes 163.1 days.
+  var together = sample_plan()
+  together.put_group("cache", Group { ..web, name: "Cache" })
+  together.replace("cache", from_july("furnace"))
+  expect open_with(together).texts(css(".site .outcome"))
+    == ["Breaks even Jun 12, 2028", "Nothing is replaced here."]
+}
+
 test "each year uses its own days and each site's intensity in it" {
   // The years have 184, 366, 365 and 181 days. Valley goes from 25 kW to 10, and Fjord from 20
   // to 8.
@@ -31,4 +50,15 @@ test "each year uses its own days and each site's intensity in it" {
 test "a mix's bar is split by its shares" {
   widths = open_tab("/").bounding_boxes(css(".site:first-child .mix span")).map(box => box.width)
   expect widths.map(width => (100.0 * width / widths.sum()).round()) == [44.0, 5.0, 3.0, 17.0, 31.0]
+}
+
+test "the printout has every verdict, and no toolbar" {
+  tab = open_sample()
+  expect tab.is_visible("Undo")
+  tab.set_printing(true)
+  expect not tab.is_visible("Undo")
+  expect tab.texts(css(".stamp")) == ["Breaks even Jun 18, 2028"]
+  expect tab.texts(css(".purchase strong")) == ["25 ×", "25 ×"]
+  expect tab.is_visible("Model for Web")
+  expect tab.is_visible("Dec 17, 2027") and tab.is_visible("Not within its life")
 }
