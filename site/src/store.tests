@@ -1,5 +1,5 @@
 // The page under rough handling, and with plans at the limits of what it takes.
-import test_tabs { css }
+import test_tabs { BrowserTab, css, open_blank_tab }
 import ./opening { open_sample, open_with, rows }
 import ./rules/machines { Machine }
 import ./rules/samples { date, from_july, sample_plan, web }
@@ -15,6 +15,35 @@ test "a double click doesn't also hit the row that moves into place" {
   tab.click("Fleet")
   tab.double_click("Delete Web")
   expect rows(tab).size == 2
+}
+
+test "Undo goes back 100 steps, and a reload forgets them" {
+  set_time_limit(2m)
+  tab = open_with(Plan())
+  for headroom in 0..=100 {
+    tab.type("Headroom", "{headroom}")
+    tab.press("tab")
+  }
+
+  for _ in 0..100 { tab.click("Undo") }
+  expect tab.value("Headroom") == "0" and tab.is_disabled("Undo")
+  tab.click("Redo")
+  tab.reload()
+  expect tab.value("Headroom") == "1" and tab.is_disabled("Undo") and tab.is_disabled("Redo")
+}
+
+fn new_switch_date(tab: BrowserTab) -> Text {
+  tab.click("Replace Ad ranking 2025")
+  tab.click("Ad ranking 2025")
+  tab.value("Switch date")
+}
+
+test "next month is by the planner's own calendar" {
+  // The tests begin at 09:00 UTC on March 1, when it's still February in Hawaii.
+  tab = open_blank_tab()
+  tab.set_time_zone("Pacific/Honolulu")
+  tab.visit("/")
+  expect new_switch_date(tab) == "2027-03-01"
 }
 
 test "every line of a long order is listed" {

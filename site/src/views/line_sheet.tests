@@ -66,3 +66,12 @@ test "the sheet closes for good if another tab takes its line off the order" {
   second.click("Replace Web")
   expect not first.is_visible(role(:dialog))
 }
+
+test "an open sheet follows a switch date that another tab sets" {
+  (first, second) = (open_sample(), open_tab("/"))
+  for tab in [first, second] { tab.click("Web") }
+  second.type("Switch date", "2028-02-29")
+  second.click("Set")
+  expect first.value("Switch date") == "2028-02-29"
+  expect conclusion(first)[1].ends_with("life ends on Feb 27, 2031")
+}

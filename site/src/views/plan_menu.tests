@@ -52,3 +52,18 @@ test "starting over asks first, and can be undone" {
   tab.click("Undo")
   expect net(tab) == "−166.2 t"
 }
+
+test "opening a file asks before it replaces any work" {
+  tab = open_sample()
+  choose_file(tab, json.encode(Plan()).bytes)
+  (button, expected) = each(("Cancel", "−166.2 t"), ("Replace my plan", "0.0 t"))
+  tab.click(button)
+  expect net(tab) == expected
+}
+
+test "the example can be loaded again" {
+  tab = open_sample()
+  pick(tab, "Load the example")
+  tab.click("Replace my plan")
+  expect tab.texts(role(:tabpanel)) == open_tab("/", browser: "newcomer").texts(role(:tabpanel))
+}
