@@ -13,7 +13,17 @@ import ./rules/sizing { Headroom }
 
 var history = undo.History<Plan>.new(max_steps: 100)
 var is_sliding = false
-pub var usual_start = advice.usual_start(locale.local_date(Clock.now()) else time.date(Clock.now()))
+pub var usual_start = advice.usual_start(today())
+
+fn today() -> time.Date { locale.local_date(Clock.now()) else time.date(Clock.now()) }
+
+// The page may be left open past the end of a month.
+task follow_the_calendar {
+  loop {
+    await sleep(1m)
+    @usual_start = advice.usual_start(today())
+  }
+}
 
 // After another tab's change, Undo here would erase that tab's work.
 live saved = storage.slot("plan", example_plan(), on.outside_change: @history.clear())

@@ -1,5 +1,5 @@
 // The page under rough handling, and with plans at the limits of what it takes.
-import test_tabs { BrowserTab, css, open_blank_tab }
+import test_tabs { BrowserTab, css, open_blank_tab, wait }
 import ./opening { open_sample, open_with, rows }
 import ./rules/machines { Machine }
 import ./rules/samples { date, from_july, sample_plan, web }
@@ -38,12 +38,22 @@ fn new_switch_date(tab: BrowserTab) -> Text {
   tab.value("Switch date")
 }
 
-test "next month is by the planner's own calendar" {
-  // The tests begin at 09:00 UTC on March 1, when it's still February in Hawaii.
+// The tests begin at 09:00 UTC on March 1, when February has an hour to go in Hawaii.
+fn open_in_hawaii() -> BrowserTab {
   tab = open_blank_tab()
   tab.set_time_zone("Pacific/Honolulu")
   tab.visit("/")
-  expect new_switch_date(tab) == "2027-03-01"
+  tab
+}
+
+test "next month is by the planner's own calendar" {
+  expect new_switch_date(open_in_hawaii()) == "2027-03-01"
+}
+
+test "next month moves on in a page that's left open" {
+  tab = open_in_hawaii()
+  wait(61m)
+  expect new_switch_date(tab) == "2027-04-01"
 }
 
 test "every line of a long order is listed" {
