@@ -25,8 +25,13 @@ task follow_the_calendar {
   }
 }
 
+live saved = storage.slot("plan", example_plan(), on.outside_change: forget_steps())
+
 // After another tab's change, Undo here would erase that tab's work.
-live saved = storage.slot("plan", example_plan(), on.outside_change: @history.clear())
+fn forget_steps() {
+  @history.clear()
+  @is_sliding = false
+}
 
 pub live current = @saved.value
 pub live is_unreadable = @saved.is_unreadable

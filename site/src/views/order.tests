@@ -94,3 +94,19 @@ test "two drags of the headroom are two steps" {
   tab.click("Undo")
   expect tab.value("Headroom") == "40"
 }
+
+test "a drag can be undone, even after one that ended where it began and another tab's change" {
+  tab = open_sample()
+  tab.type("Headroom", "0")
+  tab.press("tab")
+  box = tab.bounding_box("Headroom")
+  tab.point_at("Headroom", 1.0, box.height / 2.0)
+  tab.pointer_down()
+  for x in [box.width - 1.0, 1.0] { tab.point_at("Headroom", x, box.height / 2.0) }
+  tab.pointer_up()
+  open_tab("/").click("Keep Cache")
+  tab.type("Headroom", "100")
+  tab.press("tab")
+  tab.click("Undo")
+  expect counts(tab) == ["20 ×"]
+}
