@@ -99,6 +99,5 @@ proof fn level_within_a_year(site: Site, first_day: Day, year: time.Year, from: 
   claim emitted(site, first_day, to)
     == emitted(site, first_day, from - 1) + (to + 1 - from) * 24 * site.intensity_in(year)
 
-  days.days_of_year(year, to)
   if from < to { level_within_a_year(site, first_day, year, from, to - 1) }
 }

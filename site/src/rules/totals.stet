@@ -144,7 +144,6 @@ fn corner_days(lines: [Line]) -> List<Day> {
       }
 
       found.add(last_day_of(year))
-      proof days.days_of_year(year, last_day_of(year))
     }
   }
 
@@ -179,10 +178,6 @@ pub fn corners(lines: [Line]) -> List<Corner> {
 
   found = corner_days(lines)
   prove every i in 1..found.size { is_straight(lines, found[i - 1], found[i]) } by {
-    prove every day: Day {
-      if found[i - 1] < day < found[i] { not found.has(day) }
-    }
-
     straight_between(lines, found[i - 1], found[i])
   }
 

@@ -7,11 +7,11 @@ proof fn line_keeps_its_slope(line: Line, day: Day, next: Day) {
 
   if line.first_day < day < line.last_day {
     days.days_of_year(year_of(day), line.first_day)
-    days.days_of_year(year_of(day), line.last_day)
     days.days_of_year(year_of(day), day)
     days.days_of_year(year_of(day), next)
+
+    // This isn't a year's last day, so the next has the same intensity.
     prove year_of(next) == year_of(day)
-    prove line.per_watt_by(day + 1) + line.per_watt_by(day - 1) == 2 * line.per_watt_by(day)
   }
 }
 
@@ -42,13 +42,6 @@ proof fn straight_between(lines: [Line], from: Day, to: Day) {
   }
 }
 
-proof fn corner_is_within_life(line: Line, day: Day) {
-  claim if is_corner(line, day) { line.first_day - 1 <= day <= line.last_day }
-
-  days.days_of_year(year_of(day), line.first_day)
-  days.days_of_year(year_of(day), line.last_day)
-}
-
 proof fn ends_of_sorted(found: [Day], eve: Day, first: Day, last: Day) {
   require every i in 1..found.size { found[i - 1] < found[i] }
   require every day in found { eve <= day <= last }
@@ -69,18 +62,7 @@ proof fn corners_span_the_period(lines: [Line], found: [Day]) {
       and found[found.size - 1] == last
   }
 
-  if period(lines) is some((first, last)) {
-    prove every day in found { first - 1 <= day <= last } by {
-      prove found.has(day)
-      prove every line in lines {
-        if is_corner(line, day) { first - 1 <= day <= last }
-      } by {
-        corner_is_within_life(line, day)
-      }
-    }
-
-    ends_of_sorted(found, first - 1, first, last)
-  }
+  if period(lines) is some((first, last)) { ends_of_sorted(found, first - 1, first, last) }
 }
 
 spec fn is_clear(lines: [Line], from: Int, through: Int) -> Bool {
@@ -97,8 +79,6 @@ proof fn level_after_the_end(lines: [Line], end: Day) {
     if day >= end {
       owed_by(lines, day) == lines.sum(line => line.owed_by(line.last_day))
     }
-  } by {
-    sum_same(lines, line => line.owed_by(day), line => line.owed_by(line.last_day))
   }
 }
 
@@ -132,6 +112,4 @@ proof fn crosses_once(lines: [Line], owing: Corner, clear: Corner, daily: i128, 
   claim is_clear(lines, owing.day + wait, clear.day)
 
   prove daily == owing.balance - owed_by(lines, owing.day + 1)
-  prove daily > 0
-  prove (wait - 1) * daily < owing.balance <= wait * daily
 }
