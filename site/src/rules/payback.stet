@@ -10,7 +10,12 @@ pub type Payback =
   // The new machines draw at least as much as the old ones, so no life would be long enough.
   | no_saving
 
-fn is_paid_by(line: Line, day: Day) -> Bool { line.bill_by(day).balance() <= 0 }
+fn is_paid_by(line: Line, day: Day) -> Bool {
+  // An exact tie counts as repaid.
+  claim result == (line.owed_by(day) <= 0)
+
+  line.bill_by(day).balance() <= 0
+}
 
 // A line that saves power stays paid once it's paid, which is what lets a search go by halves.
 proof fn stays_paid(line: Line, earlier: Day, later: Day) {
