@@ -37,11 +37,12 @@ The brief leaves these open, and the page decides them as follows.
 
 ## Its rules
 
-The claims are in site/src/rules, and hold for calls that return.
+The claims are in site/src/rules. It's proved that working out a plan's lines, and each line's date,
+can't panic. The other claims hold for calls that return, and it's only tested that those do.
 
 **Replacement counts are whole machines that cover the work and the headroom.** It's proved that each
-line buys the fewest that do, for the plan's current figures and headroom. It's also proved that each
-group on the order has exactly one line, and that a plan never refers to something that's been deleted.
+group on the order has exactly one line, and that it buys the fewest that do, for the plan's current
+figures and headroom.
 
 **Building the machines that you own never counts as a saving.** It's proved that a line's bill is the
 same on every day whatever that figure is, and that a line which saves no power owes at least its
@@ -49,12 +50,35 @@ manufacturing from the switch on.
 
 **A line that doesn't break even within the new machines' life says so.** It's proved that a line's
 date is the first day of that life by whose end its bill is repaid, that it stays repaid, and that a
-line has no date only if there's no such day. An exact tie counts as repaid. Finding the life's last
-day in the calendar, and the amount of electricity on the bill, are only tested.
+line has no date only if there's no such day. An exact tie counts as repaid. The line's cell for the
+CSV is proved to hold that date, and no date if it ends in debt.
 
-These are **only tested** too: the totals by year and site, the break-even date of several lines, the
-lowest-carbon order, files, Undo, and all that the page draws. The tests compare with answers worked
-by hand and with slow models that go a day at a time. The printout has only been looked at.
+**A line is billed for its own machines, site and days.** It's proved that a line uses its group's
+site, starts on its switch date and ends on the right day, even from February 29. Its watts, each
+year's intensity and its bill on every day are proved to be just what "How it counts" says.
+
+**A total is the sum of its lines.** That's proved for any set of lines, in all and for each year.
+Their break-even date is proved to be the first day, from their first switch on, from which they never
+owe anything. They have no date just when they end in debt. Picking out a site's lines is only tested.
+
+**The lowest-carbon order has no line that adds carbon.** It's proved that each group gets the model
+with the lowest balance for its switch date, and is kept just when none pays back. It doesn't try
+other dates.
+
+**An edit changes only what it names,** except that deleting a group deletes its line too. That's
+proved, as is that a plan never refers to something that's been deleted, and that it refuses an edit
+only to keep that so. That each form and button asks for the right edit is only tested.
+
+These are **only tested** too: saving, plan files, the rest of the CSV, Undo, the date that a new line
+gets, and all that the page draws, including its words, its rounding and where the chart puts things.
+The tests compare with answers worked by hand and with slow models that go a day at a time. The
+printout is tested only with print styles on a screen, and not as sheets of paper.
+
+The limits on each figure, such as shares that add up to 100%, are **checked at run time**, when a form
+is sent or a plan is read.
+
+**Not checked:** the sources' intensities were written from memory. A claim and a test keep them from
+changing unnoticed, but nobody has compared them with the IPCC's report.
 
 ## How it counts
 
@@ -70,8 +94,9 @@ by hand and with slow models that go a day at a time. The printout has only been
 
 ## The code
 
-In site/src, rules/ has the arithmetic, with no state or views. store.stet has the saved plan and
-Undo, views/ has the statement, and editors/ has the other three screens.
+In site/src, rules/ has the arithmetic, with no state or views, and rules/proofs/ has the lemmas for
+the totals. store.stet has the saved plan and Undo, views/ has the statement, and editors/ has the
+other three screens.
 
 It uses Stet's look, data table, tabs, dialogs, menus, toasts, tooltips, icons, file button and undo.
 Stet has no chart here, so that's drawn by hand. These parts were left:
