@@ -63,3 +63,15 @@ test "two tabs that edit one group at once both keep their changes" {
   first.click("Save")
   expect rows(second)[0] == "Web Fjord 120 100 100 300 8,000 5,000"
 }
+
+test "a form whose site another tab has deleted stays open, with what was typed" {
+  (first, second) = (open_sample(), open_tab("/"))
+  for button in ["Fleet", "Edit Web"] { first.click(button) }
+  fill(first, [("Located at", "Fjord"), ("Number of machines", "120")])
+  for button in ["Fleet", "Delete Cache", "Sites", "Delete Fjord"] { second.click(button) }
+  first.click("Save")
+  expect first.texts(css("dialog .field-error")) == ["Choose one of the options."]
+  expect first.value("Number of machines") == "120"
+  second.click("Fleet")
+  expect rows(second)[0] == "Web Valley 100 100 100 300 8,000 5,000"
+}

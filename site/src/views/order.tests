@@ -95,7 +95,7 @@ test "two drags of the headroom are two steps" {
   expect tab.value("Headroom") == "40"
 }
 
-test "a drag can be undone, even after one that ended where it began and another tab's change" {
+test "a drag can be undone, even after one that ended where it began and a change in either tab" {
   tab = open_sample()
   tab.type("Headroom", "0")
   tab.press("tab")
@@ -104,7 +104,7 @@ test "a drag can be undone, even after one that ended where it began and another
   tab.pointer_down()
   for x in [box.width - 1.0, 1.0] { tab.point_at("Headroom", x, box.height / 2.0) }
   tab.pointer_up()
-  open_tab("/").click("Keep Cache")
+  if each(false, true) { tab.click("Keep Cache") } else { open_tab("/").click("Keep Cache") }
   tab.type("Headroom", "100")
   tab.press("tab")
   tab.click("Undo")
