@@ -1,4 +1,4 @@
-import test_tabs { css }
+import test_tabs { BrowserTab, css }
 import ../opening { open_sample }
 
 with test_tabs
@@ -9,4 +9,69 @@ test "Escape doesn't throw away a half-filled form" {
   tab.type("Name", "Isle")
   tab.press("escape")
   expect tab.count(css("dialog form")) == 1
+}
+
+// `path` is the buttons that open the form, and `text` is something to type in its `field`.
+type Form { path: List<Text>, field: Text, text: Text, send: Text = "Save" }
+
+fn each_form() -> Form {
+  each(
+    Form { path: ["Sites", "Add a site"], field: "Name", text: "Isle" },
+    Form { path: ["Fleet", "Add a group"], field: "Work at peak", text: "12k" },
+    Form { path: ["Models", "Add a model"], field: "Watts at idle", text: "90" },
+    site_form,
+    group_form,
+    model_form,
+    date_form,
+  )
+}
+
+const site_form = Form { path: ["Sites", "Edit Fjord"], field: "Year later", text: "2040" }
+const group_form = Form { path: ["Fleet", "Edit Web"], field: "Work at peak", text: "9000" }
+const model_form = Form { path: ["Models", "Edit Swift"], field: "Life in years", text: "7" }
+const date_form = Form { path: ["Web"], field: "Switch date", text: "2029-01-01", send: "Set" }
+
+fn open_form(form: Form) -> BrowserTab {
+  tab = open_sample()
+  for button in form.path { tab.click(button) }
+  tab
+}
+
+test "no form lets go of what's typed until the planner agrees" {
+  form = each_form()
+  tab = open_form(form)
+  tab.type(form.field, form.text)
+  tab.press("escape")
+  tab.click("Keep editing")
+  expect tab.value(form.field) == form.text
+  tab.press("escape")
+  tab.click("Discard")
+  expect tab.count(css("dialog")) == 0 and tab.is_disabled("Undo")
+}
+
+test "the browser asks before it leaves any form with something typed in it" {
+  form = each_form()
+  tab = open_form(form)
+  tab.type(form.field, form.text)
+  tab.reload()
+  expect tab.browser_messages() == ["Leave site?"]
+}
+
+test "closing a line's sheet doesn't silently drop a date that wasn't set" {
+  tab = open_form(date_form)
+  tab.type(date_form.field, date_form.text)
+  for button in ["Close", "Keep editing", "Set", "Close", "Web"] { tab.click(button) }
+  expect tab.value(date_form.field) == date_form.text
+}
+
+test "nothing is asked about a form that's untouched, or has been sent" {
+  form = each(site_form, group_form, model_form, date_form)
+  tab = open_form(form)
+  if each(false, true) {
+    tab.type(form.field, form.text)
+    tab.click(form.send)
+  }
+
+  if each(false, true) { tab.press("escape") } else { tab.reload() }
+  expect tab.count(css("dialog")) == 0 and tab.browser_messages().is_empty()
 }
