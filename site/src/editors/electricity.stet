@@ -10,7 +10,7 @@ import ../rules/sites { Share, Site, Source, Supply }
 import ../store
 import ../views/mix { MixBar, MixLegend, SourceName }
 import ../views/tables { all_rows }
-import ./parts { FormButtons, FormDialog, RowButtons }
+import ./parts { FormButtons, FormDialog, RowButtons, form_id }
 
 data Row { id: Text, site: Site }
 pub Row is fields.Fields
@@ -89,6 +89,7 @@ view SiteForm(id: Str, on.close) {
     on.close={on.close()}
   >
     <form
+      id={form_id}
       edits={edit @draft}
       key={id}
       on.submit={if @existing is none { save(form) } else { save_edit(form) }}

@@ -9,7 +9,7 @@ import extra/data_table { column }
 import ../rules/machines { Group }
 import ../store
 import ../views/tables { all_rows }
-import ./parts { Figure, FormButtons, FormDialog, MachineFields, RowButtons }
+import ./parts { Figure, FormButtons, FormDialog, MachineFields, RowButtons, form_id }
 
 data Row { id: Text, site: Text, group: Group }
 pub Row is fields.Fields
@@ -93,6 +93,7 @@ view GroupForm(id: Str, on.close) {
     on.close={on.close()}
   >
     <form
+      id={form_id}
       edits={edit @draft}
       key={id}
       on.submit={if @existing is none { save(form) } else { save_edit(form) }}

@@ -9,7 +9,7 @@ import extra/data_table { column }
 import ../rules/machines { Model }
 import ../store
 import ../views/tables { all_rows }
-import ./parts { Figure, FormButtons, FormDialog, MachineFields, RowButtons }
+import ./parts { Figure, FormButtons, FormDialog, MachineFields, RowButtons, form_id }
 
 data Row { id: Text, model: Model }
 pub Row is fields.Fields
@@ -76,6 +76,7 @@ view ModelForm(id: Str, on.close) {
     on.close={on.close()}
   >
     <form
+      id={form_id}
       edits={edit @draft}
       key={id}
       on.submit={if @existing is none { save(form) } else { save_edit(form) }}

@@ -1,12 +1,19 @@
 // The pieces that the screens for groups, models and sites share.
 import editing { Draft }
+import form_state
 import icons { Icon }
 import widgets/dialog
 import ../rules/machines { Machine }
+import ../views/unsaved { typing_guard }
+
+// The form in a FormDialog has this id.
+pub const form_id = "editor"
 
 // A stray click outside doesn't close this, since that would lose a half-filled form.
 pub view FormDialog(title: Str, on.close, children: view()) {
-  <dialog.AlertDialog class="form-dialog" aria-label={title} on.close={on.close()}>
+  live guard = typing_guard(form_state.is_dirty(form_id), on.close: on.close())
+
+  <dialog.AlertDialog class="form-dialog" aria-label={title} on.close={@guard.close()}>
     <h2>{title}</h2>
     children()
   </dialog.AlertDialog>

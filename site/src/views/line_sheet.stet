@@ -9,29 +9,37 @@ import ../rules/wording { tonnes, with_commas }
 import ../store
 import ./chart { Chart }
 import ./comparisons { Comparisons }
+import ./unsaved { typing_guard }
 import ./verdict { date_text }
 import ./workings { Workings }
 import ./years { YearTable }
 
 pub view LineSheet(entry: OrderLine, on.close) {
+  var typed_date: SwitchDate? = entry.purchase.start
   live alone: List<Line> = [copy entry.line]
+  live guard = typing_guard(@typed_date != entry.purchase.start, on.close: on.close())
 
   line = entry.line
 
-  <dialog.Sheet side={:right} class="line-sheet" aria-label={line.group.name} on.close={on.close()}>
+  <dialog.Sheet
+    side={:right}
+    class="line-sheet"
+    aria-label={line.group.name}
+    on.close={@guard.close()}
+  >
     <div class="contents">
       <header>
         <hgroup>
           <h2>{line.group.name}</h2>
           <p>"Replaced by {line.model.name} in {line.site.name}"</p>
         </hgroup>
-        <button class="ghost icon" aria-label="Close" on.click={on.close()}>
+        <button class="ghost icon" aria-label="Close" on.click={@guard.close()}>
           <Icon name={icons.x}/>
         </button>
       </header>
       <div class="lead">
         <Conclusion line={line}/>
-        <SwitchDateForm entry={entry}/>
+        <SwitchDateForm entry={entry} typed={edit @typed_date}/>
       </div>
       <Chart lines={@alone}/>
       <Comparisons entry={entry}/>
@@ -45,9 +53,7 @@ pub view LineSheet(entry: OrderLine, on.close) {
 }
 
 // A date field passes through other valid dates as it's typed, so this saves only when it's sent.
-view SwitchDateForm(entry: OrderLine) {
-  var typed: SwitchDate? = entry.purchase.start
-
+view SwitchDateForm(entry: OrderLine, edit typed: SwitchDate?) {
   task follow_saved_date {
     restart on entry.purchase.start
 

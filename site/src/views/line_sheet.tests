@@ -52,8 +52,7 @@ test "a later switch meets a cleaner grid, and a date that's blank or out of ran
     expect conclusion(tab)[0] == "Breaks even on Oct 11, 2030"
   }
 
-  tab.click("Close")
-  tab.click("Web")
+  for button in ["Close", "Discard", "Web"] { tab.click(button) }
   expect tab.value("Switch date") == "2030-01-01"
 }
 

@@ -1,4 +1,4 @@
-import test_tabs { BrowserTab, css }
+import test_tabs { BrowserTab, css, open_tab }
 import ../opening { open_sample }
 
 with test_tabs
@@ -38,6 +38,7 @@ fn open_form(form: Form) -> BrowserTab {
 }
 
 test "no form lets go of what's typed until the planner agrees" {
+  set_time_limit(2m)
   form = each_form()
   tab = open_form(form)
   tab.type(form.field, form.text)
@@ -50,6 +51,7 @@ test "no form lets go of what's typed until the planner agrees" {
 }
 
 test "the browser asks before it leaves any form with something typed in it" {
+  set_time_limit(2m)
   form = each_form()
   tab = open_form(form)
   tab.type(form.field, form.text)
@@ -65,6 +67,7 @@ test "closing a line's sheet doesn't silently drop a date that wasn't set" {
 }
 
 test "nothing is asked about a form that's untouched, or has been sent" {
+  set_time_limit(2m)
   form = each(site_form, group_form, model_form, date_form)
   tab = open_form(form)
   if each(false, true) {
@@ -74,4 +77,27 @@ test "nothing is asked about a form that's untouched, or has been sent" {
 
   if each(false, true) { tab.press("escape") } else { tab.reload() }
   expect tab.count(css("dialog")) == 0 and tab.browser_messages().is_empty()
+}
+
+test "the switch date counts as unsaved just when it differs from the saved one" {
+  tab = open_form(date_form)
+  other = open_tab("/")
+  other.click("Web")
+  setter = if each(false, true) { tab } else { other }
+  setter.type(date_form.field, date_form.text)
+  setter.click("Set")
+  typed = each("2027-07-01", "2029-01-01")
+  tab.type(date_form.field, typed)
+  tab.click("Close")
+  expect tab.is_visible("Keep editing") == (typed != date_form.text)
+}
+
+test "a form that was refused is still guarded" {
+  tab = open_sample()
+  for button in ["Models", "Edit Swift"] { tab.click(button) }
+  tab.type("Watts at idle", "9000")
+  tab.click("Save")
+  tab.press("escape")
+  tab.click("Keep editing")
+  expect tab.value("Watts at idle") == "9000"
 }

@@ -1,0 +1,28 @@
+// What's typed in a form isn't in the plan until it's sent, so Undo can't bring it back.
+import router
+import widgets/dialog
+
+// Asks before the typing in a form is lost, to `close` or to leaving the page.
+pub helper typing_guard(has_typing: Bool, on.close) {
+  task ask_before_leaving {
+    run while has_typing
+
+    await router.ask_before_leaving("Leave without saving?")
+  }
+
+  pub action close() {
+    skip if running
+
+    if has_typing and not await agrees_to_discard() { return }
+    await on.close()
+  }
+}
+
+fn agrees_to_discard() -> Bool {
+  await dialog.confirm(
+    "Discard what you've entered?",
+    accept: "Discard",
+    decline: "Keep editing",
+    is_destructive: true,
+  )
+}
