@@ -1,5 +1,5 @@
 // The page under rough handling, and with plans at the limits of what it takes.
-import test_tabs { BrowserTab, css, open_blank_tab, wait }
+import test_tabs { BrowserTab, css, open_blank_tab, open_tab, wait }
 import ./opening { open_sample, open_with, rows }
 import ./rules/machines { Machine }
 import ./rules/samples { date, from_july, sample_plan, web }
@@ -30,6 +30,19 @@ test "Undo goes back 100 steps, and a reload forgets them" {
   tab.click("Redo")
   tab.reload()
   expect tab.value("Headroom") == "1" and tab.is_disabled("Undo") and tab.is_disabled("Redo")
+}
+
+// A killed browser takes back recent writes to :local, and keeps those to :unsent.
+fn kill(tab: BrowserTab) {
+  for key in tab.stored_keys(:local) { tab.store(:local, key, none, is_heard: false) }
+  tab.reload()
+}
+
+test "a line that was just taken off stays off when the browser is killed" {
+  tab = open_tab("/")
+  tab.click("Keep Messaging 2018")
+  kill(tab)
+  expect tab.is_visible("Replace Messaging 2018")
 }
 
 fn new_switch_date(tab: BrowserTab) -> Text {
