@@ -20,7 +20,7 @@ test "a first visit says that its figures are made up" {
 
 test "a saved plan that's damaged isn't silently swapped for the example" {
   tab = open_tab("/")
-  tab.store(:local, "plan", "[1, 2")
+  tab.store(each(:unsent, :local), "plan", "[1, 2")
   tab.reload()
   expect tab.is_visible("Your saved plan couldn't be read, so this is the example.")
 }

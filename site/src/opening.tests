@@ -6,7 +6,7 @@ import ./rules/samples { sample_plan }
 
 pub fn open_with(saved: Plan) -> BrowserTab {
   tab = open_tab("/")
-  tab.store(:local, "plan", json.encode(saved))
+  tab.store(:unsent, "plan", json.encode(saved))
   tab
 }
 

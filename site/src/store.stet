@@ -25,7 +25,10 @@ task follow_the_calendar {
   }
 }
 
-live saved = storage.slot("plan", example_plan(), on.outside_change: forget_steps())
+// Unlike :local, the area :unsent outlasts a killed browser. Earlier versions of the page saved in
+// :local, so what's there stands in until the first change.
+live earlier = storage.slot("plan", example_plan())
+live saved = storage.slot("plan", @earlier.value, area: :unsent, on.outside_change: forget_steps())
 
 // After another tab's change, Undo here would erase that tab's work.
 fn forget_steps() {
@@ -34,7 +37,7 @@ fn forget_steps() {
 }
 
 pub live current = @saved.value
-pub live is_unreadable = @saved.is_unreadable
+pub live is_unreadable = @saved.is_unreadable or (@saved.found is none and @earlier.is_unreadable)
 pub live order_lines = @current.order_lines()
 pub live lines = @order_lines.map(entry => entry.line)
 pub live can_undo = @history.can_undo()

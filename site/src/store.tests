@@ -45,6 +45,26 @@ test "a line that was just taken off stays off when the browser is killed" {
   expect tab.is_visible("Replace Messaging 2018")
 }
 
+// This is written out, so that it can't change along with the code.
+const earlier_plan = `{"sites":{"s":{"name":"Valley","pue":1.25,`
+  + `"now":{"year":2027,"mix":{"coal":100}},"later":{"year":2030,"mix":{"gas":100}}}},`
+  + `"models":{"m":{"name":"Swift","machine":{"capacity":400,"idle_watts":120,"full_watts":520},`
+  + `"manufacturing_kg":2000,"life_years":3}},`
+  + `"groups":{"g":{"name":"Web","site_id":"s","count":100,`
+  + `"machine":{"capacity":100,"idle_watts":100,"full_watts":300},`
+  + `"peak_work":8000,"average_work":5000,"sunk_kg":900}},`
+  + `"order":{"g":{"model_id":"m","start":"2027-07-01"}},"headroom":25}`
+
+test "a plan that an earlier version saved is carried on" {
+  tab = open_blank_tab()
+  tab.store(:local, "plan", earlier_plan)
+  tab.visit("/")
+  expect tab.texts(css(".stamp")) == ["Breaks even Dec 17, 2027"]
+  tab.click("Keep Web")
+  tab.reload()
+  expect tab.texts(css(".kept strong")) == ["Web"]
+}
+
 fn new_switch_date(tab: BrowserTab) -> Text {
   tab.click("Replace Ad ranking 2025")
   tab.click("Ad ranking 2025")
