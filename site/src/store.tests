@@ -65,6 +65,23 @@ test "a plan that an earlier version saved is carried on" {
   expect tab.texts(css(".kept strong")) == ["Web"]
 }
 
+test "the browser asks before leaving, for as long as a change couldn't be saved" {
+  tab = open_sample()
+  tab.click("Keep Web")
+  tab.set_storage_full(true)
+  tab.click(each("Replace Batch", "Undo"))
+  has_room_again = each(false, true)
+  if has_room_again {
+    tab.set_storage_full(false)
+    tab.click("Keep Cache")
+  }
+
+  shown = tab.texts(css(".kept strong"))
+  tab.reload()
+  expect (tab.texts(css(".kept strong")) == shown) == has_room_again
+  expect tab.browser_messages().has("Leave site?") == not has_room_again
+}
+
 fn new_switch_date(tab: BrowserTab) -> Text {
   tab.click("Replace Ad ranking 2025")
   tab.click("Ad ranking 2025")
