@@ -1,5 +1,6 @@
 // The page's state, which is the saved plan and what follows from it.
 import locale
+import router
 import storage
 import time
 import extra/undo
@@ -34,6 +35,13 @@ live saved = storage.slot("plan", @earlier.value, area: :unsent, on.outside_chan
 fn forget_steps() {
   @history.clear()
   @is_sliding = false
+}
+
+// If the storage is full, the latest changes are only in this tab.
+task ask_before_losing_changes {
+  run while @saved.has_failed
+
+  await router.ask_before_leaving("Leave without saving?")
 }
 
 pub live current = @saved.value
