@@ -1,6 +1,8 @@
+import json
 import test_tabs { css, open_tab }
 import ./opening { fill, open_with }
 import ./rules/plan { Plan }
+import ./rules/samples { sample_plan }
 
 with test_tabs
 
@@ -23,6 +25,19 @@ test "a saved plan that's damaged isn't silently swapped for the example" {
   tab.store(each(:unsent, :local), "plan", "[1, 2")
   tab.reload()
   expect tab.is_visible("Your saved plan couldn't be read, so this is the example.")
+}
+
+test "a saved plan that can't be read can be downloaded just as it is" {
+  damaged = each(
+    `{"sites":{"s":{"name":"Luleå"`,
+    json.encode(sample_plan()).replace(`"coal":100`, `"coal":99`),
+  )
+  tab = open_tab("/")
+  tab.store(:local, "plan", json.encode(Plan()))
+  tab.store(each(:unsent, :local), "plan", damaged)
+  tab.reload()
+  tab.click("Download it")
+  expect tab.downloads().map(file => file.text()) == [damaged]
 }
 
 test "the hints lead from an empty plan to a first break-even date" {
