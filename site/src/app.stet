@@ -8,6 +8,7 @@ import ./editors/models { Models }
 import ./screen { Screen }
 import ./store
 import ./views/guidance { NextStep }
+import ./views/plan_menu { UnreadablePlan }
 import ./views/statement { Statement }
 import ./views/toolbar { Toolbar }
 
@@ -35,11 +36,7 @@ view Page() {
       </tabs.Tabs>
       <Toolbar/>
     </div>
-    if store.is_unreadable {
-      <p class="alert warning" role="alert">
-        "Your saved plan couldn't be read, so this is the example."
-      </p>
-    }
+    if store.is_unreadable { <UnreadablePlan/> }
     <tabs.Panel id="screens" class="screen">
       match @shown {
         :statement => {

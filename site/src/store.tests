@@ -66,6 +66,7 @@ test "a plan that an earlier version saved is carried on" {
 }
 
 test "the browser asks before leaving, for as long as a change couldn't be saved" {
+  set_time_limit(2m)
   tab = open_sample()
   tab.click("Keep Web")
   tab.set_storage_full(true)

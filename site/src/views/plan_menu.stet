@@ -73,3 +73,18 @@ pub view PlanMenu() {
     </MenuItem>
   </Menu>
 }
+
+pub view UnreadablePlan() {
+  fn download() {
+    text = store.saved_text() else return
+    Files.download(File([text], "unreadable-carbon-plan.json"))
+  }
+
+  <div class="alert warning" role="alert">
+    <p>
+      <strong>"Your saved plan couldn't be read, so this is the example."</strong>
+      " Any change here will take its place. "
+      <button class="link" on.click={download()}>"Download it"</button>
+    </p>
+  </div>
+}
