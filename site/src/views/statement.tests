@@ -1,7 +1,7 @@
 import test_tabs { css, open_tab }
 import ../opening { open_sample, open_with }
-import ../rules/machines { Group }
-import ../rules/samples { fjord, from_july, sample_plan, web }
+import ../rules/machines { Group, Model }
+import ../rules/samples { fjord, from_july, sample_plan, swift, web }
 import ../rules/sites { Site }
 
 with test_tabs
@@ -61,4 +61,14 @@ test "the printout has every verdict, and no toolbar" {
   expect tab.texts(css(".purchase strong")) == ["25 ×", "25 ×"]
   expect tab.is_visible("Model for Web")
   expect tab.is_visible("Dec 17, 2027") and tab.is_visible("Not within its life")
+}
+
+test "the printed order names its model as text, since a select cuts a long name short" {
+  name = "Dell PowerEdge R7625 2x EPYC 9654 768GB"
+  var long = sample_plan()
+  long.put_model("swift", Model { ..swift, name })
+  tab = open_with(long)
+  tab.set_printing(true)
+  expect not tab.is_visible(css("select"))
+  expect tab.texts(css(".purchase > *")) == ["25 ×", name, "25 ×", name]
 }
