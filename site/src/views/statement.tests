@@ -72,3 +72,30 @@ test "the printed order names its model as text, since a select cuts a long name
   expect not tab.is_visible(css("select"))
   expect tab.texts(css(".purchase > *")) == ["25 ×", name, "25 ×", name]
 }
+
+test "the longest names fit on paper, on each screen and on a line's sheet" {
+  set_time_limit(2m)
+  (group, model, site) = ("G".repeat(60), "M".repeat(60), "W".repeat(60))
+  var long = sample_plan()
+  long.put_group("cache", Group { ..web, name: group, site_id: "fjord" })
+  long.put_model("swift", Model { ..swift, name: model })
+  long.put_site("fjord", Site { ..fjord, name: site })
+  tab = open_with(long)
+
+  // This is about the width between a sheet's margins.
+  tab.resize(720, 1000)
+  for (button, part, name) in [
+    ("Fleet", "table", group),
+    ("Models", "table", model),
+    ("Sites", "table", site),
+    ("Statement", "#order table", model),
+    (group, ".comparisons", model),
+  ] {
+    tab.click(button)
+    tab.set_printing(true)
+    box = tab.bounding_box(css(part))
+    expect box.x + box.width <= 720.0 and not tab.overflows_horizontally(css(part))
+    expect tab.has_text(css(part), name) and not tab.is_visible(css("select"))
+    tab.set_printing(false)
+  }
+}
