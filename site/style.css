@@ -82,5 +82,6 @@ legend { font-weight: 700 }
   :root { --desk: white; --background: white }
   .page { padding: 0; zoom: 0.66 }
   .panel { break-inside: avoid }
-  .bar, .page button:not(.link, th button), input[type=range] { display: none }
+  .panel .wrap { overflow-wrap: anywhere }
+  .bar, .page button:not(.link, .option, th button), input[type=range] { display: none }
 }

@@ -8,6 +8,14 @@
 .purchase { display: flex; align-items: center; gap: 0.5rem }
 .purchase strong { min-width: 3.6em; text-align: end; font-variant-numeric: tabular-nums }
 .purchase select { width: 10.5rem; min-width: 0; text-overflow: ellipsis }
+.purchase .printed { display: none }
+
+/* A select cuts a long name short, and on paper nobody can open it. */
+@media print {
+  .purchase strong { flex: none; white-space: nowrap }
+  .purchase select { display: none }
+  .purchase .printed { display: block; white-space: normal; overflow-wrap: anywhere }
+}
 
 /* Between a phone's cards and a wide window, two columns make way for the break-even date. */
 @media screen and (40rem < width < 68rem) {

@@ -149,5 +149,6 @@ view ModelChoice(entry: OrderLine) {
     >
       for id, model in store.current.models { <option value={id}>{model.name}</option> }
     </select>
+    <span class="printed">{entry.line.model.name}</span>
   </div>
 }

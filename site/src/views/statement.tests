@@ -58,8 +58,7 @@ test "the printout has every verdict, and no toolbar" {
   tab.set_printing(true)
   expect not tab.is_visible("Undo")
   expect tab.texts(css(".stamp")) == ["Breaks even Jun 18, 2028"]
-  expect tab.texts(css(".purchase strong")) == ["25 ×", "25 ×"]
-  expect tab.is_visible("Model for Web")
+  expect tab.texts(css(".purchase > *")) == ["25 ×", "Swift", "25 ×", "Swift"]
   expect tab.is_visible("Dec 17, 2027") and tab.is_visible("Not within its life")
 }
 
