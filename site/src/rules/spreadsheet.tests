@@ -40,3 +40,10 @@ test "a name can't spill into the next column, or run as a formula" {
   row = rows([from_july(Group { ..web, name }, valley, swift)])[0]
   expect row.starts_with("{expected}|Valley|100|")
 }
+
+test "a name that looks like a number or a date is marked as text, in each column of names" {
+  name = each("3-4", "007", "1E5")
+  line = from_july(Group { ..web, name }, Site { ..valley, name }, Model { ..swift, name })
+  expect rows([line])
+    == ["'{name}|'{name}|100|'{name}|24|20|2027-07-01|2030-06-30|48.0|-261.2|-213.2|2027-12-08"]
+}
