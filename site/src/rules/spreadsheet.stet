@@ -12,7 +12,8 @@ const headings: List<Text> = [
 ]
 
 pub fn statement_csv(lines: [Line]) -> Text {
-  var writer = csv.Writer.for_people(',')
+  // The group, the site and the model are :words, or a spreadsheet would take 3-4 for a date.
+  var writer = csv.Writer.for_people(',', columns: [:words, :words, :general, :words])
   writer.write_row(headings)
   for line in lines { writer.write_row(cells(line)) }
 
