@@ -46,3 +46,10 @@ test "the statement's chart has the whole order's date, and a sheet's has just i
   tab.click("Cache")
   expect tab.count(css("dialog polyline")) == 1 and tab.count(css("dialog .flag")) == 0
 }
+
+test "the keyboard can read a day off the chart" {
+  // It ends December 17 just 0.2 t ahead, and saves 0.3 t a day.
+  tab = open_web_alone()
+  tab.press_in("Day on the chart", "right")
+  expect tab.texts(css(".flag")) == ["Dec 18, 2027: −0.5 t"]
+}
