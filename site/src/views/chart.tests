@@ -53,3 +53,30 @@ test "the keyboard can read a day off the chart" {
   tab.press_in("Day on the chart", "right")
   expect tab.texts(css(".flag")) == ["Dec 18, 2027: −0.5 t"]
 }
+
+test "on every chart, the keys read all that the pointer does, from one edge to the other" {
+  (sheet, within) = each(("", ".summary"), ("Web", "dialog"), ("Cache", "dialog"))
+  tab = open_with(sample_plan())
+  if sheet != "" { tab.click(sheet) }
+  (drawing, flag) = (css("{within} .drawing"), css("{within} .flag"))
+  at_rest = tab.texts(flag)
+  for (key, x) in [("home", 0.5), ("end", tab.bounding_box(drawing).width - 1.0)] {
+    tab.point_at(drawing, x, 20.0)
+    pointed = tab.texts(flag)
+    tab.hover(css("{within} figcaption"))
+
+    // A pixel is wider than a day, so the pointer may stop a few days short of the edge.
+    tab.press_in(css("{within} .drawing input"), key)
+    for _ in 0..5 {
+      if tab.texts(flag) != pointed {
+        tab.press(if key == "home" { "right" } else { "left" })
+      }
+    }
+
+    expect tab.texts(flag) == pointed and pointed != at_rest
+    tab.press("tab")
+    expect tab.texts(flag) == at_rest
+    tab.press("shift+tab")
+    expect tab.is_focused(css("{within} .drawing input"))
+  }
+}
