@@ -13,6 +13,7 @@
 .levels { display: flex; flex-direction: column; justify-content: space-between; line-height: 0; text-align: end; white-space: nowrap }
 
 .drawing { position: relative; cursor: crosshair; touch-action: pan-y }
+.drawing:has(:focus-visible) { outline: 2px solid var(--ring); outline-offset: 2px }
 svg, .year, .pole, .dot, .flag { position: absolute; pointer-events: none }
 
 svg { width: 100%; height: 100%; overflow: visible }

@@ -37,22 +37,41 @@ view Levels(layout: Plot) {
 }
 
 view Drawing(layout: Plot, lines: [Line]) {
-  var pointer_x: F64? = none
+  var chosen_x: F64? = none
   live outcome = totals.payback_of_all(lines)
+  live pinned_day = if @chosen_x is none and @outcome is :on(day) {
+    day
+  } else {
+    layout.day_at(@chosen_x else 0.0)
+  }
+
+  live balance = totals.bill_by(lines, @pinned_day).balance()
 
   <div
     class="drawing"
-    on.pointermove={@pointer_x = 100.0 * event.x / event.width}
-    on.pointerleave={@pointer_x = none}
+    on.pointermove={@chosen_x = 100.0 * event.x / event.width}
+    on.pointerleave={@chosen_x = none}
   >
+    // This does for the keys what moving the pointer does.
+    <input
+      type="range"
+      class="sr-only"
+      aria-label="Day on the chart"
+      aria-valuetext="{date_text(@pinned_day)}: {signed_tonnes(@balance)}"
+      min={layout.day_at(0.0)}
+      max={layout.day_at(100.0)}
+      value={@pinned_day}
+      on.focus={@chosen_x = layout.x(@pinned_day)}
+      on.input={@chosen_x = layout.x(value)}
+      on.blur={@chosen_x = none}
+    />
     <Shapes layout={layout}/>
     for year in layout.labeled_years() {
       <span class="year" style.left="{layout.x(first_day_of(year) - 1)}%">"{year}"</span>
     }
-    if @pointer_x is some(x) {
-      day = layout.day_at(x)
-      <Pin layout={layout} lines={lines} day={day}>
-        "{date_text(day)}: " <Balance amount={totals.bill_by(lines, day).balance()}/>
+    if @chosen_x is not none {
+      <Pin layout={layout} lines={lines} day={@pinned_day}>
+        "{date_text(@pinned_day)}: " <Balance amount={@balance}/>
       </Pin>
     } else if @outcome is :on(day) {
       <Pin layout={layout} lines={lines} day={day}>"Even on {date_text(day)}"</Pin>
