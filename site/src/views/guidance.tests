@@ -1,4 +1,7 @@
 import test_tabs { css, open_tab }
+import ../opening { open_with }
+import ../rules/machines { Group }
+import ../rules/samples { swift, valley, web }
 
 with test_tabs
 
@@ -6,4 +9,28 @@ test "a bill that's still made up still says so after a change to the fleet" {
   tab = open_tab("/")
   for button in ["Fleet", "Delete Ad ranking 2025", "Statement"] { tab.click(button) }
   expect tab.count(css(".hint"), showing: "made-up figures") == 1
+}
+
+test "any one site, model or group that's left from the example is named, and none of her own is" {
+  set_time_limit(2m)
+  example = example_plan()
+  records = example.sites.map((id, site) => (id, site.name))
+    + example.models.map((id, model) => (id, model.name))
+    + example.groups.map((id, group) => (id, group.name))
+  (left_id, name) = records[each(0..records.size)]
+  var hers = example_plan()
+  for id, _ in example.sites {
+    if id != left_id { hers.put_site(id, valley) }
+  }
+
+  for id, _ in example.models {
+    if id != left_id { hers.put_model(id, swift) }
+  }
+
+  for id, group in example.groups {
+    if id != left_id { hers.put_group(id, Group { ..web, site_id: group.site_id }) }
+  }
+
+  expect open_with(hers).texts(css(".hint"))
+    == ["Still from the example, with made-up figures: {name}."]
 }
