@@ -21,6 +21,18 @@ pub fn example_plan() -> Plan {
   example
 }
 
+// The names of the example's groups, models and sites that `hers` still has, unchanged.
+pub fn left_from_example(hers: Plan) -> List<Text> {
+  example = example_plan()
+  unchanged(hers.groups, example.groups).map(group => group.name)
+    + unchanged(hers.models, example.models).map(model => model.name)
+    + unchanged(hers.sites, example.sites).map(site => site.name)
+}
+
+fn unchanged<T: Equal + Copy>(records: Map<Text, T>, originals: Map<Text, T>) -> List<T> {
+  originals.keys().filter(id => records.get(id) == originals[id]).map(id => originals[id])
+}
+
 fn purchase(model_id: Str, month: time.Month) -> Purchase {
   Purchase { model_id, start: Date { year: 2027, month, day: 1 } }
 }

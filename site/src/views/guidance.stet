@@ -1,12 +1,13 @@
 // What someone needs to know before they rely on the statement.
-import ../rules/example { example_plan }
+import ../rules/example { example_plan, left_from_example }
 import ../rules/sites { Source }
 import ../screen { Screen }
 import ../store
 
-// Says what the plan still lacks, or that its fleet is only the example.
+// Says what the plan still lacks, or what in it is only the example.
 pub view NextStep(on.go: Screen) {
   plan = store.current
+  made_up = left_from_example(plan)
 
   if plan.sites.is_empty() {
     <Hint button="Go to Sites" on.click={on.go(:sites)}>
@@ -24,6 +25,8 @@ pub view NextStep(on.go: Screen) {
     <Hint button="Enter your own" on.click={on.go(:fleet)}>
       "This fleet is an example, with made-up figures."
     </Hint>
+  } else if not made_up.is_empty() {
+    <p class="hint">"Still from the example, with made-up figures: {made_up.join(", ")}."</p>
   }
 }
 
