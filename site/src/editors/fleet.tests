@@ -1,5 +1,7 @@
+import json
 import test_tabs { css, open_tab }
 import ../opening { fill, open_sample, rows }
+import ../rules/samples { sample_plan }
 
 with test_tabs
 
@@ -74,4 +76,27 @@ test "a form whose site another tab has deleted stays open, with what was typed"
   expect first.value("Number of machines") == "120"
   second.click("Fleet")
   expect rows(second)[0] == "Web Valley 100 100 100 300 8,000 5,000"
+}
+
+test "a save that the plan refuses, for a deletion not yet heard of, leaves the form open" {
+  tab = open_sample()
+  for button in ["Fleet", "Edit Web"] { tab.click(button) }
+  fill(tab, [("Located at", "Fjord"), ("Number of machines", "120")])
+  var theirs = sample_plan()
+  theirs.delete_group("cache")
+  theirs.delete_site("fjord")
+  tab.store(:unsent, "plan", json.encode(theirs), is_heard: false)
+  tab.click("Save")
+  expect tab.is_visible("That has been deleted, perhaps in another tab.")
+  expect tab.value("Number of machines") == "120"
+  expect tab.stored(:unsent, "plan") == json.encode(theirs)
+}
+
+test "a group that another tab deletes under its form can still be saved" {
+  (first, second) = (open_sample(), open_tab("/"))
+  for button in ["Fleet", "Edit Web"] { first.click(button) }
+  first.type("Number of machines", "120")
+  for button in ["Fleet", "Delete Web"] { second.click(button) }
+  for button in ["Save", "Keep mine", "Save"] { first.click(button) }
+  expect rows(second)[2..] == ["Web Valley 120 100 100 300 8,000 5,000"]
 }
