@@ -52,7 +52,9 @@ pub live can_undo = @history.can_undo()
 pub live can_redo = @history.can_redo()
 
 // The saved plan as it's stored, even if it can't be read.
-pub fn saved_text() -> Text? { Storage.get(:unsent, "plan") else Storage.get(:local, "plan") }
+pub fn saved_text() -> Text? {
+  Storage.get(:unsent, "plan") else Storage.get(:local, "plan")
+}
 
 pub fn order_line(group_id: Str) -> OrderLine? {
   @order_lines.first_where(entry => entry.group_id == group_id)

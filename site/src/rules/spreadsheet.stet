@@ -29,6 +29,12 @@ fn cells(line: Line) -> List<Text> {
   claim if payback_of(line) is :on(day) { stated == Date.from_day_number(day) }
   claim if line.final_bill().balance() > 0 { stated is none }
 
+  // A line that has no date says so, where a blank would look like an oversight.
+  claim not result[headings.size - 1].is_empty()
+
+  // Someone who orders from the file gets the count that covers the work.
+  claim headings[4] == "Machines bought" and result[4].to_int() == line.count
+
   bill = line.final_bill()
   [
     line.group.name,
