@@ -20,16 +20,28 @@ model or at another site. *Pick the lowest-carbon order* gives each group its be
 those for which none pays back. *Save and more* saves the plan, exports CSV, prints or starts empty.
 Undo goes back 100 steps, until you reload or another tab changes the plan.
 
+Point at a chart, or tab to it and use the arrow keys, to read any day's balance. The statement names
+any group, model or site that's still unchanged from the example.
+
+Each change is saved at once, where it outlasts a browser's crash. You're asked before Escape, Close or
+a reload drops what you've typed, and before you leave changes that couldn't be saved. A saved plan that
+can't be read is offered as a download, until your next change takes its place.
+
 ## Open questions
 
 The brief leaves these open, and the page decides them as follows.
 
+- **Is a whole g/kWh close enough?** A site's intensity is rounded to one, as the sources' own figures
+  are. On a clean grid that can move a date by months, or decide a close line. Half wind and half
+  nuclear is 11.5 and counts as 12, so a line that needs 11.9 is said to break even.
 - **What is headroom a share of?** The peak work: 25% means capacity for 1.25 times the peak, and not
   a quarter of the capacity left free. One figure covers the whole order.
 - **How long could the old machines be kept?** As long as the new ones would last, on the same work.
-  They have to carry its peak, but needn't have the headroom.
+  They have to carry its peak, but needn't have the headroom, so a group with none can be "Best kept".
 - **How do models with different lives compare?** By what each saves over its own life, which favors
-  the longer one. No second replacement is modeled.
+  the longer one, even if it draws more and takes more to build. No second replacement is modeled.
+- **May a switch date be in the past?** Yes, and savings are counted from it. Nothing points out a plan
+  whose dates have gone by, and only a line's sheet and the CSV show them.
 - **When does a life that starts on February 29 end?** On February 27, or February 28 in a leap year.
   Of the two readings that's the shorter, so no line pays back on a day that it might not have.
 - **When does a site, or the whole order, break even?** On the day that it gets out of debt for good,
@@ -42,7 +54,7 @@ can't panic. The other claims hold for calls that return, and it's only tested t
 
 **Replacement counts are whole machines that cover the work and the headroom.** It's proved that each
 group on the order has exactly one line, and that it buys the fewest that do, for the plan's current
-figures and headroom.
+figures and headroom. The line's cell for the CSV is proved to hold that count.
 
 **Building the machines that you own never counts as a saving.** It's proved that a line's bill is the
 same on every day whatever that figure is, and that a line which saves no power owes at least its
@@ -51,7 +63,7 @@ manufacturing from the switch on.
 **A line that doesn't break even within the new machines' life says so.** It's proved that a line's
 date is the first day of that life by whose end its bill is repaid, that it stays repaid, and that a
 line has no date only if there's no such day. An exact tie counts as repaid. The line's cell for the
-CSV is proved to hold that date, and no date if it ends in debt.
+CSV is proved to hold that date, no date if it ends in debt, and never a blank.
 
 **A line is billed for its own machines, site and days.** It's proved that a line uses its group's
 site, starts on its switch date and ends on the right day, even from February 29. Its watts, each
@@ -69,10 +81,11 @@ other dates.
 proved, as is that a plan never refers to something that's been deleted, and that it refuses an edit
 only to keep that so. That each form and button asks for the right edit is only tested.
 
-These are **only tested** too: saving, plan files, the rest of the CSV, Undo, the date that a new line
-gets, and all that the page draws, including its words, its rounding and where the chart puts things.
-The tests compare with answers worked by hand and with slow models that go a day at a time. The
-printout is tested only with print styles on a screen, and not as sheets of paper.
+These are **only tested** too: saving, asking before work is lost, plan files, the rest of the CSV,
+Undo, the date that a new line gets, and all that the page draws, including its words, its rounding and
+where the chart puts things. The tests compare with answers worked by hand and with slow models that go
+a day at a time. They only imitate a crash, and see the printout on a screen, and not as sheets of paper.
+If two tabs change the plan within a few milliseconds of each other, one change can be lost.
 
 The limits on each figure, such as shares that add up to 100%, are **checked at run time**, when a form
 is sent or a plan is read.
