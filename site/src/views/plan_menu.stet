@@ -11,15 +11,28 @@ import ../rules/plan { Plan }
 import ../rules/spreadsheet { statement_csv }
 import ../store
 
+// A plan that has been read from a file, and is waiting to be put in place.
+var incoming: Plan? = none
+
 action open_file(file: File) {
   queue if running
 
   text = await Files.read_text(file)
   if text is some(found) and json.try_decode<Plan>(found) is some(opened) {
-    await switch_to(opened, "Open this plan?")
+    @incoming = opened
   } else {
     toasts.show("That file isn't a valid plan, so nothing has changed.", kind: :error)
   }
+}
+
+// `open_file` can't ask, since on a page with the router, a question that comes from the file
+// button's event is declined as out of date.
+task offer_incoming {
+  run while @incoming is not none
+
+  next = copy @incoming else return
+  await switch_to(next, "Open this plan?")
+  @incoming = none
 }
 
 // Undo doesn't outlast a reload, so this asks first if there's any work to lose.

@@ -61,6 +61,21 @@ test "opening a file asks before it replaces any work" {
   expect net(tab) == expected
 }
 
+test "a file that was turned down can be chosen again, and so can another after it" {
+  tab = open_sample()
+  for (button, expected) in [
+    ("Cancel", "−166.2 t"),
+    ("Replace my plan", "0.0 t"),
+  ] {
+    choose_file(tab, json.encode(Plan()).bytes)
+    tab.click(button)
+    expect net(tab) == expected
+  }
+
+  choose_file(tab, json.encode(example_plan()).bytes)
+  expect tab.is_visible("Keep Messaging 2018")
+}
+
 test "the example can be loaded again" {
   tab = open_sample()
   pick(tab, "Load the example")
