@@ -34,18 +34,12 @@ The brief leaves these open, and the page decides them as follows.
 - **Is a whole g/kWh close enough?** A site's intensity is rounded to one, as the sources' own figures
   are. On a clean grid that can move a date by months, or decide a close line. Half wind and half
   nuclear is 11.5 and counts as 12, so a line that needs 11.9 is said to break even.
-- **What is headroom a share of?** The peak work: 25% means capacity for 1.25 times the peak, and not
-  a quarter of the capacity left free. One figure covers the whole order.
-- **How long could the old machines be kept?** As long as the new ones would last, on the same work.
-  They have to carry its peak, but needn't have the headroom, so a group with none can be "Best kept".
+- **Do kept machines need the headroom?** They have to carry the peak, but needn't have the headroom, so
+  a group with none can be "Best kept".
 - **How do models with different lives compare?** By what each saves over its own life, which favors
-  the longer one, even if it draws more and takes more to build. No second replacement is modeled.
+  the longer one, even if it draws more and takes more to build.
 - **May a switch date be in the past?** Yes, and savings are counted from it. Nothing points out a plan
   whose dates have gone by, and only a line's sheet and the CSV show them.
-- **When does a life that starts on February 29 end?** On February 27, or February 28 in a leap year.
-  Of the two readings that's the shorter, so no line pays back on a day that it might not have.
-- **When does a site, or the whole order, break even?** On the day that it gets out of debt for good,
-  since a later purchase can put it back in.
 
 ## Its rules
 
@@ -95,12 +89,19 @@ changing unnoticed, but nobody has compared them with the IPCC's report.
 
 ## How it counts
 
+- Headroom goes on top of the peak work: 25% means capacity for 1.25 times the peak, and not a quarter
+  of the capacity left free. One figure covers the whole order.
+- The old machines last as long as the new ones would, on the same work. No second replacement is modeled.
 - A machine's power rises in a straight line from idle to full load. All the machines are on, and share
   the average work. Their total is multiplied by the site's PUE, and rounded to a watt.
 - A mix is weighed by the IPCC AR5 life-cycle medians, which have no figure for oil. A site's intensity
   is a whole number of g/kWh for each calendar year, and moves in equal steps between its two mixes.
 - Manufacturing is charged on the switch date, and a line is counted to the eve of the anniversary
   that ends its life. A new line switches on the first of next month.
+- A life that starts on February 29 ends on February 27, or February 28 in a leap year. Of the two
+  readings that's the shorter, so no line pays back on a day that it might not have.
+- A site, or the whole order, breaks even on the day that it gets out of debt for good, since a later
+  purchase can put it back in.
 - Sums are exact, in milligrams, and are rounded to a tenth of a tonne only to be shown.
 - Work, watts, kilograms, years of life and shares are entered as whole numbers.
 - Failures, growth, resale and disposal are left out.
