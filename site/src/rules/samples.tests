@@ -1,7 +1,7 @@
 // Round figures that the tests share, so that their answers can be worked out by hand.
 import time { Date }
 import ./days { Day }
-import ./machines { Group, Machine, Model }
+import ./machines { Group, Kilograms, Life, Machine, Model, Name, Watts }
 import ./plan { Plan, Purchase }
 import ./sites { Mix, Pue, Site, Supply }
 
@@ -60,6 +60,41 @@ pub fn sample_plan() -> Plan {
     sample.put_group("batch", Group { ..web, name: "Batch", count: 200, sunk_kg: 100 })
     sample.replace("cache", from_july("swift"))
     sample.replace("web", from_july("swift"))
+  } catch _ {
+    panic("the sample names only what it has")
+  }
+
+  sample
+}
+
+// A site with no overhead, whose mix never changes.
+pub fn level_site(mix: Mix) -> Site { site("Plain", 1, mix, mix) }
+
+// The load makes no difference to what this draws. Rack needs 500 of them.
+pub fn level_model(name: Name, watts: Watts, manufacturing_kg: Kilograms, years: Life) -> Model {
+  machine = Machine { capacity: 200, idle_watts: watts, full_watts: watts }
+  Model { name, machine, manufacturing_kg, life_years: years }
+}
+
+// Before the building's overhead, these draw 300 kW.
+pub const rack = Group {
+  name: "Rack",
+  site_id: "here",
+  count: 1000,
+  machine: Machine { capacity: 100, idle_watts: 300, full_watts: 300 },
+  peak_work: 80_000,
+  average_work: 50_000,
+}
+
+// Rack is the only group, and the first of `models` replaces it on April 1, 2027. Their names are
+// their ids.
+pub fn rack_plan(here: Site, models: [Model]) -> Plan {
+  var sample = Plan()
+  sample.put_site("here", here)
+  for model in models { sample.put_model(model.name, model) }
+  {
+    sample.put_group("rack", rack)
+    sample.replace("rack", Purchase { model_id: models[0].name, start: date("2027-04-01") })
   } catch _ {
     panic("the sample names only what it has")
   }

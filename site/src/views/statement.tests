@@ -1,8 +1,11 @@
+import csv
 import test_tabs { css, open_tab }
 import ../opening { open_sample, open_with }
 import ../rules/machines { Group, Model }
-import ../rules/samples { fjord, from_july, sample_plan, swift, web }
-import ../rules/sites { Site }
+import ../rules/samples {
+  fjord, from_july, level_model, level_site, rack_plan, sample_plan, swift, web,
+}
+import ../rules/sites { Mix, Site }
 
 with test_tabs
 
@@ -45,6 +48,21 @@ test "each year uses its own days and each site's intensity in it" {
     "2029 135.6 t 54.2 t – −81.4 t −133.0 t",
     "2030 55.3 t 22.1 t – −33.2 t −166.2 t",
   ]
+}
+
+test "a line that falls short by a fraction of a g/kWh gets no date, and isn't picked" {
+  // 100 kW for 1,827 days is 4,384,800 kWh. At 11.5 g that repays 50.4 t of 52.
+  site = level_site(Mix { wind: 50, nuclear: 50 })
+  tab = open_with(rack_plan(site, [level_model("Near", 400, 104, 5)]))
+  expect tab.texts(css("#order .verdict strong")) == ["Not within its life"]
+  expect tab.texts(css("#order .verdict small")) == ["96% repaid after 5 years"]
+  expect tab.texts(css("#order td .amount")) == ["+1.6 t"]
+  expect tab.texts(css(".site small")) == ["11.50 g/kWh in 2027 → 11.50 in 2030"]
+  for button in ["Save and more", "Download the order as CSV", "Rack"] { tab.click(button) }
+  expect csv.rows(tab.downloads()[0].text(), ',')[1][10..] == ["1.6", "Not within its life"]
+  expect tab.has_text(css(".conclusion"), "needs this site to average 11.86 g/kWh or more.")
+  for button in ["Close", "Pick the lowest-carbon order"] { tab.click(button) }
+  expect tab.texts(css(".kept p")) == ["Best kept. Even Near would add 1.6 t."]
 }
 
 test "a mix's bar is split by its shares" {
