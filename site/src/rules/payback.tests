@@ -1,6 +1,7 @@
-import ./machines { Group, Machine, Model }
+import time { Date }
+import ./machines { Group, Life, Machine, Model }
 import ./samples { date, day, fjord, furnace, swift, valley, web }
-import ./sites { Site }
+import ./sites { Mix, Site, Source }
 
 fn from_july(site: Site, model: Model) -> Line { Line(web, site, model, date("2027-07-01"), 25) }
 
@@ -40,4 +41,39 @@ test "an exact tie on the last day breaks even, and one more kilogram doesn't" {
 test "a line can break even on its first day" {
   expect payback_of(from_july(valley, Model { ..swift, manufacturing_kg: 1 }))
     == :on(day("2027-07-01"))
+}
+
+// A year's intensity in hundredths of a g/kWh, worked out from the shares and not by the site.
+fn hundredths_in(site: Site, year: Int) -> Int {
+  (first, last) = (hundredths_of(site.now.mix), hundredths_of(site.later.mix))
+  if year <= site.now.year { return first }
+  if year >= site.later.year { return last }
+  span = site.later.year - site.now.year
+  first + (2 * (last - first) * (year - site.now.year) + span).floor_div(2 * span)
+}
+
+fn hundredths_of(mix: Mix) -> Int {
+  Source.all.sum(source => mix.share(source) * source.intensity)
+}
+
+test "at any site, the last kilogram that can be repaid gets a date, and the next doesn't" (
+  site: Site,
+  life_years: Life,
+  offset: u16,
+) {
+  // One machine saves 2 kW, which is 20 W for each hundredth of the PUE.
+  machine = Machine { capacity: 10_000, idle_watts: 18_000, full_watts: 18_000 }
+  model = Model { name: "Edge", machine, manufacturing_kg: 1, life_years }
+  start = date("2000-01-01").plus_days(offset % 36_500) else panic("that's in range")
+  var micrograms = 0
+  for today in start.day_number()..=days.last_day_of_life(start, life_years) {
+    micrograms += 20 * site.pue.units * 24 * 10
+      * hundredths_in(site, Date.from_day_number(today).year)
+  }
+
+  repaid_kg = micrograms / 1_000_000_000
+  lightest_loser = Model { ..model, manufacturing_kg: repaid_kg + 1 }
+  expect payback_of(Line(web, site, Model { ..model, manufacturing_kg: repaid_kg }, start, 25))
+    is :on(_)
+  expect payback_of(Line(web, site, lightest_loser, start, 25)) == :too_slow
 }

@@ -49,7 +49,7 @@ pub fn Mix.share(self, source: Source) -> Share {
   }
 }
 
-// The average of the sources by their shares, to the nearest gram.
+// The average of the sources by their shares, with nothing rounded away.
 pub fn Mix.intensity(self) -> Intensity {
   // The medians are written out again, so that a slip in the table can't pass.
   spec hundredths = 820 * @coal
@@ -60,7 +60,7 @@ pub fn Mix.intensity(self) -> Intensity {
     + 24 * @hydro
     + 12 * @nuclear
     + 11 * @wind
-  claim is_nearest(result, hundredths, 100)
+  claim 100 * result == hundredths
 
   (Source.all.sum(source => @share(source) * source.intensity) + 50) / 100
 }
