@@ -31,9 +31,6 @@ can't be read is offered as a download, until your next change takes its place.
 
 The brief leaves these open, and the page decides them as follows.
 
-- **Is a whole g/kWh close enough?** A site's intensity is rounded to one, as the sources' own figures
-  are. On a clean grid that can move a date by months, or decide a close line. Half wind and half
-  nuclear is 11.5 and counts as 12, so a line that needs 11.9 is said to break even.
 - **Do kept machines need the headroom?** They have to carry the peak, but needn't have the headroom, so
   a group with none can be "Best kept".
 - **How do models with different lives compare?** By what each saves over its own life, which favors
@@ -56,8 +53,9 @@ manufacturing from the switch on.
 
 **A line that doesn't break even within the new machines' life says so.** It's proved that a line's
 date is the first day of that life by whose end its bill is repaid, that it stays repaid, and that a
-line has no date only if there's no such day. An exact tie counts as repaid. The line's cell for the
-CSV is proved to hold that date, no date if it ends in debt, and never a blank.
+line has no date only if there's no such day. That's at its site's intensity to the hundredth of a
+g/kWh, and an exact tie counts as repaid. The line's cell for the CSV is proved to hold that date, no
+date if it ends in debt, and never a blank.
 
 **A line is billed for its own machines, site and days.** It's proved that a line uses its group's
 site, starts on its switch date and ends on the right day, even from February 29. Its watts, each
@@ -79,13 +77,19 @@ These are **only tested** too: saving, asking before work is lost, plan files, t
 Undo, the date that a new line gets, and all that the page draws, including its words, its rounding and
 where the chart puts things. The tests compare with answers worked by hand and with slow models that go
 a day at a time. They only imitate a crash, and see the printout on a screen, and not as sheets of paper.
-If two tabs change the plan within a few milliseconds of each other, one change can be lost.
 
 The limits on each figure, such as shares that add up to 100%, are **checked at run time**, when a form
 is sent or a plan is read.
 
-**Not checked:** the sources' intensities were written from memory. A claim and a test keep them from
-changing unnoticed, but nobody has compared them with the IPCC's report.
+## Its limits
+
+- **Some rounding remains.** The sources' figures are whole grams, a year between two mixes can be out
+  by half a hundredth of a g/kWh, and the old and new machines' totals by half a watt each. That can
+  still move a date, or decide a line that's as close as that.
+- **The sources' intensities are unchecked.** They were written from memory. A claim and a test keep
+  them from changing unnoticed, but nobody has compared them with the IPCC's report.
+- **Two tabs can race.** If they change the plan within a few milliseconds of each other, one change
+  can be lost.
 
 ## How it counts
 
@@ -94,15 +98,17 @@ changing unnoticed, but nobody has compared them with the IPCC's report.
 - The old machines last as long as the new ones would, on the same work. No second replacement is modeled.
 - A machine's power rises in a straight line from idle to full load. All the machines are on, and share
   the average work. Their total is multiplied by the site's PUE, and rounded to a watt.
-- A mix is weighed by the IPCC AR5 life-cycle medians, which have no figure for oil. A site's intensity
-  is a whole number of g/kWh for each calendar year, and moves in equal steps between its two mixes.
+- A mix is weighed by the IPCC AR5 life-cycle medians, which have no figure for oil. Intensity is
+  counted in hundredths of a g/kWh, so a mix is exact. A site moves in equal yearly steps between its
+  two mixes, and each year between them is rounded to the nearest hundredth, halves up.
+- The intensity that payback needs is rounded up to a hundredth.
 - Manufacturing is charged on the switch date, and a line is counted to the eve of the anniversary
   that ends its life. A new line switches on the first of next month.
 - A life that starts on February 29 ends on February 27, or February 28 in a leap year. Of the two
   readings that's the shorter, so no line pays back on a day that it might not have.
 - A site, or the whole order, breaks even on the day that it gets out of debt for good, since a later
   purchase can put it back in.
-- Sums are exact, in milligrams, and are rounded to a tenth of a tonne only to be shown.
+- Sums are exact, in micrograms, and are rounded to a tenth of a tonne only to be shown.
 - Work, watts, kilograms, years of life and shares are entered as whole numbers.
 - Failures, growth, resale and disposal are left out.
 

@@ -8,12 +8,12 @@ test "a mix is saved only once it adds up, and then reprices the site's lines" {
   tab.click("Sites")
   tab.click("Edit Fjord")
   tab.type("Gas now", "100")
-  expect tab.texts(css("dialog output")) == ["200% of 100%", "24 g/kWh"]
+  expect tab.texts(css("dialog output")) == ["200% of 100%", "24.00 g/kWh"]
   tab.click("Save")
   expect tab.has_text(css("dialog"), "The shares have to add up to 100%.")
   tab.type("Hydro now", "")
   tab.click("Use the same mix later")
-  expect tab.texts(css("dialog output")) == ["490 g/kWh", "490 g/kWh"]
+  expect tab.texts(css("dialog output")) == ["490.00 g/kWh", "490.00 g/kWh"]
   tab.click("Save")
 
   // At 490 g, 12 kW saves 141.12 kg a day, so 50 t takes 354.3 days.
@@ -35,7 +35,7 @@ test "each field of a new site goes where its label says" {
   expect tab.is_visible("The later mix needs a later year.")
   tab.type("Year later", "2031")
   tab.click("Save")
-  expect rows(tab)[2..] == ["Isle 1.40 40 g/kWh in 2027 11 g/kWh in 2031"]
+  expect rows(tab)[2..] == ["Isle 1.40 40.32 g/kWh in 2027 11.00 g/kWh in 2031"]
   expect tab.is_visible(
     role(
       :img,
@@ -52,5 +52,5 @@ test "only a site with no servers can be deleted" {
   tab.click("Delete Valley")
   expect tab.is_visible("That site still has servers. Move or delete its groups first.")
   tab.click("Delete Fjord")
-  expect rows(tab) == ["Valley 1.25 820 g/kWh in 2027 490 g/kWh in 2030"]
+  expect rows(tab) == ["Valley 1.25 820.00 g/kWh in 2027 490.00 g/kWh in 2030"]
 }

@@ -2,11 +2,11 @@
 import time { Date }
 import ./days { SwitchDate }
 import ./machines { Group }
-import ./meter { Milligrams }
+import ./meter { Micrograms }
 import ./plan { Plan, Purchase }
 
 // `balance` is for the whole of the new machines' life.
-pub data Offer { purchase: Purchase, balance: Milligrams }
+pub data Offer { purchase: Purchase, balance: Micrograms }
 
 fn offer_for(plan: Plan, group: Group, purchase: Purchase) -> Offer {
   claim result.purchase == purchase

@@ -3,7 +3,7 @@ import ./payback { payback_of }
 import ./samples { date, from_july, sample_plan, swift, web }
 import ./totals
 
-fn balance(plan: Plan) -> Milligrams {
+fn balance(plan: Plan) -> Micrograms {
   totals.final_bill(plan.order_lines().map(it => it.line)).balance()
 }
 

@@ -1,12 +1,12 @@
 // One line of the order: a group to retire, and the machines that take over its work.
 import ./days { Day, SwitchDate, last_day_of_life }
 import ./machines { Group, Model }
-import ./meter { Meter, Milligrams, emitted }
+import ./meter { Meter, Micrograms, emitted }
 import ./power { draws, watts_drawn }
 import ./sites { Site }
 import ./sizing { Headroom, Needed, covers, machines_needed }
 
-pub const milligrams_per_kg = 1_000_000
+pub const micrograms_per_kg = 1_000_000_000
 
 pub type Line {
   pub readonly group: Group,
@@ -67,14 +67,14 @@ pub fn Line.capacity_needed(self) -> Int {
   (@group.peak_work * (100 + @headroom)).ceil_div(100)
 }
 
-pub fn Line.manufacturing(self) -> Milligrams {
-  i128(@count) * @model.manufacturing_kg * milligrams_per_kg
+pub fn Line.manufacturing(self) -> Micrograms {
+  i128(@count) * @model.manufacturing_kg * micrograms_per_kg
 }
 
 // What it took to build the old machines. No bill includes this.
-pub fn Line.sunk_carbon(self) -> Milligrams {
+pub fn Line.sunk_carbon(self) -> Micrograms {
   each_kg = @group.sunk_kg else return 0
-  i128(@group.count) * each_kg * milligrams_per_kg
+  i128(@group.count) * each_kg * micrograms_per_kg
 }
 
 // This is negative if the new machines draw more than the old ones.
@@ -84,15 +84,15 @@ pub fn Line.life_days(self) -> Int { @last_day + 1 - @first_day }
 
 // What keeping the old machines emits over some period, and what replacing them does.
 pub data Bill {
-  old_electricity: Milligrams = 0,
-  new_electricity: Milligrams = 0,
-  manufacturing: Milligrams = 0,
+  old_electricity: Micrograms = 0,
+  new_electricity: Micrograms = 0,
+  manufacturing: Micrograms = 0,
 }
 
-pub fn Bill.electricity_saved(self) -> Milligrams { @old_electricity - @new_electricity }
+pub fn Bill.electricity_saved(self) -> Micrograms { @old_electricity - @new_electricity }
 
 // How much more replacing emits than keeping does. At zero or below, it has paid back.
-pub fn Bill.balance(self) -> Milligrams { @manufacturing - @electricity_saved() }
+pub fn Bill.balance(self) -> Micrograms { @manufacturing - @electricity_saved() }
 
 // This rounds down, so that 100% is never said of a bill that's still owing.
 pub fn Bill.percent_repaid(self) -> i128 {
@@ -108,7 +108,7 @@ pub spec fn Line.per_watt_by(self, day: Int) -> Int {
 
 // All of the manufacturing is charged on the switch date.
 pub spec fn Line.charged_by(self, day: Int) -> Int {
-  if day < @first_day { 0 } else { @count * @model.manufacturing_kg * 1_000_000 }
+  if day < @first_day { 0 } else { @count * @model.manufacturing_kg * 1_000_000_000 }
 }
 
 pub spec fn Line.owed_by(self, day: Int) -> Int {
@@ -123,7 +123,7 @@ pub fn Line.bill_by(self, day: Day) -> Bill {
   claim if day < @first_day { result == Bill {} }
   claim if day >= @first_day {
     result.balance()
-      == @count * @model.manufacturing_kg * 1_000_000
+      == @count * @model.manufacturing_kg * 1_000_000_000
         - (@old_watts - @new_watts) * @meter.reading(day)
   }
 
@@ -162,5 +162,5 @@ pub proof fn sunk_carbon_never_counts(
 // Only electricity can earn a credit. With none saved, all of the manufacturing is still owed.
 pub proof fn no_saving_without_less_power(line: Line, day: Day) {
   require line.new_watts >= line.old_watts and day >= line.first_day
-  claim line.bill_by(day).balance() >= line.count * line.model.manufacturing_kg * 1_000_000
+  claim line.bill_by(day).balance() >= line.count * line.model.manufacturing_kg * 1_000_000_000
 }

@@ -11,15 +11,15 @@ test "a line is sized for the peak, and draws power for the average" {
 test "nothing is owed before the switch, and all of the manufacturing is on its day" {
   expect sample().bill_by(day("2027-06-30")) == Bill {}
   expect sample().bill_by(day("2027-07-01")) == Bill {
-    old_electricity: 25_000 * 24 * 820,
-    new_electricity: 10_000 * 24 * 820,
-    manufacturing: 50_000_000_000,
+    old_electricity: 25_000 * 24 * 820_000,
+    new_electricity: 10_000 * 24 * 820_000,
+    manufacturing: 50_000_000_000_000,
   }
 }
 
 test "each day of the life has its own year's intensity, including a leap day" {
-  per_watt: i128 = 24 * (184 * 820 + 366 * 710 + 365 * 600 + 181 * 490)
-  expect sample().final_bill().balance() == 50_000_000_000 - 15_000 * per_watt
+  per_watt: i128 = 24_000 * (184 * 820 + 366 * 710 + 365 * 600 + 181 * 490)
+  expect sample().final_bill().balance() == 50_000_000_000_000 - 15_000 * per_watt
 }
 
 test "nothing more is saved once the new machines' life is over" {
@@ -31,7 +31,7 @@ test "a bill matches one that's added up a day at a time" (site: Site, model: Mo
   line = Line(web, site, model, start, 25)
   var saved: i128 = 0
   for today in line.first_day..=line.last_day {
-    saved += line.watts_saved() * 24 * site.intensity_in(days.year_of(today))
+    saved += line.watts_saved() * 24 * 10 * site.intensity_in(days.year_of(today)).units
     if today % 97 == 0 { expect line.bill_by(today).electricity_saved() == saved }
   }
 
@@ -40,7 +40,7 @@ test "a bill matches one that's added up a day at a time" (site: Site, model: Mo
 
 test "a line that switches on February 29 is billed for that day, and for a whole life" {
   line = Line(web, valley, swift, date("2028-02-29"), 25)
-  per_watt: i128 = 24 * (307 * 710 + 365 * 600 + 365 * 490 + 58 * 490)
+  per_watt: i128 = 24_000 * (307 * 710 + 365 * 600 + 365 * 490 + 58 * 490)
   expect line.last_day == day("2031-02-27")
   expect line.final_bill().electricity_saved() == 15_000 * per_watt
 }

@@ -3,12 +3,15 @@ import time
 import ./days { Day, first_day_of, last_day_of, year_of }
 import ./sites { Intensity, Site }
 
-// Carbon is counted in milligrams of CO2e, so that no sum ever has to be rounded.
-pub type Milligrams = i128
+// Carbon is counted in micrograms of CO2e, so that no sum ever has to be rounded.
+pub type Micrograms = i128
 
-// The milligrams that one watt emits in one day.
+// The micrograms that one watt emits in one day, for each hundredth of a g/kWh.
+pub const per_watt_day = 24 * 10
+
+// The micrograms that one watt emits in one day.
 pub spec fn emitted_on(site: Site, day: Int) -> Int {
-  24 * site.intensity_in(time.date_of_epoch_day(day).year)
+  24 * 10 * site.intensity_in(time.date_of_epoch_day(day).year).units
 }
 
 // The same from one day through another, added up a day at a time.
@@ -24,7 +27,7 @@ type DayCount = Int where 0 <= it <= 366
 type Stretch { first_day: Day, day_count: DayCount, intensity: Intensity }
 
 fn Stretch.reading(self, day: Day) -> Int {
-  (day + 1 - @first_day).clamp(0, @day_count) * 24 * @intensity
+  (day + 1 - @first_day).clamp(0, @day_count) * per_watt_day * @intensity.units
 }
 
 // The longest life is 20 years, which can touch 21 calendar years.
@@ -69,7 +72,8 @@ pub fn Meter.new(site: Site, first_day: Day, last_day: Day) -> Meter {
     prove every day: Day {
       if from <= day <= to {
         emitted(site, first_day, day)
-          == emitted(site, first_day, from - 1) + (day + 1 - from) * 24 * site.intensity_in(year)
+          == emitted(site, first_day, from - 1)
+            + (day + 1 - from) * per_watt_day * site.intensity_in(year).units
       }
     } by {
       level_within_a_year(site, first_day, year, from, day)
@@ -81,9 +85,9 @@ pub fn Meter.new(site: Site, first_day: Day, last_day: Day) -> Meter {
   Meter { stretches }
 }
 
-// Returns the milligrams that one watt has emitted by the end of `day`.
+// Returns the micrograms that one watt has emitted by the end of `day`.
 pub fn Meter.reading(self, day: Day) -> Int {
-  claim 0 <= result <= 21 * 366 * 24 * 820
+  claim 0 <= result <= 21 * 366 * 24 * 820_000
 
   @stretches.sum(stretch => stretch.reading(day))
 }
@@ -97,7 +101,8 @@ proof fn level_within_a_year(site: Site, first_day: Day, year: time.Year, from: 
   decreases to - from
   require max(first_day, first_day_of(year)) <= from <= to <= last_day_of(year)
   claim emitted(site, first_day, to)
-    == emitted(site, first_day, from - 1) + (to + 1 - from) * 24 * site.intensity_in(year)
+    == emitted(site, first_day, from - 1)
+      + (to + 1 - from) * per_watt_day * site.intensity_in(year).units
 
   if from < to { level_within_a_year(site, first_day, year, from, to - 1) }
 }

@@ -1,7 +1,7 @@
 // When a line breaks even, if it ever does.
 import ./days { Day }
 import ./line { Line }
-import ./meter
+import ./meter { per_watt_day }
 
 pub type Payback =
   | on(Day)
@@ -77,16 +77,16 @@ pub fn payback_of(line: Line) -> Payback {
   :on(high)
 }
 
-// Returns the least that the site's intensity could average, in whole grams, for the line to pay
-// back.
+// Returns the least that the site's intensity could average, in hundredths of a g/kWh, for the
+// line to pay back.
 pub fn intensity_needed(line: Line) -> i128? {
-  spec saved = (line.old_watts - line.new_watts) * 24 * (line.last_day + 1 - line.first_day)
+  spec saved = (line.old_watts - line.new_watts) * 24 * 10 * (line.last_day + 1 - line.first_day)
   claim (result is none) == (saved <= 0)
-  claim if result is some(grams) {
-    (grams - 1) * saved < line.charged_by(line.last_day) <= grams * saved
+  claim if result is some(hundredths) {
+    (hundredths - 1) * saved < line.charged_by(line.last_day) <= hundredths * saved
   }
 
   if line.watts_saved() <= 0 { return none }
-  watt_hours = line.watts_saved() * 24 * line.life_days()
-  (line.manufacturing() + watt_hours - 1) / watt_hours
+  per_hundredth = line.watts_saved() * per_watt_day * line.life_days()
+  (line.manufacturing() + per_hundredth - 1) / per_hundredth
 }

@@ -19,8 +19,8 @@ test "a grid that gets cleaner repays more slowly" {
 test "on clean electricity, the same swap doesn't break even within its life" {
   expect payback_of(from_july(fjord, swift)) == :too_slow
 
-  // 12 kW for 1,096 days is 315,648 kWh, which repays 50 t at 158.4 g each.
-  expect intensity_needed(from_july(fjord, swift)) == 159
+  // 12 kW for 1,096 days is 315,648 kWh, which repays 50 t at 158.404 g each.
+  expect intensity_needed(from_july(fjord, swift)) == 15_841
 }
 
 test "machines that draw more, or just the same, never break even" {
@@ -52,9 +52,7 @@ fn hundredths_in(site: Site, year: Int) -> Int {
   first + (2 * (last - first) * (year - site.now.year) + span).floor_div(2 * span)
 }
 
-fn hundredths_of(mix: Mix) -> Int {
-  Source.all.sum(source => mix.share(source) * source.intensity)
-}
+fn hundredths_of(mix: Mix) -> Int { Source.all.sum(source => mix.share(source) * source.grams) }
 
 test "at any site, the last kilogram that can be repaid gets a date, and the next doesn't" (
   site: Site,

@@ -2,9 +2,9 @@
 // and height, from its top left corner.
 import ./days { Day, first_day_of, last_day_of, year_of }
 import ./line { Line }
-import ./meter { Milligrams }
+import ./meter { Micrograms }
 import ./totals { Corner }
-import ./wording { milligrams_per_tonne }
+import ./wording { micrograms_per_tonne }
 
 const most_steps = 6
 const most_year_labels = 7
@@ -16,9 +16,9 @@ pub type Plot {
   pub readonly first_year: Int,
   pub readonly last_year: Int,
   corners: List<Corner>,
-  step: Milligrams,
-  top: Milligrams,
-  bottom: Milligrams,
+  step: Micrograms,
+  top: Micrograms,
+  bottom: Micrograms,
 }
 
 pub fn Plot.of(lines: [Line]) -> Plot? {
@@ -39,8 +39,8 @@ pub fn Plot.of(lines: [Line]) -> Plot? {
 }
 
 // Returns the least of 1, 2, 5, 10, 20… tonnes that crosses `range` in few enough steps.
-fn round_step(range: Milligrams) -> Milligrams {
-  var power: Milligrams = milligrams_per_tonne
+fn round_step(range: Micrograms) -> Micrograms {
+  var power: Micrograms = micrograms_per_tonne
   loop {
     for factor in [1, 2, 5] {
       if power * factor * most_steps >= range { return power * factor }
@@ -50,7 +50,7 @@ fn round_step(range: Milligrams) -> Milligrams {
   }
 }
 
-fn round_up(amount: Milligrams, step: Milligrams) -> Milligrams {
+fn round_up(amount: Micrograms, step: Micrograms) -> Micrograms {
   (amount + step - 1) / step * step
 }
 
@@ -60,7 +60,7 @@ fn Plot.width_in_days(self) -> Int { last_day_of(@last_year) - @left_day() }
 
 pub fn Plot.x(self, day: Day) -> F64 { 100.0 * F64(day - @left_day()) / F64(@width_in_days()) }
 
-pub fn Plot.y(self, balance: Milligrams) -> F64 {
+pub fn Plot.y(self, balance: Micrograms) -> F64 {
   100.0 * F64(@top - balance) / F64(@top - @bottom)
 }
 
@@ -69,7 +69,7 @@ pub fn Plot.day_at(self, x: F64) -> Day {
 }
 
 // The balances that get a line across the chart, from the top down.
-pub fn Plot.levels(self) -> List<Milligrams> {
+pub fn Plot.levels(self) -> List<Micrograms> {
   List.filled_by(Int((@top - @bottom) / @step) + 1, i => @top - @step * i)
 }
 

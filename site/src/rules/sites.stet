@@ -8,11 +8,11 @@ pub type Share = Int where 0 <= it <= 100, "Give from 0 to 100."
 // Power usage effectiveness is what the whole building draws for each watt that its servers do.
 pub type Pue = Decimal(2) where 1 <= it <= 3, "Give a ratio from 1 to 3, such as 1.15."
 
-// Grams of CO2e for each kilowatt-hour, which is also milligrams for each watt-hour.
-pub type Intensity = Int where 11 <= it <= 820
+// Grams of CO2e for each kilowatt-hour. Whole shares of whole grams are exact in hundredths.
+pub type Intensity = Decimal(2) where 11 <= it <= 820
 
 // These are the life-cycle medians in the IPCC's Fifth Assessment Report (WG III, Annex III).
-pub table Source | label: Str   | intensity: Intensity {
+pub table Source | label: Str   | grams: Int {
   coal           | "Coal"       | 820
   gas            | "Gas"        | 490
   biomass        | "Biomass"    | 230
@@ -60,9 +60,9 @@ pub fn Mix.intensity(self) -> Intensity {
     + 24 * @hydro
     + 12 * @nuclear
     + 11 * @wind
-  claim 100 * result == hundredths
+  claim result.units == hundredths
 
-  (Source.all.sum(source => @share(source) * source.intensity) + 50) / 100
+  Intensity.units(Source.all.sum(source => @share(source) * source.grams))
 }
 
 pub data Supply { year: Year, mix: Mix }
@@ -71,18 +71,19 @@ pub data Site { name: Name, pue: Pue, now: Supply, later: Supply }
   where now.year < later.year, "The later mix needs a later year."
 
 // The intensity moves in equal yearly steps from one mix to the other, and is level outside them.
+// A year between them is rounded to the nearest hundredth.
 pub fn Site.intensity_in(self, year: Int) -> Intensity {
-  spec first = @now.mix.intensity()
-  spec last = @later.mix.intensity()
-  claim if year <= @now.year { result == first }
-  claim if year >= @later.year { result == last }
-  claim min(first, last) <= result <= max(first, last)
+  spec first = @now.mix.intensity().units
+  spec last = @later.mix.intensity().units
+  claim if year <= @now.year { result.units == first }
+  claim if year >= @later.year { result.units == last }
+  claim min(first, last) <= result.units <= max(first, last)
   claim if @now.year <= year <= @later.year {
-    is_nearest(result - first, (last - first) * (year - @now.year), @later.year - @now.year)
+    is_nearest(result.units - first, (last - first) * (year - @now.year), @later.year - @now.year)
   }
 
   span = @later.year - @now.year
   passed = year.clamp(@now.year, @later.year) - @now.year
-  weighted = @now.mix.intensity() * (span - passed) + @later.mix.intensity() * passed
-  (weighted + span / 2) / span
+  weighted = @now.mix.intensity().units * (span - passed) + @later.mix.intensity().units * passed
+  Intensity.units((weighted + span / 2) / span)
 }

@@ -2,7 +2,7 @@
 import csv
 import time { Date }
 import ./line { Line }
-import ./meter { Milligrams }
+import ./meter { Micrograms }
 import ./payback { payback_of }
 import ./wording { tonnes }
 
@@ -57,6 +57,6 @@ fn cells(line: Line) -> List<Text> {
 }
 
 // This starts from the page's wording, so that the two always round alike.
-fn plain_number(carbon: Milligrams) -> Text {
+fn plain_number(carbon: Micrograms) -> Text {
   tonnes(carbon).replace(",", "").replace("−", "-").replace(" t", "")
 }

@@ -32,7 +32,7 @@ test "only a line that pays back has a date" {
 }
 
 test "a thousand tonnes or more is still a plain number" {
-  expect plain_number(-1_234_567_800_000_000) == "-1234567.8"
+  expect plain_number(-1_234_567_800_000_000_000) == "-1234567.8"
 }
 
 test "a name can't spill into the next column, or run as a formula" {

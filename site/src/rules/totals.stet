@@ -2,7 +2,7 @@
 import time
 import ./days { Day, first_day_of, last_day_of, year_of }
 import ./line { Bill, Line }
-import ./meter { Milligrams }
+import ./meter { Micrograms }
 import ./payback { Payback }
 
 part proofs/totals
@@ -64,7 +64,7 @@ pub fn final_bill(lines: [Line]) -> Bill {
 }
 
 // `bill` is for that year alone, and `balance` is the running total at its end.
-pub data YearTotal { year: time.Year, bill: Bill, balance: Milligrams }
+pub data YearTotal { year: time.Year, bill: Bill, balance: Micrograms }
 
 spec fn is_year_total(total: YearTotal, lines: [Line]) -> Bool {
   (eve, end) = (first_day_of(total.year) - 1, last_day_of(total.year))
@@ -108,7 +108,7 @@ pub fn by_year(lines: [Line]) -> List<YearTotal> {
   years
 }
 
-pub data Corner { day: Day, balance: Milligrams }
+pub data Corner { day: Day, balance: Micrograms }
 
 spec fn is_corner(line: Line, day: Day) -> Bool {
   day == line.first_day - 1

@@ -2,7 +2,7 @@ import ./machines { Machine, Model }
 import ./payback { payback_of }
 import ./samples { date, day, fjord, furnace, swift, valley, web }
 
-const tonne: i128 = 1_000_000_000
+const tonne: i128 = 1_000_000_000_000
 
 test "with no lines, there's nothing to total" {
   expect final_bill([]) == Bill {}
@@ -16,8 +16,8 @@ test "manufacturing falls in the year of each switch" {
   ])
   expect years.map(it => it.year) == [2027, 2028, 2029, 2030, 2031]
   expect years.map(it => it.bill.manufacturing / tonne) == [50, 0, 30, 0, 0]
-  expect years[1].bill.electricity_saved() == 15_000 * 24 * 366 * 710
-  expect years[3].bill.electricity_saved() == -2500 * 24 * 365 * 490
+  expect years[1].bill.electricity_saved() == 15_000 * 24 * 366 * 710_000
+  expect years[3].bill.electricity_saved() == -2500 * 24 * 365 * 490_000
 }
 
 test "an order that falls back into debt breaks even only when it gets out again" {

@@ -1,7 +1,7 @@
 // How figures are written. Carbon is rounded here, and nowhere before.
-import ./meter { Milligrams }
+import ./meter { Micrograms }
 
-pub const milligrams_per_tonne = 1_000_000_000
+pub const micrograms_per_tonne = 1_000_000_000_000
 
 pub fn with_commas(number: i128) -> Text {
   require number >= 0
@@ -17,19 +17,24 @@ fn to_one_place(amount: i128, unit: Int) -> Text {
   "{sign}{with_commas(tenths / 10)}.{tenths % 10}"
 }
 
-pub fn tonnes(carbon: Milligrams) -> Text { "{to_one_place(carbon, milligrams_per_tonne)} t" }
+pub fn tonnes(carbon: Micrograms) -> Text { "{to_one_place(carbon, micrograms_per_tonne)} t" }
 
 // As on any bill, a plus is a charge and a minus is a credit.
-pub fn signed_tonnes(carbon: Milligrams) -> Text {
+pub fn signed_tonnes(carbon: Micrograms) -> Text {
   if carbon > 0 { "+{tonnes(carbon)}" } else { tonnes(carbon) }
 }
 
 pub fn kilowatts(watts: Int) -> Text { "{to_one_place(watts, 1000)} kW" }
 
+pub fn from_hundredths(hundredths: i128) -> Text {
+  "{with_commas(hundredths / 100)}.{Int(hundredths % 100).zero_pad(2)}"
+}
+
 pub fn percent(part: Int, whole: Int) -> Text { "{(100 * part + whole / 2) / whole}%" }
 
+expect from_hundredths(123_405) == "1,234.05"
 expect percent(2, 3) == "67%"
-expect tonnes(1_002_034_950_000_000) == "1,002,035.0 t"
-expect signed_tonnes(-1_250_000_000) == "−1.3 t"
-expect signed_tonnes(49_999_999) == "+0.0 t"
+expect tonnes(1_002_034_950_000_000_000) == "1,002,035.0 t"
+expect signed_tonnes(-1_250_000_000_000) == "−1.3 t"
+expect signed_tonnes(49_999_999_999) == "+0.0 t"
 expect signed_tonnes(0) == "0.0 t"

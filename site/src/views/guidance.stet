@@ -35,7 +35,7 @@ view Hint(button: Str, children: view(), on.click) {
 }
 
 pub view Method() {
-  intensities = Source.all.map(source => "{source.name} {source.intensity}").join(", ")
+  intensities = Source.all.map(source => "{source.name} {source.grams}").join(", ")
 
   <section class="method">
     <h2>"How it's counted"</h2>

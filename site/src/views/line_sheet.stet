@@ -5,7 +5,7 @@ import ../rules/days { SwitchDate }
 import ../rules/line { Line }
 import ../rules/payback { intensity_needed, payback_of }
 import ../rules/plan { OrderLine, Purchase }
-import ../rules/wording { tonnes, with_commas }
+import ../rules/wording { from_hundredths, tonnes }
 import ../store
 import ./chart { Chart }
 import ./comparisons { Comparisons }
@@ -90,8 +90,8 @@ view Conclusion(line: Line) {
         "It saves no electricity, and is {tonnes(balance)} behind when {end}."
       }
     }
-    if intensity_needed(line) is some(grams) {
-      "Payback needs this site to average {with_commas(grams)} g/kWh or more."
+    if intensity_needed(line) is some(hundredths) {
+      "Payback needs this site to average {from_hundredths(hundredths)} g/kWh or more."
     }
   </p>
 }

@@ -23,7 +23,7 @@ test "the sheet says how each kind of line ends" {
   expect conclusion(tab) == [
     "Doesn't break even within its life",
     "It's still 42.4 t behind when the new machines' life ends on Jun 30, 2030",
-    "Payback needs this site to average 159 g/kWh or more.",
+    "Payback needs this site to average 158.41 g/kWh or more.",
   ]
   expect tab.texts(css("dialog .years .amount")) == ["+48.7 t", "+46.2 t", "+43.7 t", "+42.4 t"]
   tab.click("Close")
@@ -31,7 +31,7 @@ test "the sheet says how each kind of line ends" {
   expect conclusion(tab) == [
     "Breaks even on Dec 17, 2027",
     "It's 208.6 t ahead when the new machines' life ends on Jun 30, 2030",
-    "Payback needs this site to average 127 g/kWh or more.",
+    "Payback needs this site to average 126.73 g/kWh or more.",
   ]
   tab.press("escape")
   tab.type("Model for Web", "Furnace")

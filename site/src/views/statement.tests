@@ -12,7 +12,7 @@ with test_tabs
 test "each site totals just its own lines" {
   tab = open_sample()
   expect tab.texts(css(".site h3")) == ["Valley", "Fjord"]
-  expect tab.texts(css(".site small"))[0] == "820 g/kWh in 2027 → 490 in 2030"
+  expect tab.texts(css(".site small"))[0] == "820.00 g/kWh in 2027 → 490.00 in 2030"
   expect tab.attribute(css(".site:first-child .mix"), "aria-label") == "Coal 100%"
   expect tab.texts(css(".site .outcome")) == ["Breaks even Dec 17, 2027", "Doesn't break even"]
   expect tab.texts(css(".site dd"))
@@ -63,6 +63,18 @@ test "a line that falls short by a fraction of a g/kWh gets no date, and isn't p
   expect tab.has_text(css(".conclusion"), "needs this site to average 11.86 g/kWh or more.")
   for button in ["Close", "Pick the lowest-carbon order"] { tab.click(button) }
   expect tab.texts(css(".kept p")) == ["Best kept. Even Near would add 1.6 t."]
+}
+
+test "the example is billed at its sites' intensities to the hundredth" {
+  tab = open_tab("/")
+  expect tab.texts(css(".site:last-child small")) == ["24.74 g/kWh in 2027 → 20.86 in 2035"]
+  expect tab.texts(css("#order td .amount"))
+    == ["−5,115.3 t", "−2,127.6 t", "−1,135.6 t", "+621.9 t"]
+  expect tab.texts(css(".purchase strong")) == ["300 ×", "685 ×", "953 ×", "715 ×"]
+  expect tab.texts(css("#order .verdict strong"))
+    == ["Mar 18, 2028", "Aug 31, 2028", "Nov 4, 2029", "Not within its life"]
+  expect tab.texts(css(".receipt .amount")) == ["−7,756.6 t"]
+  expect tab.texts(css(".stamp")) == ["Breaks even Jan 28, 2029"]
 }
 
 test "a mix's bar is split by its shares" {

@@ -3,7 +3,7 @@ import locale
 import time { Date }
 import ../rules/days { Day, month_of_life }
 import ../rules/line { Line }
-import ../rules/meter { Milligrams }
+import ../rules/meter { Micrograms }
 import ../rules/payback { Payback, payback_of }
 import ../rules/wording { signed_tonnes }
 
@@ -17,7 +17,7 @@ pub fn verdict_text(outcome: Payback) -> Text {
   }
 }
 
-pub view Balance(amount: Milligrams) {
+pub view Balance(amount: Micrograms) {
   <span class="amount" class.owed={amount > 0} class.saved={amount < 0}>
     {signed_tonnes(amount)}
   </span>
