@@ -76,6 +76,12 @@ pub fn level_model(name: Name, watts: Watts, manufacturing_kg: Kilograms, years:
   Model { name, machine, manufacturing_kg, life_years: years }
 }
 
+pub const gas_site = level_site(Mix { gas: 100 })
+
+// Short draws less than Long, and takes as much to build for each year of its life.
+pub const long_lived = level_model("Long", 320, 1400, 7)
+pub const short_lived = level_model("Short", 300, 1000, 5)
+
 // Before the building's overhead, these draw 300 kW.
 pub const rack = Group {
   name: "Rack",

@@ -1,7 +1,7 @@
 import test_tabs { css }
 import ../opening { open_sample, open_with }
 import ../rules/machines { Machine, Model }
-import ../rules/samples { fjord, sample_plan }
+import ../rules/samples { fjord, gas_site, long_lived, rack_plan, sample_plan, short_lived }
 import ../rules/sites { Mix }
 
 with test_tabs
@@ -47,4 +47,16 @@ test "an exact tie is offered and ordered as a line that pays back" {
   tab.click("Pick the lowest-carbon order")
   expect tab.texts(css("#order .verdict strong"))[1] == "Mar 31, 2028"
   expect tab.texts(css("#order .verdict small"))[1] == "in month 12 of 12"
+}
+
+test "a model isn't picked, advised or ordered just for being counted longer" {
+  tab = open_with(rack_plan(gas_site, [long_lived, short_lived]))
+  expect tab.texts(css("#order td .amount")) == ["−3,509.8 t"]
+  expect tab.texts(css("#order .verdict strong")) == ["May 30, 2028"]
+  tab.click("Pick the lowest-carbon order")
+  expect tab.value("Model for Rack") == "Short"
+  tab.click("Keep Rack")
+  expect tab.texts(css(".kept p")) == ["Short would save 2,722.8 t."]
+  tab.click("Replace Rack")
+  expect tab.value("Model for Rack") == "Short"
 }
