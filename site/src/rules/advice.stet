@@ -1,6 +1,7 @@
 // Which purchase does the most good.
 import time { Date }
 import ./days { SwitchDate }
+import ./line { Line }
 import ./machines { Group }
 import ./meter { Micrograms }
 import ./plan { Plan, Purchase }
@@ -15,6 +16,15 @@ fn offer_for(plan: Plan, group: Group, purchase: Purchase) -> Offer {
   Offer { purchase, balance: plan.quote(group, purchase).final_bill().balance() }
 }
 
+// Whether `a` does better than `b` on electricity or on manufacturing for each year of its life,
+// and worse on neither.
+spec fn outdoes(a: Line, b: Line) -> Bool {
+  more_watts = a.new_watts - b.new_watts
+  more_built =
+    a.charged_by(a.last_day) * b.model.life_years - b.charged_by(b.last_day) * a.model.life_years
+  more_watts <= 0 and more_built <= 0 and (more_watts < 0 or more_built < 0)
+}
+
 // Returns the offer with the lowest balance, even if that's worse than keeping the group.
 pub fn best_offer(plan: Plan, group: Group, start: SwitchDate) -> Offer? {
   claim (result is none) == plan.models.is_empty()
@@ -27,6 +37,14 @@ pub fn best_offer(plan: Plan, group: Group, start: SwitchDate) -> Offer? {
   claim if result is some(best) {
     every model_id, _ in plan.models {
       best.balance <= offer_for(plan, group, Purchase { model_id, start }).balance
+    }
+  }
+
+  // Being counted for longer never lets a model beat one that pays back and outdoes it.
+  claim if result is some(best) {
+    every model_id, _ in plan.models {
+      other = plan.quote(group, Purchase { model_id, start })
+      other.final_bill().balance() > 0 or not outdoes(other, plan.quote(group, best.purchase))
     }
   }
 

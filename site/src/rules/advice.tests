@@ -1,6 +1,7 @@
-import ./machines { Model }
+import ./machines { Life, Model }
 import ./payback { payback_of }
-import ./samples { date, from_july, sample_plan, swift, web }
+import ./samples { date, from_july, level_model, rack, rack_plan, sample_plan, swift, web }
+import ./sites { Site }
 import ./totals
 
 fn balance(plan: Plan) -> Micrograms {
@@ -22,6 +23,58 @@ test "no other choice beats the best order, and all of its lines pay back" (extr
       expect balance(best) <= balance(other)
     }
   }
+}
+
+// There are few choices of each figure, so that ties and near things are common.
+type Pick { watts: u8, yearly_kg: u8, life_years: Life }
+
+fn model_for(position: Int, pick: Pick) -> Model {
+  kg = [5, 50, 200, 600][pick.yearly_kg % 4] * pick.life_years
+  level_model("Model {position}", [300, 320, 500, 590, 620][pick.watts % 5], kg, pick.life_years)
+}
+
+// The electricity that a line saves in its first years, added up a calendar year at a time.
+fn saved_within(line: Line, start: SwitchDate, years: Life) -> Micrograms {
+  (first, last) = (start.day_number(), days.last_day_of_life(start, years))
+  var saved: Micrograms = 0
+  for year in start.year..=days.year_of(last) {
+    day_count = min(last, days.last_day_of(year)) + 1 - max(first, days.first_day_of(year))
+    saved += line.watts_saved() * day_count * 24 * 10 * line.site.intensity_in(year).units
+  }
+
+  saved
+}
+
+// The first of the lines that pay back to have the lowest figure over the shortest of their lives.
+fn slow_winner(lines: [Line], start: SwitchDate) -> Text? {
+  paying = lines.filter(line => payback_of(line) is :on(_))
+  years = try paying.map(line => line.model.life_years).min()
+  var winner = "", numerator: i128 = 0, denominator = 1
+  for i, line in paying {
+    life = line.model.life_years
+    times_life = line.manufacturing() * years - saved_within(line, start, years) * life
+    if i == 0 or times_life * denominator < numerator * life {
+      winner = line.model.name
+      numerator = times_life
+      denominator = life
+    }
+  }
+
+  winner
+}
+
+test "the order's model is the one that a slow comparison over one period finds" (
+  site: Site,
+  picks: [Pick; 4],
+  offset: u16,
+) {
+  start = date("2000-01-01").plus_days(offset % 36_500) else panic("that's in range")
+  models = List.filled_by(4, i => model_for(i, picks[i]))
+  var best = rack_plan(site, models)
+  best.keep("rack")
+  order_the_best(edit best, start)
+  expect best.order.get("rack")?.model_id
+    == slow_winner(models.map(model => Line(rack, site, model, start, 25)), start)
 }
 
 test "of two models that do equally well, the one that's listed first is offered" {
