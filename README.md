@@ -33,8 +33,6 @@ The brief leaves these open, and the page decides them as follows.
 
 - **Do kept machines need the headroom?** They have to carry the peak, but needn't have the headroom, so
   a group with none can be "Best kept".
-- **How do models with different lives compare?** By what each saves over its own life, which favors
-  the longer one, even if it draws more and takes more to build.
 - **May a switch date be in the past?** Yes, and savings are counted from it. Nothing points out a plan
   whose dates have gone by, and only a line's sheet and the CSV show them.
 
@@ -65,9 +63,14 @@ year's intensity and its bill on every day are proved to be just what "How it co
 Their break-even date is proved to be the first day, from their first switch on, from which they never
 owe anything. They have no date just when they end in debt. Picking out a site's lines is only tested.
 
-**The lowest-carbon order has no line that adds carbon.** It's proved that each group gets the model
-with the lowest balance for its switch date, and is kept just when none pays back. It doesn't try
-other dates.
+**A recommended model pays back within its own life, and no other that does has a lower figure.** That's
+proved, as is that the period and the figures are what "How it counts" says, and that a tie goes to the
+first in the plan's list of models. It's also proved that a longer life never lets a model beat one that
+pays back, draws less and takes no more to build for each year of its life. That the list stays in the
+order that the models were added is only tested.
+
+**The lowest-carbon order has no line that adds carbon.** It's proved that each group gets the
+recommended model for its switch date, and is kept just when none pays back. It doesn't try other dates.
 
 **An edit changes only what it names,** except that deleting a group deletes its line too. That's
 proved, as is that a plan never refers to something that's been deleted, and that it refuses an edit
@@ -108,6 +111,12 @@ is sent or a plan is read.
   readings that's the shorter, so no line pays back on a day that it might not have.
 - A site, or the whole order, breaks even on the day that it gets out of debt for good, since a later
   purchase can put it back in.
+- Models are compared for the group's switch date, over one period: the shortest life among those that
+  break even within their own. Only those take part. A model's *figure* is its electricity against the
+  old machines over that period, plus its manufacturing times the period's years over its life's. The
+  lowest exact figure is recommended, and a tie goes to the model that was added first.
+- The figure only ranks models. Bills, dates and "would save" charge all the manufacturing, and run for
+  the model's own life. If no model pays back, a kept group names the one that adds the least.
 - Sums are exact, in micrograms, and are rounded to a tenth of a tonne only to be shown.
 - Work, watts, kilograms, years of life and shares are entered as whole numbers.
 - Failures, growth, resale and disposal are left out.

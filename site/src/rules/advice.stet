@@ -1,32 +1,38 @@
 // Which purchase does the most good.
 import time { Date }
 import ./days { SwitchDate }
-import ./line { Line }
 import ./machines { Group }
-import ./meter { Micrograms }
+import ./payback { payback_of }
 import ./plan { Plan, Purchase }
-
-// `balance` is for the whole of the new machines' life.
-pub data Offer { purchase: Purchase, balance: Micrograms }
+import ./ranking { Offer, common_period, outdoes, winner_among, wins }
 
 fn offer_for(plan: Plan, group: Group, purchase: Purchase) -> Offer {
-  claim result.purchase == purchase
+  claim result.purchase == purchase and result.line == plan.quote(group, purchase)
   claim result.balance == plan.quote(group, purchase).final_bill().balance()
+  claim result.pays_back() == (payback_of(result.line) is :on(_))
 
-  Offer { purchase, balance: plan.quote(group, purchase).final_bill().balance() }
+  line = plan.quote(group, purchase)
+  balance = line.final_bill().balance()
+  Offer { purchase, line, balance }
 }
 
-// Whether `a` does better than `b` on electricity or on manufacturing for each year of its life,
-// and worse on neither.
-spec fn outdoes(a: Line, b: Line) -> Bool {
-  more_watts = a.new_watts - b.new_watts
-  more_built =
-    a.charged_by(a.last_day) * b.model.life_years - b.charged_by(b.last_day) * a.model.life_years
-  more_watts <= 0 and more_built <= 0 and (more_watts < 0 or more_built < 0)
+// One offer for each model, in the order that the models were added.
+pub fn offers_for(plan: Plan, group: Group, start: SwitchDate) -> List<Offer> {
+  plan.models.map((model_id, _) => offer_for(plan, group, Purchase { model_id, start }))
 }
 
-// Returns the offer with the lowest balance, even if that's worse than keeping the group.
+// No model is left out of the comparison, or moved ahead of an earlier one.
+pub proof fn every_model_is_offered(plan: Plan, group: Group, start: SwitchDate) {
+  claim if offers_for(plan, group, start) returns offers {
+    offers.map(offer => offer.purchase.model_id) == plan.models.keys() and every offer in offers {
+      offer.purchase.start == start and plan.gives(group, offer.purchase, offer.line)
+    }
+  }
+}
+
+// Returns the recommended offer if any pays back, and otherwise the one that adds the least.
 pub fn best_offer(plan: Plan, group: Group, start: SwitchDate) -> Offer? {
+  spec offered = offers_for(plan, group, start)
   claim (result is none) == plan.models.is_empty()
   claim if result is some(best) {
     best.purchase.start == start
@@ -34,22 +40,38 @@ pub fn best_offer(plan: Plan, group: Group, start: SwitchDate) -> Offer? {
       and best == offer_for(plan, group, best.purchase)
   }
 
+  // It pays back if any model does, and otherwise has the lowest balance.
   claim if result is some(best) {
     every model_id, _ in plan.models {
-      best.balance <= offer_for(plan, group, Purchase { model_id, start }).balance
+      best.pays_back()
+        or best.balance <= offer_for(plan, group, Purchase { model_id, start }).balance
     }
+  }
+
+  // No other model that pays back has a lower figure, and a tie goes to the first.
+  claim if common_period(offered) is some(years) {
+    any at in 0..offered.size { result == offered[at] and wins(offered, at, years) }
   }
 
   // Being counted for longer never lets a model beat one that pays back and outdoes it.
   claim if result is some(best) {
-    every model_id, _ in plan.models {
-      other = plan.quote(group, Purchase { model_id, start })
-      other.final_bill().balance() > 0 or not outdoes(other, plan.quote(group, best.purchase))
+    every other in offered { not (other.pays_back() and outdoes(other.line, best.line)) }
+  }
+
+  offers = offers_for(plan, group, start)
+  years = common_period(offers) else return offers.min_by(offer => offer.balance)
+  best = offers[try winner_among(offers, years)]
+  prove every other in offers {
+    if other.pays_back() and outdoes(other.line, best.line) {
+      ranking.has_lower_figure(other, best, years)
+    }
+  } by {
+    if other.pays_back() {
+      ranking.outdoing_lowers_the_figure(plan, group, other, best, years)
     }
   }
 
-  offers = plan.models.map((model_id, _) => offer_for(plan, group, Purchase { model_id, start }))
-  offers.min_by(offer => offer.balance)
+  best
 }
 
 // Returns the best purchase for a group, or none if no model pays back.
@@ -83,7 +105,7 @@ pub fn order_the_best(edit plan: Plan, usual_start: SwitchDate) {
     }
 
     start = before.order.get(group_id)?.start else usual_start
-    if best_offer(before, group, start) is some(offer) and offer.balance <= 0 {
+    if best_offer(before, group, start) is some(offer) and offer.pays_back() {
       plan.replace(group_id, offer.purchase)
     } else {
       plan.keep(group_id)

@@ -1,6 +1,10 @@
+import ./line { Line }
+import ./meter { Micrograms }
 import ./machines { Life, Model }
-import ./payback { payback_of }
-import ./samples { date, from_july, level_model, rack, rack_plan, sample_plan, swift, web }
+import ./samples {
+  date, from_july, furnace, gas_site, level_model, long_lived, rack, rack_plan, sample_plan, swift,
+  web,
+}
 import ./sites { Site }
 import ./totals
 
@@ -8,11 +12,25 @@ fn balance(plan: Plan) -> Micrograms {
   totals.final_bill(plan.order_lines().map(it => it.line)).balance()
 }
 
-test "no other choice beats the best order, and all of its lines pay back" (extra: Model) {
+test "all of the best order's lines pay back, and a group is kept only if no model would" (
+  extra: Model,
+) {
   var best = sample_plan()
   best.put_model("extra", extra)
   order_the_best(edit best, date("2027-07-01"))
   expect best.order_lines().all(it => payback_of(it.line) is :on(_))
+
+  for group_id, group in best.groups {
+    could_pay = best.models.any((id, _) => payback_of(best.quote(group, from_july(id))) is :on(_))
+    expect best.order.has(group_id) == could_pay
+  }
+}
+
+test "where all lives are the same, no other choice beats the best order" (extra: Model) {
+  var best = sample_plan()
+  best.put_model("furnace", Model { ..furnace, life_years: swift.life_years })
+  best.put_model("extra", Model { ..extra, life_years: swift.life_years })
+  order_the_best(edit best, date("2027-07-01"))
 
   for group_id, _ in best.groups {
     var other = copy best
@@ -81,6 +99,23 @@ test "of two models that do equally well, the one that's listed first is offered
   var twins = sample_plan()
   twins.put_model("twin", swift)
   expect best_offer(twins, web, date("2027-07-01"))?.purchase == from_july("swift")
+}
+
+test "a model that never pays back is offered only if none does, and then by its whole life" {
+  // Hot adds 645.1 t in five years, and Brief adds 179.1 t in one, which is more for each year.
+  (hot, brief) = (level_model("Hot", 660, 1, 5), level_model("Brief", 660, 100, 1))
+  april = date("2027-04-01")
+  expect best_offer(rack_plan(gas_site, [hot, brief]), rack, april)?.purchase.model_id == "Brief"
+  expect best_offer(rack_plan(gas_site, [hot, brief, long_lived]), rack, april)?.purchase.model_id
+    == "Long"
+}
+
+test "a difference that's too small to show still decides, whichever was added first" {
+  // One kilogram more on each of 500 machines, for one year of twenty, is 25 kg.
+  (light, heavy) = (level_model("Light", 300, 4000, 20), level_model("Heavy", 300, 4001, 20))
+  brief = level_model("Brief", 400, 200, 1)
+  three = rack_plan(gas_site, each([heavy, light, brief], [brief, light, heavy]))
+  expect best_offer(three, rack, date("2027-04-01"))?.purchase.model_id == "Light"
 }
 
 test "a new line switches on the first of next month" {

@@ -97,6 +97,14 @@ pub proof fn never_runs_backward(meter: Meter, earlier: Day, later: Day) {
   claim meter.reading(earlier) <= meter.reading(later)
 }
 
+pub proof fn always_emits(site: Site, from: Day, through: Day) {
+  decreases through - from
+  require from <= through
+  claim emitted(site, from, through) > 0
+
+  if from < through { always_emits(site, from, through - 1) }
+}
+
 proof fn level_within_a_year(site: Site, first_day: Day, year: time.Year, from: Day, to: Day) {
   decreases to - from
   require max(first_day, first_day_of(year)) <= from <= to <= last_day_of(year)

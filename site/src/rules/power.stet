@@ -28,3 +28,8 @@ pub fn watts_drawn(machine: Machine, count: Needed, work: Work, pue: Pue) -> Int
   divisor = i128(machine.capacity) * 100
   Int(((idling + working) * pue.units + divisor / 2) / divisor)
 }
+
+pub proof fn draws_one_amount(a: Int, b: Int, machine: Machine, count: Int, work: Int, pue: Pue) {
+  require draws(a, machine, count, work, pue) and draws(b, machine, count, work, pue)
+  claim a == b
+}

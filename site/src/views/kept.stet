@@ -26,7 +26,7 @@ view KeptGroup(id: Str, group: Group) {
     </div>
     if @best is some(offer) {
       model = store.current.models[offer.purchase.model_id]
-      if offer.balance <= 0 {
+      if offer.pays_back() {
         <p class="saved">"{model.name} would save {tonnes(-offer.balance)}."</p>
       } else {
         <p class="muted">"Best kept. Even {model.name} would add {tonnes(offer.balance)}."</p>
