@@ -16,8 +16,9 @@ Then, on the **Statement**, press *Replace* on a group, choose its model and set
 bill, the chart, and the totals for each site and year follow at once.
 
 Press a line's name to set its switch date, check its arithmetic, and see how it would do with another
-model or at another site. *Pick the lowest-carbon order* gives each group its best model, and keeps
-those for which none pays back. *Save and more* saves the plan, exports CSV, prints or starts empty.
+model or at another site. The sheet marks the recommended model, and gives the figures that rank them.
+*Pick the lowest-carbon order* gives each group its recommended model, and keeps those for which none
+pays back. *Save and more* saves the plan, exports CSV, prints or starts empty.
 Undo goes back 100 steps, until you reload or another tab changes the plan.
 
 Point at a chart, or tab to it and use the arrow keys, to read any day's balance. The statement names

@@ -1,26 +1,16 @@
 // What a line would do with another model, or at another site.
+import ../rules/advice { best_offer, offers_for }
 import ../rules/line { Line }
 import ../rules/machines { Group }
-import ../rules/plan { OrderLine, Purchase }
+import ../rules/plan { OrderLine }
+import ../rules/ranking { common_period }
+import ../rules/wording { signed_tonnes }
 import ../store
 import ./verdict { Balance, Verdict }
 
 pub view Comparisons(entry: OrderLine) {
   <div class="comparisons">
-    <section class="models">
-      <h3>"Choose a model"</h3>
-      for model_id, model in store.current.models {
-        purchase = Purchase { ..entry.purchase, model_id }
-        line = store.current.quote(entry.line.group, purchase)
-        <button
-          class="plain option"
-          aria-pressed={model_id == entry.purchase.model_id}
-          on.click={store.replace(entry.group_id, purchase)}
-        >
-          <Outcome title="{line.count.with_commas()} × {model.name}" line={line}/>
-        </button>
-      }
-    </section>
+    <ModelOptions entry={entry}/>
     <section class="elsewhere">
       <h3>"The same swap at each site"</h3>
       for site_id, site in store.current.sites {
@@ -33,6 +23,42 @@ pub view Comparisons(entry: OrderLine) {
       }
     </section>
   </div>
+}
+
+view ModelOptions(entry: OrderLine) {
+  live offers = offers_for(store.current, entry.line.group, entry.purchase.start)
+  live period = common_period(@offers)
+  live best = best_offer(store.current, entry.line.group, entry.purchase.start)?.purchase
+
+  <section class="models">
+    <h3>"Choose a model"</h3>
+    for offer in @offers key offer.purchase.model_id {
+      line = offer.line
+      <button
+        class="plain option"
+        aria-pressed={offer.purchase == entry.purchase}
+        on.click={store.replace(entry.group_id, offer.purchase)}
+      >
+        <Outcome title="{line.count.with_commas()} × {line.model.name}" line={line}/>
+        if offer.pays_back() and @period is some(years) {
+          <span class="ranking">
+            <span class="figure">
+              "Figure over {years.with_noun("year", "years")}: {signed_tonnes(offer.figure(years).carbon())}"
+            </span>
+            if @best == offer.purchase { <span class="recommended">"Recommended"</span> }
+          </span>
+        }
+      </button>
+    }
+    <small class="muted">
+      "Each net is for the model's whole life. "
+      if @period is none {
+        "None pays back, so none is recommended."
+      } else {
+        "Those that pay back are ranked by a figure for the shortest of their lives, which counts only that period's share of manufacturing."
+      }
+    </small>
+  </section>
 }
 
 view Outcome(title: Str, line: Line) {

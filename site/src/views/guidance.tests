@@ -34,3 +34,7 @@ test "any one site, model or group that's left from the example is named, and no
   expect open_with(hers).texts(css(".hint"))
     == ["Still from the example, with made-up figures: {name}."]
 }
+
+test "the method says how a model is recommended" {
+  expect open_tab("/").has_text(css(".method"), "are compared over the shortest of those lives")
+}
