@@ -32,8 +32,6 @@ can't be read is offered as a download, until your next change takes its place.
 
 The brief leaves these open, and the page decides them as follows.
 
-- **Do kept machines need the headroom?** They have to carry the peak, but needn't have the headroom, so
-  a group with none can be "Best kept".
 - **May a switch date be in the past?** Yes, and savings are counted from it. Nothing points out a plan
   whose dates have gone by, and only a line's sheet and the CSV show them.
 
@@ -45,6 +43,11 @@ can't panic. The other claims hold for calls that return, and it's only tested t
 **Replacement counts are whole machines that cover the work and the headroom.** It's proved that each
 group on the order has exactly one line, and that it buys the fewest that do, for the plan's current
 figures and headroom. The line's cell for the CSV is proved to hold that count.
+
+**A kept group that lacks the headroom says so,** on screen and in print, which changes no advice or
+bill. It's proved that a group counts as short just when its machines don't cover its peak plus the
+headroom, and that the headroom it has is rounded down to a whole percent. Exactly enough isn't short.
+Showing the warning is only tested.
 
 **Building the machines that you own never counts as a saving.** It's proved that a line's bill is the
 same on every day whatever that figure is, and that a line which saves no power owes at least its

@@ -1,5 +1,5 @@
-// How many machines to buy.
-import ./machines { Work }
+// How many machines to buy, and whether those that are kept are enough.
+import ./machines { Group, Work }
 
 // Spare capacity, as a percentage on top of the peak work.
 pub type Headroom = Int where 0 <= it <= 100, "Give from 0 to 100 percent."
@@ -20,4 +20,21 @@ pub fn machines_needed(peak_work: Work, headroom: Headroom, capacity: Work) -> N
   claim result * capacity >= peak_work
 
   (peak_work * (100 + headroom)).ceil_div(capacity * 100)
+}
+
+// If a group's own machines lack the required headroom, returns the whole percent that they have.
+pub fn headroom_if_short(group: Group, required: Headroom) -> Headroom? {
+  spec capacity = group.machine.capacity
+  claim (result is none) == covers(group.count, capacity, group.peak_work, required)
+  claim if result is some(had) {
+    covers(group.count, capacity, group.peak_work, had)
+      and not covers(group.count, capacity, group.peak_work, had + 1)
+  }
+
+  // A warning never shows a figure that looks like enough.
+  claim if result is some(had) { had < required }
+
+  spare = i128(group.count) * group.machine.capacity - group.peak_work
+  percent = 100 * spare / group.peak_work
+  if percent < required { Int(percent) } else { none }
 }

@@ -12,3 +12,4 @@ li {
 
 h3 { margin: 0.5rem 0 0 }
 p { margin: 0; flex: 1 1 9rem; font-size: 0.85rem; overflow-wrap: anywhere }
+.short { display: flex; flex-basis: 100%; align-items: center; gap: 0.4rem; font-weight: 600 }

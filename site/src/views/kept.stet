@@ -2,6 +2,7 @@
 import icons { Icon }
 import ../rules/advice { best_offer }
 import ../rules/machines { Group }
+import ../rules/sizing { headroom_if_short }
 import ../rules/wording { tonnes }
 import ../store
 
@@ -36,6 +37,12 @@ view KeptGroup(id: Str, group: Group) {
       </button>
     } else {
       <p class="muted">"Add a model to see what could replace it."</p>
+    }
+    if headroom_if_short(group, store.current.headroom) is some(had) {
+      <p class="short owed">
+        <Icon name={icons.triangle_alert}/>
+        "Short of headroom: it has {had}% where {store.current.headroom}% is required."
+      </p>
     }
   </li>
 }

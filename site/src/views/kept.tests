@@ -1,7 +1,8 @@
-import test_tabs { css }
+import test_tabs { css, open_tab }
 import ../opening { open_sample, open_with }
 import ../rules/machines { Machine, Model }
-import ../rules/samples { fjord, gas_site, long_lived, rack_plan, sample_plan, short_lived }
+import ../rules/plan { Plan }
+import ../rules/samples { fjord, gas_site, long_lived, rack, rack_plan, sample_plan, short_lived }
 import ../rules/sites { Mix }
 
 with test_tabs
@@ -59,4 +60,37 @@ test "a model isn't picked, advised or ordered just for being counted longer" {
   expect tab.texts(css(".kept p")) == ["Short would save 2,722.8 t."]
   tab.click("Replace Rack")
   expect tab.value("Model for Rack") == "Short"
+}
+
+test "a kept group says when it lacks the headroom, on screen and in print" {
+  // Search index has exactly 30%, and Ad ranking has 26.3%.
+  (headroom, search, ads) = each(
+    ("26", "", ""),
+    ("27", "", "Short of headroom: it has 26% where 27% is required."),
+    ("30", "", "Short of headroom: it has 26% where 30% is required."),
+    (
+      "31",
+      "Short of headroom: it has 30% where 31% is required.",
+      "Short of headroom: it has 26% where 31% is required.",
+    ),
+  )
+  tab = open_tab("/")
+  tab.type("Headroom", headroom)
+  expect tab.texts(css(".kept strong")) == ["Search index 2019", "Ad ranking 2025"]
+  for is_printing in [false, true] {
+    tab.set_printing(is_printing)
+    expect tab.texts(css(".kept li:first-child .short")).join("") == search
+    expect tab.texts(css(".kept li:last-child .short")).join("") == ads
+    expect tab.has_text(css(".kept li:last-child"), "Best kept.")
+  }
+}
+
+test "a kept group is short of headroom even if there's no model to replace it" {
+  var bare = Plan()
+  bare.put_site("here", gas_site)
+  bare.put_group("rack", Group { ..rack, peak_work: 100_000 })
+  expect open_with(bare).texts(css(".kept p")) == [
+    "Add a model to see what could replace it.",
+    "Short of headroom: it has 0% where 25% is required.",
+  ]
 }
