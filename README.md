@@ -21,19 +21,15 @@ model or at another site. The sheet marks the recommended model, and gives the f
 pays back. *Save and more* saves the plan, exports CSV, prints or starts empty.
 Undo goes back 100 steps, until you reload or another tab changes the plan.
 
+The order shows every line's switch date, on screen and in print. One that's before today, by your own
+calendar, is marked "in the past". It's still allowed, and savings are counted from it.
+
 Point at a chart, or tab to it and use the arrow keys, to read any day's balance. The statement names
 any group, model or site that's still unchanged from the example.
 
 Each change is saved at once, where it outlasts a browser's crash. You're asked before Escape, Close or
 a reload drops what you've typed, and before you leave changes that couldn't be saved. A saved plan that
 can't be read is offered as a download, until your next change takes its place.
-
-## Open questions
-
-The brief leaves these open, and the page decides them as follows.
-
-- **May a switch date be in the past?** Yes, and savings are counted from it. Nothing points out a plan
-  whose dates have gone by, and only a line's sheet and the CSV show them.
 
 ## Its rules
 
@@ -81,9 +77,9 @@ proved, as is that a plan never refers to something that's been deleted, and tha
 only to keep that so. That each form and button asks for the right edit is only tested.
 
 These are **only tested** too: saving, asking before work is lost, plan files, the rest of the CSV,
-Undo, the date that a new line gets, and all that the page draws, including its words, its rounding and
-where the chart puts things. The tests compare with answers worked by hand and with slow models that go
-a day at a time. They only imitate a crash, and see the printout on a screen, and not as sheets of paper.
+Undo, the date that a new line gets, which dates are past, and all that the page draws, including its
+words, its rounding and where the chart puts things. The tests compare with answers worked by hand and
+with slow models. They only imitate a crash, and see the printout on a screen, and not as sheets of paper.
 
 The limits on each figure, such as shares that add up to 100%, are **checked at run time**, when a form
 is sent or a plan is read.

@@ -14,15 +14,16 @@ import ./rules/sizing { Headroom }
 
 var history = undo.History<Plan>.new(max_steps: 100)
 var is_sliding = false
-pub var usual_start = advice.usual_start(today())
+pub var today = local_today()
+pub live usual_start = advice.usual_start(@today)
 
-fn today() -> time.Date { locale.local_date(Clock.now()) else time.date(Clock.now()) }
+fn local_today() -> time.Date { locale.local_date(Clock.now()) else time.date(Clock.now()) }
 
-// The page may be left open past the end of a month.
+// The page may be left open past midnight.
 task follow_the_calendar {
   loop {
     await sleep(1m)
-    @usual_start = advice.usual_start(today())
+    @today = local_today()
   }
 }
 

@@ -10,7 +10,7 @@ import ../store
 import ./kept { KeptGroups }
 import ./line_sheet { LineSheet }
 import ./tables { all_rows }
-import ./verdict { Balance, Verdict }
+import ./verdict { Balance, Verdict, date_text }
 
 var opened_id: Text? = none
 live opened = if @opened_id is some(id) { store.order_line(id) } else { none }
@@ -123,7 +123,10 @@ view Cell(entry: OrderLine, field: Str) {
       <button class="link" on.click={@opened_id = entry.group_id}>{line.group.name}</button>
       <small>"{line.group.count.with_commas()} in {line.site.name}"</small>
     </div>
-    "model" => <ModelChoice entry={entry}/>
+    "model" => <div class="buy">
+      <ModelChoice entry={entry}/>
+      <SwitchDay start={entry.purchase.start}/>
+    </div>
     "manufacturing" => "{signed_tonnes(line.manufacturing())}"
     "electricity" => "{signed_tonnes(-line.final_bill().electricity_saved())}"
     "net" => <Balance amount={line.final_bill().balance()}/>
@@ -151,4 +154,11 @@ view ModelChoice(entry: OrderLine) {
     </select>
     <span class="printed">{entry.line.model.name}</span>
   </div>
+}
+
+view SwitchDay(start: time.Date) {
+  <small class="switch">
+    "Switch date {date_text(start.day_number())}"
+    if start < store.today { " " <b class="past">"(in the past)"</b> }
+  </small>
 }

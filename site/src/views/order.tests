@@ -1,4 +1,4 @@
-import test_tabs { BrowserTab, css, open_tab }
+import test_tabs { BrowserTab, css, open_blank_tab, open_tab, wait }
 import ../opening { open_sample }
 
 with test_tabs
@@ -109,4 +109,51 @@ test "a drag can be undone, even after one that ended where it began and a chang
   tab.press("tab")
   tab.click("Undo")
   expect counts(tab) == ["20 ×"]
+}
+
+fn switch_dates(tab: BrowserTab) -> List<Text> { tab.texts(css("#order .switch")) }
+
+test "every line shows its switch date, and those before today say so, on screen and in print" {
+  // The tests begin on March 1, and this is July 1.
+  tab = open_blank_tab()
+  wait(24h * 122)
+  tab.visit("/")
+  for is_printing in [false, true] {
+    tab.set_printing(is_printing)
+    expect switch_dates(tab) == [
+      "Switch date Apr 1, 2027 (in the past)",
+      "Switch date Apr 1, 2027 (in the past)",
+      "Switch date Jul 1, 2027",
+      "Switch date Oct 1, 2027",
+    ]
+    expect cells(tab, 5) == ["−5,115.3 t", "−2,127.6 t", "−1,135.6 t", "+621.9 t"]
+    expect tab.texts(css(".stamp")) == ["Breaks even Jan 28, 2029"]
+  }
+}
+
+fn set_switch_date(tab: BrowserTab, name: Str, date: Str) {
+  tab.click(name)
+  tab.type("Switch date", date)
+  for button in ["Set", "Close"] { tab.click(button) }
+}
+
+test "a date long gone is allowed and marked, and earns its savings" {
+  // 15 kW for 1,095 days at 820 g is 323.2 t.
+  tab = open_sample()
+  set_switch_date(tab, "Web", "2001-01-01")
+  expect switch_dates(tab) == ["Switch date Jan 1, 2001 (in the past)", "Switch date Jul 1, 2027"]
+  expect cells(tab, 5)[0] == "−273.2 t"
+}
+
+test "yesterday is past and today isn't, by the planner's own calendar, in a page that's left open" {
+  // The tests begin at 09:00 UTC on March 1, when February has an hour to go in Hawaii.
+  tab = open_blank_tab()
+  tab.set_time_zone("Pacific/Honolulu")
+  tab.visit("/")
+  set_switch_date(tab, "News feed 2018", "2027-02-27")
+  set_switch_date(tab, "Video encoding 2021", "2027-02-28")
+  set_switch_date(tab, "Photo cache 2020", "2027-03-01")
+  expect switch_dates(tab).map(text => text.contains("past")) == [true, false, false, false]
+  wait(61m)
+  expect switch_dates(tab).map(text => text.contains("past")) == [true, true, false, false]
 }
