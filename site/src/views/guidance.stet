@@ -44,13 +44,6 @@ pub view Method() {
         "Each line is set against keeping the old machines on the same work, for as long as the "
         "new ones last. Failures, growth, resale and disposal are left out."
       </Rule>
-      <Rule title="The recommended model">
-        "Models that break even within their own life are compared over the shortest of those "
-        "lives. A model's figure is its electricity against the old machines over that period, "
-        "plus the period's share of its manufacturing. The lowest wins, and a tie goes to the "
-        "model that was added first. The figure only ranks: bills, dates and savings charge all "
-        "the manufacturing, and run for the model's own life."
-      </Rule>
       <Rule title="Machines">
         "Headroom goes on top of the peak, so 25% means capacity for 1.25 times the peak. "
         "All of a purchase's manufacturing is charged on its switch date."
@@ -63,6 +56,13 @@ pub view Method() {
         "A mix is weighed by the IPCC's life-cycle medians, in g/kWh: {intensities}. "
         "A site's intensity in each year is counted to a hundredth. "
         "Rounding can make a total differ from its parts in the last digit."
+      </Rule>
+      <Rule title="The recommended model">
+        "Models that break even within their own life are compared over the shortest of those "
+        "lives. A model's figure is its electricity against the old machines over that period, "
+        "plus the period's share of its manufacturing. The lowest wins, and a tie goes to the "
+        "model that was added first. The figure only ranks: bills, dates and savings charge all "
+        "the manufacturing, and run for the model's own life."
       </Rule>
     </dl>
   </section>
