@@ -2,7 +2,8 @@
 import test_tabs { BrowserTab, css, open_blank_tab, open_tab, wait }
 import ./opening { open_sample, open_with, rows }
 import ./rules/machines { Machine }
-import ./rules/samples { date, from_july, sample_plan, web }
+import ./rules/samples { date, from_july, sample_plan, swift, valley, web }
+import ./rules/sites { Mix, Supply }
 
 with test_tabs
 
@@ -146,6 +147,26 @@ test "the largest figures, a century apart, don't overflow" {
   expect tab.count(css(".years .amount")) == 121
   tab.click("Web")
   expect tab.is_visible("Never breaks even.")
+}
+
+test "the largest savings are ranked without overflow" {
+  most = 1_000_000_000_000
+  hungry = Machine { capacity: most, idle_watts: 100_000, full_watts: 100_000 }
+  free = Machine { capacity: 1000, idle_watts: 0, full_watts: 0 }
+  var extreme = sample_plan()
+  coal = Supply { year: 2030, mix: Mix { coal: 100 } }
+  extreme.put_site("valley", Site { ..valley, pue: 3, later: coal })
+  extreme.put_group("web", Group { ..web, count: 1_000_000, machine: hungry, peak_work: most })
+  for (name, life_years) in [("Nineteen", 19), ("Twenty", 20)] {
+    extreme.put_model(name, Model { name, machine: free, manufacturing_kg: 20_000, life_years })
+  }
+
+  // 300 GW for 6,940 days at 820 g is 40,973,760,000 t, and each model takes 25 billion to build.
+  extreme.put_model("swift", Model { ..swift, manufacturing_kg: 1_000_000 })
+  tab = open_with(extreme)
+  tab.click("Web")
+  expect tab.texts(css(".models .figure"))
+    == ["Figure over 19 years: −15,973,760,000.0 t", "Figure over 19 years: −17,223,760,000.0 t"]
 }
 
 test "any figures that the forms accept can be drawn" (

@@ -1,6 +1,7 @@
 import csv
 import test_tabs { BrowserTab, css, open_tab, role }
-import ../opening { open_sample }
+import ../opening { open_sample, open_with }
+import ../rules/samples { gas_site, level_model, rack_plan, short_lived }
 
 with test_tabs
 
@@ -81,4 +82,17 @@ test "the example can be loaded again" {
   pick(tab, "Load the example")
   tab.click("Replace my plan")
   expect tab.texts(role(:tabpanel)) == open_tab("/", browser: "newcomer").texts(role(:tabpanel))
+}
+
+test "a plan file keeps the order that its models were added in, which settles a tie" {
+  seven = level_model("Seven", 300, 1400, 7)
+  var theirs = rack_plan(gas_site, [seven, short_lived])
+  theirs.keep("rack")
+  var mine = rack_plan(gas_site, [short_lived, seven])
+  mine.keep("rack")
+  tab = open_with(mine)
+  expect tab.texts(css(".kept p")) == ["Short would save 2,722.8 t."]
+  choose_file(tab, json.encode(theirs).bytes)
+  tab.click("Replace my plan")
+  expect tab.texts(css(".kept p")) == ["Seven would save 3,810.5 t."]
 }
