@@ -65,6 +65,7 @@ pub fn payback_of(line: Line) -> Payback {
 
   var low = line.first_day, high = line.last_day
   while low < high {
+    // The search stays within the life, and the line is always repaid by `high`.
     invariant line.first_day <= low <= high <= line.last_day and is_paid_by(line, high)
 
     // It's still owing on the eve of `low`, so the day that's found is the first.

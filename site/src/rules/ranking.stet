@@ -70,6 +70,7 @@ pub spec fn wins(offers: [Offer], at: Int, years: Life) -> Bool {
   }
 }
 
+// Returns the winner's position, or none if no offer pays back.
 pub fn winner_among(offers: [Offer], years: Life) -> Int? {
   claim (result is none) == every offer in offers { not offer.pays_back() }
   claim if result is some(at) { wins(offers, at, years) }
@@ -123,7 +124,11 @@ pub proof fn outdoing_lowers_the_figure(plan: Plan, group: Group, a: Offer, b: O
   claim if outdoes(a.line, b.line) { has_lower_figure(a, b, years) }
 
   spec end = last_day_of_life(a.purchase.start, years)
+
+  // Neither life cuts the period short.
   prove a.line.first_day <= end <= a.line.last_day and end <= b.line.last_day
+
+  // So the two are set against the same old watts, and each watt counts for the same in both.
   power.draws_one_amount(
     a.line.old_watts, b.line.old_watts, group.machine, group.count, group.average_work,
     a.line.site.pue,

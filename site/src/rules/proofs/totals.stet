@@ -6,10 +6,6 @@ proof fn line_keeps_its_slope(line: Line, day: Day, next: Day) {
   claim line.owed_by(day + 1) + line.owed_by(day - 1) == 2 * line.owed_by(day)
 
   if line.first_day < day < line.last_day {
-    days.days_of_year(year_of(day), line.first_day)
-    days.days_of_year(year_of(day), day)
-    days.days_of_year(year_of(day), next)
-
     // This isn't a year's last day, so the next has the same intensity.
     prove year_of(next) == year_of(day)
   }
