@@ -84,6 +84,30 @@ with slow models. They only imitate a crash, and see the printout on a screen, a
 The limits on each figure, such as shares that add up to 100%, are **checked at run time**, when a form
 is sent or a plan is read.
 
+## Prices and the budget
+
+- A model's price is a whole number from 1 to 10,000,000, and the plan's budget is one from 0 to a
+  trillion. Blank means none. A plan with no prices or budget shows no costs.
+- A line costs its count times the price. If it saves carbon, its cost per tonne is that over its exact
+  whole-life saving, rounded to a whole number, halves up.
+- Exactly the budget isn't over, and going over never blocks an edit or changes the order. An unpriced
+  line is never taken as free, so the bill then costs "at least" so much, and isn't said to be within
+  budget.
+- Prices never change the ranking, a kept group's recommended model or any carbon figure.
+- A group that's taken off the order remembers its switch date, for its advice and its next line.
+
+With a budget, the lowest-carbon button picks like this:
+
+1. If any model has no price, it names those models and changes nothing.
+2. If giving every group its recommended model fits, that's the order.
+3. Otherwise each group is kept, or replaced whole by a model that pays back. A model is passed over
+   for a group if one that's ranked above it there would cost no more.
+4. Of those orders that fit, it takes the lowest exact net, and then the cheapest. If the plan is too
+   large to settle exactly, it says so and changes nothing.
+
+An order that's picked within a budget must never cost more than it, have a line that adds carbon, or
+buy fewer machines than cover the work and the headroom.
+
 ## Its limits
 
 - **Some rounding remains.** The sources' figures are whole grams, a year between two mixes can be out
