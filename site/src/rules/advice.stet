@@ -80,15 +80,15 @@ spec fn best_choice(plan: Plan, group: Group, start: SwitchDate) -> Purchase? {
   if offer.balance > 0 { none } else { offer.purchase }
 }
 
-// Gives each group its best model, or keeps it if none pays back. A line keeps its switch date, and
-// a new one gets `usual_start`.
+// Gives each group its best model, or keeps it if none pays back. A group keeps its switch date,
+// and one that has none gets `usual_start`.
 pub fn order_the_best(edit plan: Plan, usual_start: SwitchDate) {
   claim every id, group in old plan.groups {
-    plan.order.get(id)
-      == best_choice(old plan, group, (old plan).order.get(id)?.start else usual_start)
+    plan.order.get(id) == best_choice(old plan, group, (old plan).start_of(id) else usual_start)
   }
 
   claim succeeds and plan.has_figures_of(old plan)
+  claim plan.keeps_dates_of(old plan)
 
   // Nothing that adds carbon is left on the order.
   claim every id, purchase in plan.order {
@@ -97,14 +97,13 @@ pub fn order_the_best(edit plan: Plan, usual_start: SwitchDate) {
 
   before = copy plan
   for group_id, group in before.groups {
-    invariant plan.has_figures_of(before)
+    invariant plan.has_figures_of(before) and plan.keeps_dates_of(before)
     invariant every id, done in before.groups {
       _rest.has(id)
-        or plan.order.get(id)
-          == best_choice(before, done, before.order.get(id)?.start else usual_start)
+        or plan.order.get(id) == best_choice(before, done, before.start_of(id) else usual_start)
     }
 
-    start = before.order.get(group_id)?.start else usual_start
+    start = before.start_of(group_id) else usual_start
     if best_offer(before, group, start) is some(offer) and offer.pays_back() {
       plan.replace(group_id, offer.purchase)
     } else {

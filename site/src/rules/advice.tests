@@ -89,7 +89,10 @@ test "the order's model is the one that a slow comparison over one period finds"
   start = date("2000-01-01").plus_days(offset % 36_500) else panic("that's in range")
   models = List.filled_by(4, i => model_for(i, picks[i]))
   var best = rack_plan(site, models)
-  best.keep("rack")
+
+  // Rack has to be new to the order, or it would remember April 1.
+  best.delete_group("rack")
+  best.put_group("rack", rack)
   order_the_best(edit best, start)
   expect best.order.get("rack")?.model_id
     == slow_winner(models.map(model => Line(rack, site, model, start, 25)), start)

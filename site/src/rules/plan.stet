@@ -16,9 +16,12 @@ pub type Plan {
   // This is keyed by the group that's replaced, so no group can be retired twice.
   pub readonly order: Map<Text, Purchase>,
   pub readonly headroom: Headroom,
+  // The switch date that a kept group had when it was taken off the order.
+  pub readonly remembered: Map<Text, SwitchDate> = Map(),
 }
   claim every _, group in @groups { @sites.has(group.site_id) }
   claim every id, purchase in @order { @groups.has(id) and @models.has(purchase.model_id) }
+  claim every id, _ in @remembered { @groups.has(id) and not @order.has(id) }
 
 pub Plan is Json
 
@@ -37,12 +40,24 @@ spec fn is_with<T: Equal + Copy>(
     and every other: Text { other == id or after.get(other) == before.get(other) }
 }
 
-// Whether two plans differ at most in what's on their orders.
+// Whether two plans differ at most in what's on their orders, and the dates that they remember.
 pub spec fn Plan.has_figures_of(self, other: Plan) -> Bool {
   identical(@sites, other.sites)
     and identical(@models, other.models)
     and identical(@groups, other.groups)
     and @headroom == other.headroom
+}
+
+// A group's own switch date, on the order or off it. It has none until it's first ordered.
+pub fn Plan.start_of(self, group_id: Str) -> SwitchDate? {
+  if @order.get(group_id) is some(purchase) { purchase.start } else { @remembered.get(group_id) }
+}
+
+// Whether each group that has a switch date in `other` has the same one here.
+pub spec fn Plan.keeps_dates_of(self, other: Plan) -> Bool {
+  every id: Text {
+    other.start_of(id) is none or @start_of(id) == other.start_of(id)
+  }
 }
 
 pub fn Plan.set_headroom(edit self, headroom: Headroom) {
@@ -86,27 +101,41 @@ pub fn Plan.replace(edit self, group_id: Str, purchase: Purchase) {
     identical(self, old self)
   } else {
     is_with(@order, old @order, group_id, purchase)
+      and is_with(@remembered, old @remembered, group_id, none)
   }
 
-  claim identical(self, Plan { ..old self, order: @order })
+  claim identical(self, Plan { ..old self, order: @order, remembered: @remembered })
 
   if not @groups.has(group_id) or not @models.has(purchase.model_id) { fail Refusal.missing }
   @order[group_id] = purchase
+  @remembered.retain((id, _) => id != group_id)
 }
 
 pub fn Plan.keep(edit self, group_id: Str) {
   claim is_with(@order, old @order, group_id, none)
-  claim identical(self, Plan { ..old self, order: @order })
+  claim is_with(@remembered, old @remembered, group_id, (old self).start_of(group_id))
+  claim identical(self, Plan { ..old self, order: @order, remembered: @remembered })
 
+  // Nobody's switch date is lost.
+  claim every id: Text { @start_of(id) == (old self).start_of(id) }
+
+  if @order.get(group_id) is some(purchase) { @remembered[group_id] = purchase.start }
   @order.retain((id, _) => id != group_id)
 }
 
 pub fn Plan.delete_group(edit self, group_id: Str) {
   claim is_with(@groups, old @groups, group_id, none)
     and is_with(@order, old @order, group_id, none)
-  claim identical(self, Plan { ..old self, groups: @groups, order: @order })
+    and is_with(@remembered, old @remembered, group_id, none)
+  claim identical(self, Plan {
+    ..old self,
+    groups: @groups,
+    order: @order,
+    remembered: @remembered,
+  })
 
   @keep(group_id)
+  @remembered.retain((id, _) => id != group_id)
   @groups.retain((id, _) => id != group_id)
 }
 

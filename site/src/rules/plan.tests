@@ -1,4 +1,4 @@
-import ./samples { from_july, sample_plan, web }
+import ./samples { date, from_july, sample_plan, web }
 
 fn summary(plan: Plan) -> List<Text> {
   plan.order_lines()
@@ -49,4 +49,14 @@ test "a saved plan reads back, unless it has been made to break a rule" {
     (`"capacity":400`, `"capacity":0`),
   )
   expect json.try_decode<Plan>(text.replace(good, bad)) is none
+}
+
+test "a group remembers its date while it's kept, and until it's replaced or deleted" {
+  var plan = sample_plan()
+  for id in ["web", "web", "cache", "batch"] { plan.keep(id) }
+  expect plan.remembered.keys() == ["web", "cache"] and plan.start_of("web") == date("2027-07-01")
+  expect json.try_decode<Plan>(json.encode(plan)) == plan
+  plan.replace("web", Purchase { model_id: "swift", start: date("2030-01-01") })
+  plan.delete_group("cache")
+  expect plan.remembered.is_empty() and plan.start_of("web") == date("2030-01-01")
 }

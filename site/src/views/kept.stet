@@ -5,6 +5,7 @@ import ../rules/machines { Group }
 import ../rules/sizing { headroom_if_short }
 import ../rules/wording { tonnes }
 import ../store
+import ./switch_day { SwitchDay }
 
 pub view KeptGroups() {
   if store.current.order.size < store.current.groups.size {
@@ -18,12 +19,14 @@ pub view KeptGroups() {
 }
 
 view KeptGroup(id: Str, group: Group) {
-  live best = best_offer(store.current, group, store.usual_start)
+  live remembered = store.current.start_of(id)
+  live best = best_offer(store.current, group, @remembered else store.usual_start)
 
   <li>
     <div class="titled">
       <strong>{group.name}</strong>
       <small>"{group.count.with_commas()} in {store.current.sites[group.site_id].name}"</small>
+      if @remembered is some(start) { <SwitchDay start={start}/> }
     </div>
     if @best is some(offer) {
       model = store.current.models[offer.purchase.model_id]

@@ -1,8 +1,10 @@
 import test_tabs { css, open_tab }
 import ../opening { open_sample, open_with }
 import ../rules/machines { Machine, Model }
-import ../rules/plan { Plan }
-import ../rules/samples { fjord, gas_site, long_lived, rack, rack_plan, sample_plan, short_lived }
+import ../rules/plan { Plan, Purchase }
+import ../rules/samples {
+  date, fjord, gas_site, long_lived, rack, rack_plan, sample_plan, short_lived,
+}
 import ../rules/sites { Mix }
 
 with test_tabs
@@ -46,7 +48,7 @@ test "an exact tie is offered and ordered as a line that pays back" {
   tab = open_with(tied)
   expect tab.texts(css(".kept p"))[0] == "Tie would save 0.0 t."
   tab.click("Pick the lowest-carbon order")
-  expect tab.texts(css("#order .verdict strong"))[1] == "Mar 31, 2028"
+  expect tab.texts(css("#order .verdict strong"))[1] == "Jun 30, 2028"
   expect tab.texts(css("#order .verdict small"))[1] == "in month 12 of 12"
 }
 
@@ -93,4 +95,34 @@ test "a kept group is short of headroom even if there's no model to replace it" 
     "Add a model to see what could replace it.",
     "Short of headroom: it has 0% where 25% is required.",
   ]
+}
+
+test "a group that's taken off shows its date, and its advice and its next line use it" {
+  tab = open_sample()
+  tab.click("Keep Web")
+  tab.reload()
+  expect tab.texts(css(".kept .switch")) == ["Switch date Jul 1, 2027"]
+  expect tab.texts(css(".kept p"))[0] == "Swift would save 208.6 t."
+  tab.click(each("Replace Web", "Pick the lowest-carbon order"))
+  expect tab.texts(css("#order td .switch"))[0] == "Switch date Jul 1, 2027"
+  expect tab.texts(css("#order td .amount"))[0] == "−208.6 t"
+}
+
+test "a remembered date that's past is marked, on screen and in print, and still counts" {
+  // 15 kW for 1,095 days at 820 g is 323.2 t.
+  var early = sample_plan()
+  early.replace("web", Purchase { model_id: "swift", start: date("2001-01-01") })
+  tab = open_with(early)
+  tab.click("Keep Web")
+  for is_printing in [false, true] {
+    tab.set_printing(is_printing)
+    expect tab.texts(css(".kept .switch")) == ["Switch date Jan 1, 2001 (in the past)"]
+    expect tab.texts(css(".kept p"))[0] == "Swift would save 273.2 t."
+  }
+}
+
+test "a group that the button takes off remembers its date too" {
+  tab = open_sample()
+  tab.click("Pick the lowest-carbon order")
+  expect tab.texts(css(".kept .titled")) == ["Cache 100 in Fjord Switch date Jul 1, 2027"]
 }

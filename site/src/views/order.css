@@ -6,8 +6,6 @@
 .headroom input { width: 10rem }
 
 .buy { display: grid; gap: 0.2rem }
-.switch { color: var(--muted-foreground); font-weight: 400; white-space: normal }
-.past { color: var(--owed); white-space: nowrap }
 
 .purchase { display: flex; align-items: center; gap: 0.5rem }
 .purchase strong { min-width: 3.6em; text-align: end; font-variant-numeric: tabular-nums }

@@ -9,8 +9,9 @@ import ../rules/wording { signed_tonnes }
 import ../store
 import ./kept { KeptGroups }
 import ./line_sheet { LineSheet }
+import ./switch_day { SwitchDay }
 import ./tables { all_rows }
-import ./verdict { Balance, Verdict, date_text }
+import ./verdict { Balance, Verdict }
 
 var opened_id: Text? = none
 live opened = if @opened_id is some(id) { store.order_line(id) } else { none }
@@ -154,11 +155,4 @@ view ModelChoice(entry: OrderLine) {
     </select>
     <span class="printed">{entry.line.model.name}</span>
   </div>
-}
-
-view SwitchDay(start: time.Date) {
-  <small class="switch">
-    "Switch date {date_text(start.day_number())}"
-    if start < store.today { " " <b class="past">"(in the past)"</b> }
-  </small>
 }
