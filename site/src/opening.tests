@@ -10,6 +10,15 @@ pub fn open_with(saved: Plan) -> BrowserTab {
   tab
 }
 
+// This is what the page saved for its example before it had prices.
+const unpriced_example: [u8] = embed "golden/unpriced_example.json"
+
+pub fn open_unpriced_example() -> BrowserTab {
+  tab = open_tab("/")
+  tab.store(:unsent, "plan", unpriced_example.utf8_lossy())
+  tab
+}
+
 pub fn open_sample() -> BrowserTab { open_with(sample_plan()) }
 
 pub fn fill(tab: BrowserTab, entries: [(Str, Str)]) {

@@ -25,6 +25,7 @@ pub view Models() {
     column("model.machine.full_watts", "Full load (W)"),
     column("model.manufacturing_kg", "To build (kg CO₂e)"),
     column("model.life_years", "Life (years)"),
+    column("model.price", "Price"),
     data_table.actions_column("Actions", width: 96),
   ]
   live table = data_table.table(@rows, row => row.id, @columns, @query, on.query: @query = value)
@@ -88,6 +89,10 @@ view ModelForm(id: Str, on.close) {
           "kg CO₂e to build one" <input inputmode="numeric" value={edit @draft.manufacturing_kg}/>
         </label>
         <label>"Life in years" <input inputmode="numeric" value={edit @draft.life_years}/></label>
+      </div>
+      <div class="fields">
+        <label>"Price of one" <input inputmode="numeric" value={edit @draft.price}/></label>
+        <small class="muted">"Optional. It's a whole number, in your own currency."</small>
       </div>
       <FormButtons on.cancel={on.close()}/>
     </form>

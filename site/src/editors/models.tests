@@ -55,3 +55,32 @@ test "only a model that isn't on the order can be deleted" {
   tab.click("Delete Furnace")
   expect rows(tab) == ["Swift 400 120 520 2,000 3"]
 }
+
+test "a price is saved, can be undone, and is cleared by a blank" {
+  (typed, shown) = each(("1", "1"), ("10000000", "10,000,000"), ("5,900", "5,900"))
+  tab = open_sample()
+  for button in ["Models", "Edit Swift"] { tab.click(button) }
+  tab.type("Price of one", typed)
+  tab.click("Save")
+  tab.reload()
+  for button in ["Models", "Edit Swift"] { tab.click(button) }
+  tab.type("Price of one", "")
+  tab.click("Save")
+  expect rows(tab)[1] == "Swift 400 120 520 2,000 3"
+  tab.click("Undo")
+  expect rows(tab)[1] == "Swift 400 120 520 2,000 3 {shown}"
+}
+
+test "a price that's out of range, or isn't a whole number, is refused in plain words" {
+  (typed, reason) = each(
+    ("0", "Give a whole number from 1 to 10,000,000, or leave it blank."),
+    ("10,000,001", "Give a whole number from 1 to 10,000,000, or leave it blank."),
+    ("12.5", "Enter a whole number."),
+    ("free", "Enter a whole number."),
+  )
+  tab = open_sample()
+  for button in ["Models", "Edit Swift"] { tab.click(button) }
+  tab.type("Price of one", typed)
+  tab.click("Save")
+  expect tab.texts(css(".field-error")) == [reason] and tab.is_disabled("Undo")
+}

@@ -25,8 +25,13 @@ pub fn example_plan() -> Plan {
 pub fn left_from_example(hers: Plan) -> List<Text> {
   example = example_plan()
   unchanged(hers.groups, example.groups).map(group => group.name)
-    + unchanged(hers.models, example.models).map(model => model.name)
+    + unchanged(unpriced(hers.models), unpriced(example.models)).map(model => model.name)
     + unchanged(hers.sites, example.sites).map(site => site.name)
+}
+
+// A model's carbon figures are just as made up at another price, or with none.
+fn unpriced(models: Map<Text, Model>) -> Map<Text, Model> {
+  Map.of_pairs(models.map((id, model) => (id, Model { ..model, price: none })))
 }
 
 fn unchanged<T: Equal + Copy>(records: Map<Text, T>, originals: Map<Text, T>) -> List<T> {
@@ -72,12 +77,12 @@ fn add_sites(edit example: Plan) {
 }
 
 fn add_models(edit example: Plan) {
-  for (id, name, figures, manufacturing_kg, life_years) in [
-    ("heron", "Heron 1S", machine(420, 110, 430), 1350, 5),
-    ("condor", "Condor 2S", machine(1000, 240, 980), 3900, 6),
-    ("wren", "Wren refurbished", machine(220, 95, 340), 260, 3),
+  for (id, name, figures, manufacturing_kg, life_years, price) in [
+    ("heron", "Heron 1S", machine(420, 110, 430), 1350, 5, 5900),
+    ("condor", "Condor 2S", machine(1000, 240, 980), 3900, 6, 15_800),
+    ("wren", "Wren refurbished", machine(220, 95, 340), 260, 3, 1450),
   ] {
-    example.put_model(id, Model { name, machine: figures, manufacturing_kg, life_years })
+    example.put_model(id, Model { name, machine: figures, manufacturing_kg, life_years, price })
   }
 }
 

@@ -10,12 +10,16 @@ pub type Kilograms = Int where 1 <= it <= 1_000_000, "Give from 1 to 1,000,000 k
 pub type Count = Int where 1 <= it <= 1_000_000, "Give from 1 to 1,000,000 machines."
 pub type Life = Int where 1 <= it <= 20, "Give from 1 to 20 years."
 
+// This is for each machine, in the planner's own currency.
+pub type Price = Int
+  where 1 <= it <= 10_000_000, "Give a whole number from 1 to 10,000,000, or leave it blank."
+
 // `capacity` is the work that one machine does at full load, in whatever unit the planner uses.
 pub data Machine { capacity: Work, idle_watts: Watts, full_watts: Watts }
   where idle_watts <= full_watts, "A machine can't draw more at idle than at full load."
 
 // A server that's for sale.
-pub data Model { name: Name, machine: Machine, manufacturing_kg: Kilograms, life_years: Life }
+pub data Model { name: Name, machine: Machine, manufacturing_kg: Kilograms, life_years: Life, price: Price? = none }
 
 // Servers of one kind that are already owned, and the work that they share.
 pub data Group {

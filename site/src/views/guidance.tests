@@ -1,5 +1,5 @@
 import test_tabs { css, open_tab }
-import ../opening { open_with }
+import ../opening { open_unpriced_example, open_with }
 import ../rules/machines { Group }
 import ../rules/samples { swift, valley, web }
 
@@ -33,6 +33,17 @@ test "any one site, model or group that's left from the example is named, and no
 
   expect open_with(hers).texts(css(".hint"))
     == ["Still from the example, with made-up figures: {name}."]
+}
+
+test "the example's models are named with its prices, with none, or with her own" {
+  tab = if each(false, true) { open_tab("/") } else { open_unpriced_example() }
+  for button in ["Fleet", "Delete Ad ranking 2025", "Models", "Edit Wren refurbished"] {
+    tab.click(button)
+  }
+
+  tab.type("Price of one", "999")
+  for button in ["Save", "Statement"] { tab.click(button) }
+  expect tab.has_text(css(".hint"), "Heron 1S, Condor 2S, Wren refurbished")
 }
 
 test "the method says how a model is recommended" {
