@@ -1,6 +1,7 @@
 // The statement as CSV.
 import csv
 import time { Date }
+import ./costs { Money, cost_of, cost_per_tonne }
 import ./line { Line }
 import ./meter { Micrograms }
 import ./payback { payback_of }
@@ -9,6 +10,7 @@ import ./wording { tonnes }
 const headings: List<Text> = [
   "Group", "Site", "Machines retired", "Model", "Machines bought", "Headroom (%)", "Switch date",
   "End of life", "Manufacturing (t CO2e)", "Electricity (t CO2e)", "Net (t CO2e)", "Breaks even",
+  "Cost", "Cost per tonne",
 ]
 
 pub fn statement_csv(lines: [Line]) -> Text {
@@ -24,16 +26,20 @@ pub fn statement_csv(lines: [Line]) -> Text {
 fn cells(line: Line) -> List<Text> {
   claim result.size == headings.size
 
-  // The last cell reads back as the line's break-even date, and as no date if it ends up in debt.
-  spec stated = Date.parse(result[headings.size - 1])
+  // One cell reads back as the line's break-even date, and as no date if it ends up in debt.
+  spec stated = Date.parse(result[11])
+  claim headings[11] == "Breaks even"
   claim if payback_of(line) is :on(day) { stated == Date.from_day_number(day) }
   claim if line.final_bill().balance() > 0 { stated is none }
 
   // A line that has no date says so, where a blank would look like an oversight.
-  claim not result[headings.size - 1].is_empty()
+  claim not result[11].is_empty()
 
   // Someone who orders from the file gets the count that covers the work.
   claim headings[4] == "Machines bought" and result[4].to_int() == line.count
+
+  // An unpriced line's cost is blank, and never 0.
+  claim headings[12] == "Cost" and if line.model.price is none { result[12].is_empty() }
 
   bill = line.final_bill()
   [
@@ -53,7 +59,13 @@ fn cells(line: Line) -> List<Text> {
       :too_slow => "Not within its life"
       :no_saving => "Never"
     },
+    number_or_blank(cost_of(line)),
+    number_or_blank(cost_per_tonne(line)),
   ]
+}
+
+fn number_or_blank(amount: Money?) -> Text {
+  if amount is some(known) { "{known}" } else { "" }
 }
 
 // This starts from the page's wording, so that the two always round alike.

@@ -13,7 +13,8 @@ fn rows(lines: [Line]) -> List<Text> {
 test "an empty order has just the byte-order mark and the headings" {
   expect statement_csv([])
     == "\u{feff}Group,Site,Machines retired,Model,Machines bought,Headroom (%),Switch date,"
-      + "End of life,Manufacturing (t CO2e),Electricity (t CO2e),Net (t CO2e),Breaks even\r\n"
+      + "End of life,Manufacturing (t CO2e),Electricity (t CO2e),Net (t CO2e),Breaks even,"
+      + "Cost,Cost per tonne\r\n"
 }
 
 test "only a line that pays back has a date" {
@@ -25,10 +26,17 @@ test "only a line that pays back has a date" {
     from_july(web, valley, furnace),
   ]
   expect rows(lines) == [
-    "Web|Valley|100|Swift|24|20|2027-07-01|2030-06-30|48.0|-261.2|-213.2|2027-12-08",
-    "Web|Fjord|100|Swift|24|20|2027-07-01|2030-06-30|48.0|-7.7|40.3|Not within its life",
-    "Web|Valley|100|Furnace|10|20|2027-07-01|2029-06-30|30.0|31.2|61.2|Never",
+    "Web|Valley|100|Swift|24|20|2027-07-01|2030-06-30|48.0|-261.2|-213.2|2027-12-08||",
+    "Web|Fjord|100|Swift|24|20|2027-07-01|2030-06-30|48.0|-7.7|40.3|Not within its life||",
+    "Web|Valley|100|Furnace|10|20|2027-07-01|2029-06-30|30.0|31.2|61.2|Never||",
   ]
+}
+
+test "the costs are plain numbers, and a line that adds carbon has none per tonne" {
+  // 24 at 5,000 each save 213.2 t.
+  priced = Model { ..swift, price: 5000 }
+  found = rows([from_july(web, valley, priced), from_july(web, fjord, priced)])
+  expect found[0].ends_with("|2027-12-08|120000|563") and found[1].ends_with(" life|120000|")
 }
 
 test "a thousand tonnes or more is still a plain number" {
@@ -45,5 +53,5 @@ test "a name that looks like a number or a date is marked as text, in each colum
   name = each("3-4", "007", "1E5")
   line = from_july(Group { ..web, name }, Site { ..valley, name }, Model { ..swift, name })
   expect rows([line])
-    == ["'{name}|'{name}|100|'{name}|24|20|2027-07-01|2030-06-30|48.0|-261.2|-213.2|2027-12-08"]
+    == ["'{name}|'{name}|100|'{name}|24|20|2027-07-01|2030-06-30|48.0|-261.2|-213.2|2027-12-08||"]
 }

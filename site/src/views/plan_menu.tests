@@ -37,8 +37,8 @@ test "the CSV has each line's figures as plain numbers" {
   pick(tab, "Download the order as CSV")
   rows = csv.rows(tab.downloads()[0].text(), ',')
   expect rows[1..].map(cells => cells.join(",")) == [
-    "Web,Valley,100,Swift,25,25,2027-07-01,2030-06-30,50.0,-258.6,-208.6,2027-12-17",
-    "Cache,Fjord,100,Swift,25,25,2027-07-01,2030-06-30,50.0,-7.6,42.4,Not within its life",
+    "Web,Valley,100,Swift,25,25,2027-07-01,2030-06-30,50.0,-258.6,-208.6,2027-12-17,,",
+    "Cache,Fjord,100,Swift,25,25,2027-07-01,2030-06-30,50.0,-7.6,42.4,Not within its life,,",
   ]
 }
 

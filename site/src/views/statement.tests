@@ -59,7 +59,7 @@ test "a line that falls short by a fraction of a g/kWh gets no date, and isn't p
   expect tab.texts(css("#order td .amount")) == ["+1.6 t"]
   expect tab.texts(css(".site small")) == ["11.50 g/kWh in 2027 → 11.50 in 2030"]
   for button in ["Save and more", "Download the order as CSV", "Rack"] { tab.click(button) }
-  expect csv.rows(tab.downloads()[0].text(), ',')[1][10..] == ["1.6", "Not within its life"]
+  expect csv.rows(tab.downloads()[0].text(), ',')[1][10..] == ["1.6", "Not within its life", "", ""]
   expect tab.has_text(css(".conclusion"), "needs this site to average 11.86 g/kWh or more.")
   for button in ["Close", "Pick the lowest-carbon order"] { tab.click(button) }
   expect tab.texts(css(".kept p")) == ["Best kept. Even Near would add 1.6 t."]
