@@ -25,4 +25,11 @@ pub fn fill(tab: BrowserTab, entries: [(Str, Str)]) {
   for (label, text) in entries { tab.type(label, text) }
 }
 
+// This starts and ends on the statement.
+pub fn set_price(tab: BrowserTab, model: Str, price: Str) {
+  for button in ["Models", "Edit {model}"] { tab.click(button) }
+  tab.type("Price of one", price)
+  for button in ["Save", "Statement"] { tab.click(button) }
+}
+
 pub fn rows(tab: BrowserTab) -> List<Text> { tab.texts(css("tbody tr:has(button)")) }

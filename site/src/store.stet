@@ -49,6 +49,7 @@ pub live current = @saved.value
 pub live is_unreadable = @saved.is_unreadable or (@saved.found is none and @earlier.is_unreadable)
 pub live order_lines = @current.order_lines()
 pub live lines = @order_lines.map(entry => entry.line)
+pub live shows_costs = @current.models.any((_, model) => model.price is not none)
 pub live can_undo = @history.can_undo()
 pub live can_redo = @history.can_redo()
 

@@ -1,10 +1,11 @@
 // What a line would do with another model, or at another site.
 import ../rules/advice { best_offer, offers_for }
+import ../rules/costs { cost_of, cost_per_tonne }
 import ../rules/line { Line }
 import ../rules/machines { Group }
 import ../rules/plan { OrderLine }
 import ../rules/ranking { common_period }
-import ../rules/wording { signed_tonnes }
+import ../rules/wording { signed_tonnes, with_commas }
 import ../store
 import ./verdict { Balance, Verdict }
 
@@ -40,6 +41,7 @@ view ModelOptions(entry: OrderLine) {
         on.click={store.replace(entry.group_id, offer.purchase)}
       >
         <Outcome title="{line.count.with_commas()} × {line.model.name}" line={line}/>
+        if store.shows_costs { <span class="cost">{cost_text(line)}</span> }
         if offer.pays_back() and @period is some(years) {
           <span class="ranking">
             <span class="figure">
@@ -59,6 +61,12 @@ view ModelOptions(entry: OrderLine) {
       }
     </small>
   </section>
+}
+
+fn cost_text(line: Line) -> Text {
+  cost = cost_of(line) else return "Unpriced"
+  per_tonne = cost_per_tonne(line) else return "Costs {with_commas(cost)}"
+  "Costs {with_commas(cost)} ({with_commas(per_tonne)} a tonne)"
 }
 
 view Outcome(title: Str, line: Line) {

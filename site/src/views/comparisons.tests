@@ -1,5 +1,5 @@
 import test_tabs { BrowserTab, css }
-import ../opening { open_sample, open_with }
+import ../opening { open_sample, open_with, set_price }
 import ../rules/example { example_plan }
 import ../rules/machines { Model }
 import ../rules/plan { Purchase }
@@ -99,4 +99,16 @@ test "the recommendation is for the line's own switch date, and there's none if 
   fjord.click("Cache")
   expect figures(fjord).is_empty() and recommended(fjord).is_empty()
   expect fjord.has_text(css(".models"), "None pays back, so none is recommended.")
+}
+
+test "the sheet gives each model's cost, and its cost per tonne if it saves carbon" {
+  tab = open_sample()
+  tab.click("Web")
+  expect tab.count(css(".cost")) == 0
+  tab.click("Close")
+  set_price(tab, "Swift", "5000")
+  tab.click("Web")
+  expect tab.texts(css(".cost")) == ["Unpriced", "Costs 125,000 (599 a tonne)"]
+  for button in ["Close", "Cache"] { tab.click(button) }
+  expect tab.texts(css(".cost")) == ["Unpriced", "Costs 125,000"]
 }

@@ -1,9 +1,11 @@
 // The groups that aren't on the order, and what replacing each would do.
 import icons { Icon }
 import ../rules/advice { best_offer }
+import ../rules/costs { cost_of }
 import ../rules/machines { Group }
+import ../rules/ranking { Offer }
 import ../rules/sizing { headroom_if_short }
-import ../rules/wording { tonnes }
+import ../rules/wording { tonnes, with_commas }
 import ../store
 import ./switch_day { SwitchDay }
 
@@ -29,12 +31,7 @@ view KeptGroup(id: Str, group: Group) {
       if @remembered is some(start) { <SwitchDay start={start}/> }
     </div>
     if @best is some(offer) {
-      model = store.current.models[offer.purchase.model_id]
-      if offer.pays_back() {
-        <p class="saved">"{model.name} would save {tonnes(-offer.balance)}."</p>
-      } else {
-        <p class="muted">"Best kept. Even {model.name} would add {tonnes(offer.balance)}."</p>
-      }
+      <Advice offer={offer}/>
       <button aria-label="Replace {group.name}" on.click={store.replace(id, offer.purchase)}>
         <Icon name={icons.plus}/>"Replace"
       </button>
@@ -48,4 +45,18 @@ view KeptGroup(id: Str, group: Group) {
       </p>
     }
   </li>
+}
+
+view Advice(offer: Offer) {
+  name = offer.line.model.name
+  ending = match cost_of(offer.line) {
+    some(cost) => " for {with_commas(cost)}."
+    none => if store.shows_costs { ". It's unpriced." } else { "." }
+  }
+
+  if offer.pays_back() {
+    <p class="saved">"{name} would save {tonnes(-offer.balance)}{ending}"</p>
+  } else {
+    <p class="muted">"Best kept. Even {name} would add {tonnes(offer.balance)}{ending}"</p>
+  }
 }

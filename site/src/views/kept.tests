@@ -1,5 +1,5 @@
 import test_tabs { css, open_tab }
-import ../opening { open_sample, open_with }
+import ../opening { open_sample, open_with, set_price }
 import ../rules/machines { Machine, Model }
 import ../rules/plan { Plan, Purchase }
 import ../rules/samples {
@@ -125,4 +125,18 @@ test "a group that the button takes off remembers its date too" {
   tab = open_sample()
   tab.click("Pick the lowest-carbon order")
   expect tab.texts(css(".kept .titled")) == ["Cache 100 in Fjord Switch date Jul 1, 2027"]
+}
+
+test "a kept group's advice gives its purchase's cost, and a price never changes its model" {
+  tab = open_tab("/")
+  expect tab.texts(css(".kept p")) == [
+    "Condor 2S would save 2,898.3 t for 1,785,400.",
+    "Best kept. Even Heron 1S would add 1,314.5 t for 4,478,100.",
+  ]
+  set_price(tab, "Condor 2S", "10000000")
+  set_price(tab, "Heron 1S", "")
+  expect tab.texts(css(".kept p")) == [
+    "Condor 2S would save 2,898.3 t for 1,130,000,000.",
+    "Best kept. Even Heron 1S would add 1,314.5 t. It's unpriced.",
+  ]
 }

@@ -3,9 +3,10 @@ import fields
 import icons { Icon }
 import time
 import extra/data_table { column }
+import ../rules/costs { cost_of, cost_per_tonne }
 import ../rules/plan { OrderLine, Purchase }
 import ../rules/payback { payback_of }
-import ../rules/wording { signed_tonnes }
+import ../rules/wording { signed_tonnes, with_commas }
 import ../store
 import ./kept { KeptGroups }
 import ./line_sheet { LineSheet }
@@ -32,6 +33,8 @@ data Row {
   electricity: F64,
   net: F64,
   break_even: time.Date?,
+  cost: F64?,
+  cost_per_tonne: F64?,
 }
 
 pub Row is fields.Fields
@@ -50,6 +53,8 @@ fn row_of(entry: OrderLine) -> Row {
     } else {
       none
     },
+    cost: cost_of(entry.line).map(cost => F64(cost)),
+    cost_per_tonne: cost_per_tonne(entry.line).map(cost => F64(cost)),
   }
 }
 
@@ -62,6 +67,8 @@ pub view Order() {
     column("electricity", "Electricity"),
     column("net", "Net"),
     column("break_even", "Breaks even"),
+    column("cost", "Cost", hidden: not store.shows_costs),
+    column("cost_per_tonne", "Cost per tonne", hidden: not store.shows_costs),
     data_table.actions_column("Actions"),
   ]
   live table = data_table.table(
@@ -132,6 +139,8 @@ view Cell(entry: OrderLine, field: Str) {
     "electricity" => "{signed_tonnes(-line.final_bill().electricity_saved())}"
     "net" => <Balance amount={line.final_bill().balance()}/>
     "break_even" => <Verdict line={line}/>
+    "cost" => if cost_of(line) is some(cost) { "{with_commas(cost)}" } else { "Unpriced" }
+    "cost_per_tonne" => if cost_per_tonne(line) is some(cost) { "{with_commas(cost)}" } else { "–" }
     else => <button
       class="ghost icon"
       aria-label="Keep {line.group.name}"

@@ -1,5 +1,6 @@
+import csv
 import test_tabs { BrowserTab, css, open_blank_tab, open_tab, wait }
-import ../opening { open_sample }
+import ../opening { open_sample, open_unpriced_example, set_price }
 
 with test_tabs
 
@@ -156,4 +157,47 @@ test "yesterday is past and today isn't, by the planner's own calendar, in a pag
   expect switch_dates(tab).map(text => text.contains("past")) == [true, false, false, false]
   wait(61m)
   expect switch_dates(tab).map(text => text.contains("past")) == [true, true, false, false]
+}
+
+fn csv_costs(tab: BrowserTab) -> List<Text> {
+  for button in ["Save and more", "Download the order as CSV"] { tab.click(button) }
+  csv.rows(tab.downloads()[0].text(), ',')[1..].map(row => row[12..].join("|"))
+}
+
+test "each line shows its cost and its cost per tonne, and the CSV has the same" {
+  tab = open_tab("/")
+  expect cells(tab, 7) == ["4,740,000", "4,041,500", "5,622,700", "4,218,500"]
+  expect cells(tab, 8) == ["927", "1,900", "4,951", "–"]
+  expect csv_costs(tab) == ["4740000|927", "4041500|1900", "5622700|4951", "4218500|"]
+}
+
+test "an unpriced line says so, and its costs are blank in the CSV" {
+  tab = open_tab("/")
+  set_price(tab, "Heron 1S", "")
+  expect cells(tab, 7) == ["4,740,000", "Unpriced", "Unpriced", "Unpriced"]
+  expect cells(tab, 8) == ["927", "–", "–", "–"]
+  expect csv_costs(tab) == ["4740000|927", "|", "|", "|"]
+}
+
+test "the order sorts by either cost as a number, with those that have none last" {
+  (heading, position, expected) = each(
+    ("Cost", 7, "4,041,500 4,218,500 5,622,700 30,000,000"),
+    ("Cost per tonne", 8, "1,900 4,951 5,865 –"),
+  )
+  tab = open_tab("/")
+  set_price(tab, "Condor 2S", "100000")
+  tab.click(heading)
+  expect cells(tab, position).join(" ") == expected
+}
+
+test "the example as it was saved before prices has the same carbon, and no costs until it has one" {
+  tab = open_unpriced_example()
+  expect cells(tab, 5) == ["−5,115.3 t", "−2,127.6 t", "−1,135.6 t", "+621.9 t"]
+  expect tab.texts(css(".receipt dd"))
+    == ["9,600", "2,653", "+4,346.6 t", "−12,103.2 t", "−7,756.6 t"]
+  expect tab.count(css("#order th")) == 7 and not tab.screen().contains("npriced")
+  set_price(tab, "Wren refurbished", "1450")
+  expect tab.count(css("#order th")) == 9 and tab.screen().contains("npriced")
+  tab.click("Undo")
+  expect tab.count(css("#order th")) == 7
 }
