@@ -1,37 +1,53 @@
 .controls { --gap: 0.75rem 1.5rem }
 
 .controls > * { align-self: center }
-.headroom { display: flex; align-items: center; gap: 0.75rem; white-space: nowrap }
+.headroom { display: flex; align-items: center; gap: 0.75rem; max-width: 100%; white-space: nowrap }
 .headroom output { display: inline-block; min-width: 2.6em; font-weight: 700 }
-.headroom input { width: 10rem }
+.headroom input { width: 10rem; min-width: 0 }
 
-.buy { display: grid; gap: 0.2rem }
+.buy { display: grid; grid-template-columns: minmax(0, 1fr); gap: 0.2rem }
 
-.purchase { display: flex; align-items: center; gap: 0.5rem }
-.purchase strong { min-width: 3.6em; text-align: end; font-variant-numeric: tabular-nums }
-.purchase select { width: 10.5rem; min-width: 0; text-overflow: ellipsis }
+.purchase { display: flex; flex-wrap: wrap; align-items: center; gap: 0.2rem 0.5rem }
+.purchase strong { font-variant-numeric: tabular-nums }
+.purchase select { flex: 1 1 7rem; width: 7rem; max-width: 10.5rem; min-width: 0; text-overflow: ellipsis }
 .purchase .printed { display: none }
+
+/* A figure wraps only if it's too long for its place, and is never cut off. */
+.digits, .purchase strong { white-space: normal; overflow-wrap: anywhere }
+.panel :global(td .verdict) { min-width: 0 }
 
 /* A select cuts a long name short, and on paper nobody can open it. */
 @media print {
-  .purchase strong { flex: none; white-space: nowrap }
   .purchase select { display: none }
   .purchase .printed { display: block; white-space: normal; overflow-wrap: anywhere }
+  .panel :global(tr > :last-child:not(:first-child)) { display: none }
 }
 
-/* Between a phone's cards and a wide window, two columns make way for the break-even date. */
-@media screen and (40rem < width < 68rem) {
-  .panel :global(tr > :is(:nth-child(3), :nth-child(4))) { display: none }
+/* In a wide window and on paper, the columns are side by side. */
+@media (width >= 78rem), print {
+  .digits { display: inline-block; width: max-content; max-width: 6rem }
+  .purchase strong { min-width: 3.6em; text-align: end }
+  .panel :global(td .verdict) { min-width: 9.5rem }
+  .panel :global(tr > :not(:first-child, :last-child)) { padding-inline: 0.4rem }
+  .panel :global(tr > :nth-child(6):not(:last-child)) { padding-inline-start: 1.5rem }
 }
 
-@media screen and (max-width: 54rem) {
-  .purchase select { width: 8rem }
+@media screen and (width >= 78rem) {
+  .buy { min-width: 11.5rem }
 }
 
-@media screen and (width > 40rem) {
-  .panel :global(tr > :nth-child(6)) { padding-inline-start: clamp(0.25rem, 8vw - 3.6rem, 3rem) }
-}
+/* Up to 48rem the table draws its own cards. In between, each line takes two rows and labels its own
+   figures, and the headings are left only to sort by. */
+@media screen and (48rem < width < 78rem) {
+  .panel :global(:is(table, thead, tbody)) { display: block }
+  .panel :global(tr) { position: relative; display: flex; flex-wrap: wrap; align-items: center; border-bottom: 1px solid var(--border) }
+  .panel :global(tr > *) { min-width: 0; height: auto; padding: 0; border: 0; box-shadow: none; text-align: start }
+  .panel :global(thead tr::before) { content: "Sort by"; margin-inline-end: 1rem; font-size: 0.8rem; font-weight: 600 }
+  .panel :global(th button) { flex-direction: row; margin-inline: 0; padding-inline: 0.1rem }
 
-@media (max-width: 40rem) {
-  .purchase strong { min-width: 0 }
+  .panel :global(tr:has(.link)) { display: grid; grid-template-columns: repeat(5, minmax(0, 1fr)); align-items: start; gap: 0.6rem 1rem; padding: 0.75rem 0 }
+  .panel :global(td:not(:first-child, :last-child)::before) { content: attr(data-label); display: block; color: var(--muted-foreground); font-size: 0.8rem }
+  .panel :global(td:nth-child(2)) { grid-area: 1 / 2 / auto / span 2 }
+  .panel :global(td:nth-child(6)) { grid-area: 1 / 4 / auto / span 2; padding-inline-end: 3rem }
+  .panel :global(td:last-child:not(:first-child)) { position: absolute; inset: 0.5rem 0 auto auto }
 }

@@ -4,6 +4,7 @@ import icons { Icon }
 import time
 import extra/data_table { column }
 import ../rules/costs { cost_of, cost_per_tonne }
+import ../rules/line { Line }
 import ../rules/plan { OrderLine, Purchase }
 import ../rules/payback { payback_of }
 import ../rules/wording { signed_tonnes, with_commas }
@@ -135,13 +136,8 @@ view Cell(entry: OrderLine, field: Str) {
       <ModelChoice entry={entry}/>
       <SwitchDay start={entry.purchase.start}/>
     </div>
-    "manufacturing" => "{signed_tonnes(line.manufacturing())}"
-    "electricity" => "{signed_tonnes(-line.final_bill().electricity_saved())}"
-    "net" => <Balance amount={line.final_bill().balance()}/>
     "break_even" => <Verdict line={line}/>
-    "cost" => if cost_of(line) is some(cost) { "{with_commas(cost)}" } else { "Unpriced" }
-    "cost_per_tonne" => if cost_per_tonne(line) is some(cost) { "{with_commas(cost)}" } else { "–" }
-    else => <button
+    "actions" => <button
       class="ghost icon"
       aria-label="Keep {line.group.name}"
       data-tip="Take off the order"
@@ -149,6 +145,17 @@ view Cell(entry: OrderLine, field: Str) {
     >
       <Icon name={icons.x}/>
     </button>
+    else => <span class="digits"><Figure line={line} field={field}/></span>
+  }
+}
+
+view Figure(line: Line, field: Str) {
+  match field {
+    "manufacturing" => "{signed_tonnes(line.manufacturing())}"
+    "electricity" => "{signed_tonnes(-line.final_bill().electricity_saved())}"
+    "net" => <Balance amount={line.final_bill().balance()}/>
+    "cost" => if cost_of(line) is some(cost) { "{with_commas(cost)}" } else { "Unpriced" }
+    else => if cost_per_tonne(line) is some(cost) { "{with_commas(cost)}" } else { "–" }
   }
 }
 

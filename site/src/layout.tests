@@ -1,0 +1,89 @@
+// The order at each width, and on paper.
+import test_tabs { BoundingBox, BrowserTab, css, open_tab }
+import ./opening { open_unpriced_example, open_with }
+import ./rules/machines { Group, Machine, Model }
+import ./rules/samples { gas_site, rack, rack_plan }
+
+with test_tabs
+
+// These are on both sides of each change of layout.
+const widths = [320, 390, 640, 700, 768, 769, 900, 1100, 1247, 1248, 1600]
+
+fn is_inside(inner: BoundingBox, outer: BoundingBox) -> Bool {
+  outer.x - 1.0 <= inner.x and inner.x + inner.width <= outer.x + outer.width + 1.0
+}
+
+// A card draws a label beside its figure, a line of two rows draws it above, and a table has
+// headings.
+fn is_labeled(tab: BrowserTab, position: Int, width: Int) -> Bool {
+  cell = tab.bounding_box(css("#order tbody tr:first-child td:nth-child({position})"))
+  figure = tab.bounding_box(css("#order tbody tr:first-child td:nth-child({position}) > *"))
+  if width <= 768 { return figure.x > cell.x + 80.0 }
+  if width < 1248 { return figure.y > cell.y + 12.0 }
+  is_inside(figure, tab.bounding_box(css("#order th:nth-child({position})")))
+}
+
+fn expect_all_to_show(tab: BrowserTab, count: Int) {
+  panel = tab.bounding_box(css("#order"))
+  boxes = tab.bounding_boxes(css("#order td :is(.digits, .verdict, .purchase strong, .link)"))
+  expect boxes.size == count and boxes.all(box => is_inside(box, panel))
+  expect boxes.all(box => boxes.count(other => other.overlaps(box)) == 1)
+  expect not tab.overflows_horizontally(css("#order .data-table"))
+  expect not tab.overflows_horizontally(css("html"))
+}
+
+test "at any width and on paper, each figure shows on one line, with its label" {
+  set_time_limit(2m)
+  has_costs = each(false, true)
+  tab = if has_costs { open_tab("/") } else { open_unpriced_example() }
+  figures = if has_costs { 6 } else { 4 }
+  for width in widths {
+    tab.resize(width, 900)
+    expect_all_to_show(tab, 4 * (figures + 2))
+    expect tab.bounding_boxes(css(".digits")).all(box => box.height < 30.0)
+    for position in 3..3 + figures { expect is_labeled(tab, position, width) }
+  }
+
+  tab.resize(720, 1000)
+  tab.set_printing(true)
+  expect_all_to_show(tab, 4 * (figures + 2))
+  expect tab.bounding_boxes(css(".digits")).all(box => box.height < 20.0)
+  expect tab.texts(css("#order th")).join(", ")
+    == "Retire, Buy, Manufacturing, Electricity, Net, Breaks even"
+      + if has_costs { ", Cost, Cost per tonne" } else { "" }
+}
+
+test "the longest figures and names aren't cut off, at any width or on paper" {
+  set_time_limit(2m)
+  most = 1_000_000_000_000
+  machine = Machine { capacity: 1, idle_watts: 0, full_watts: 0 }
+  name = "M".repeat(60)
+  mite = Model { name, machine, manufacturing_kg: 1, life_years: 20, price: 10_000_000 }
+  giant = Machine { capacity: most, idle_watts: 100_000, full_watts: 100_000 }
+  var extreme = rack_plan(gas_site, [mite])
+  extreme.put_group("rack", Group {
+    ..rack,
+    name,
+    count: 1_000_000,
+    machine: giant,
+    peak_work: most,
+  })
+
+  tab = open_with(extreme)
+  for width in widths {
+    tab.resize(width, 900)
+    expect_all_to_show(tab, 8)
+  }
+
+  tab.resize(720, 1000)
+  tab.set_printing(true)
+  expect_all_to_show(tab, 8)
+}
+
+test "between cards and columns, the headings still sort" {
+  tab = open_tab("/")
+  tab.resize(900, 900)
+  tab.click("Cost")
+  expect tab.texts(css("#order td:nth-child(7)"))
+    == ["4,041,500", "4,218,500", "4,740,000", "5,622,700"]
+}
