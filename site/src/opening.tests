@@ -32,4 +32,12 @@ pub fn set_price(tab: BrowserTab, model: Str, price: Str) {
   for button in ["Save", "Statement"] { tab.click(button) }
 }
 
+pub fn set_budget(tab: BrowserTab, budget: Str) {
+  tab.type("Budget", budget)
+  tab.press("enter")
+}
+
+// The bill's rows about money.
+pub fn costs(tab: BrowserTab) -> List<Text> { tab.texts(css(".costs > div")) }
+
 pub fn rows(tab: BrowserTab) -> List<Text> { tab.texts(css("tbody tr:has(button)")) }

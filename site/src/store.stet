@@ -6,6 +6,7 @@ import time
 import extra/undo
 import widgets/toasts
 import ./rules/advice
+import ./rules/costs { Budget }
 import ./rules/example { example_plan }
 import ./rules/machines { Group, Model }
 import ./rules/plan { OrderLine, Plan, Purchase, Refusal }
@@ -49,7 +50,7 @@ pub live current = @saved.value
 pub live is_unreadable = @saved.is_unreadable or (@saved.found is none and @earlier.is_unreadable)
 pub live order_lines = @current.order_lines()
 pub live lines = @order_lines.map(entry => entry.line)
-pub live shows_costs = @current.models.any((_, model) => model.price is not none)
+pub live shows_costs = @current.budget is not none or @current.models.any((_, model) => model.price is not none)
 pub live can_undo = @history.can_undo()
 pub live can_redo = @history.can_redo()
 
@@ -86,6 +87,8 @@ pub fn put_group(id: Str, group: Group) -> Bool { change(it => it.put_group(id, 
 pub fn delete_group(id: Str) { change(it => it.delete_group(id)) }
 pub fn put_model(id: Str, model: Model) -> Bool { change(it => it.put_model(id, model)) }
 pub fn delete_model(id: Str) { change(it => it.delete_model(id)) }
+
+pub fn set_budget(budget: Budget?) { change(it => it.set_budget(budget)) }
 
 pub fn order_the_best() {
   (before, start) = (copy @current, @usual_start)

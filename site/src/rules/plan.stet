@@ -1,5 +1,6 @@
 // All that the planner has entered. This is what's saved.
 import json { Json }
+import ./costs { Budget }
 import ./days { SwitchDate, last_day_of_life }
 import ./line { Line }
 import ./machines { Group, Model }
@@ -16,6 +17,7 @@ pub type Plan {
   // This is keyed by the group that's replaced, so no group can be retired twice.
   pub readonly order: Map<Text, Purchase>,
   pub readonly headroom: Headroom,
+  pub readonly budget: Budget? = none,
   // The switch date that a kept group had when it was taken off the order.
   pub readonly remembered: Map<Text, SwitchDate> = Map(),
 }
@@ -46,6 +48,7 @@ pub spec fn Plan.has_figures_of(self, other: Plan) -> Bool {
     and identical(@models, other.models)
     and identical(@groups, other.groups)
     and @headroom == other.headroom
+    and @budget == other.budget
 }
 
 // A group's own switch date, on the order or off it. It has none until it's first ordered.
@@ -64,6 +67,12 @@ pub fn Plan.set_headroom(edit self, headroom: Headroom) {
   claim identical(self, Plan { ..old self, headroom })
 
   @headroom = headroom
+}
+
+pub fn Plan.set_budget(edit self, budget: Budget?) {
+  claim identical(self, Plan { ..old self, budget })
+
+  @budget = budget
 }
 
 pub fn Plan.put_site(edit self, id: Str, site: Site) {

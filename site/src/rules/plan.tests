@@ -47,6 +47,7 @@ test "a saved plan reads back, unless it has been made to break a rule" {
     (`"site_id":"fjord"`, `"site_id":"moon"`),
     (`"coal":100`, `"coal":99`),
     (`"capacity":400`, `"capacity":0`),
+    (`"headroom":25`, `"headroom":25,"budget":-1`),
     (`"life_years":3`, `"life_years":3,"price":0`),
   )
   expect json.try_decode<Plan>(text.replace(good, bad)) is none

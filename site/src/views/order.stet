@@ -11,6 +11,7 @@ import ../rules/wording { signed_tonnes, with_commas }
 import ../store
 import ./kept { KeptGroups }
 import ./line_sheet { LineSheet }
+import ./picker { Picker }
 import ./switch_day { SwitchDay }
 import ./tables { all_rows }
 import ./verdict { Balance, Verdict }
@@ -86,17 +87,9 @@ pub view Order() {
         <h2>"The order"</h2>
         <p>"Whole machines, sized for peak work plus headroom. Open a line for its workings."</p>
       </hgroup>
-      <div class="row controls">
-        <HeadroomSlider/>
-        <button
-          class="primary"
-          disabled={store.current.groups.is_empty() or store.current.models.is_empty()}
-          on.click={store.order_the_best()}
-        >
-          <Icon name={icons.leaf}/>"Pick the lowest-carbon order"
-        </button>
-      </div>
+      <HeadroomSlider/>
     </header>
+    <Picker/>
     <data_table.Table table={@table} label="Order lines" empty="Nothing is on the order yet.">
       view cell(row, field) {
         if store.order_line(row.id) is some(entry) { <Cell entry={entry} field={field}/> }

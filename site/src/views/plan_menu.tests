@@ -1,6 +1,6 @@
 import csv
 import test_tabs { BrowserTab, css, open_tab, role }
-import ../opening { open_sample, open_with }
+import ../opening { costs, open_sample, open_with, set_budget, set_price }
 import ../rules/samples { gas_site, level_model, rack_plan, short_lived }
 
 with test_tabs
@@ -95,4 +95,16 @@ test "a plan file keeps the order that its models were added in, which settles a
   choose_file(tab, json.encode(theirs).bytes)
   tab.click("Replace my plan")
   expect tab.texts(css(".kept p")) == ["Seven would save 3,810.5 t."]
+}
+
+test "prices, the budget and remembered dates go into a plan file" {
+  mine = open_tab("/")
+  set_price(mine, "Condor 2S", "16000")
+  set_budget(mine, "9000000")
+  mine.click("Keep Photo cache 2020")
+  pick(mine, "Save the plan to a file")
+  theirs = open_tab("/", browser: "colleague")
+  choose_file(theirs, mine.downloads()[0].body)
+  expect costs(theirs) == ["Cost 13,060,000", "Budget 9,000,000", "Over by 4,060,000"]
+  expect theirs.texts(css(".kept .switch")) == ["Switch date Jul 1, 2027"]
 }

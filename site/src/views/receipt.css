@@ -20,7 +20,7 @@ h2 {
 
 .basis, .sunk { color: var(--muted-foreground); font-size: 0.72rem; text-wrap: balance }
 .basis { margin: -0.6rem 0 0 }
-.losing, .sunk { margin: 0 }
+.losing, .unpriced, .sunk { margin: 0 }
 
 dl { display: grid; gap: 0.35rem; margin: 0 }
 dl > div { display: flex; flex-wrap: wrap; align-items: baseline; column-gap: 1rem }
@@ -28,6 +28,10 @@ dt { color: inherit; font: inherit }
 dd { margin: 0 0 0 auto; overflow-wrap: anywhere }
 .ruled { margin-top: 0.35rem; padding-top: 0.7rem; border-top: 1px dashed var(--input) }
 .total { font-size: 1.3rem; font-weight: 700 }
+.excess { font-weight: 700 }
+
+/* Leaving the budget's field for the button beside it mustn't move that button from under the pointer. */
+.costs { grid-template-rows: repeat(3, minmax(1lh, auto)) }
 
 .stamp {
   margin: auto;

@@ -1,8 +1,10 @@
 // The bill for the whole order.
+import ../rules/costs { Budget, spending_on }
 import ../rules/line { Line }
 import ../rules/payback { payback_of }
 import ../rules/totals
-import ../rules/wording { signed_tonnes, tonnes }
+import ../rules/wording { signed_tonnes, tonnes, with_commas }
+import ../store
 import ./verdict { Balance, date_text }
 
 pub view Receipt(lines: [Line]) {
@@ -31,6 +33,7 @@ pub view Receipt(lines: [Line]) {
     if 0 < losing < lines.size {
       <p class="losing owed">"{losing.with_noun("line doesn't", "lines don't")} break even."</p>
     }
+    if store.shows_costs { <Costs lines={lines} budget={store.current.budget}/> }
     sunk = lines.sum(it => it.sunk_carbon())
     if sunk > 0 {
       <p class="sunk">
@@ -38,4 +41,33 @@ pub view Receipt(lines: [Line]) {
       </p>
     }
   </section>
+}
+
+view Costs(lines: [Line], budget: Budget?) {
+  spending = spending_on(lines)
+  at_least = if spending.unpriced_lines > 0 { "at least " } else { "" }
+
+  <dl class="costs ruled">
+    <div><dt>"Cost"</dt><dd>"{at_least}{with_commas(spending.known)}"</dd></div>
+    if budget is some(limit) {
+      <div><dt>"Budget"</dt><dd>{limit.with_commas()}</dd></div>
+      match spending.against(limit) {
+        :left(amount) => <div><dt>"Left"</dt><dd>{with_commas(amount)}</dd></div>
+        :over(amount) => <Excess text={with_commas(amount)}/>
+        :over_by_at_least(amount) => <Excess text="at least {with_commas(amount)}"/>
+        :unknown => {}
+      }
+    } else {
+      <div><dt>"Budget"</dt><dd>"none"</dd></div>
+    }
+  </dl>
+  if spending.unpriced_lines > 0 {
+    <p class="unpriced owed">
+      "{spending.unpriced_lines.with_noun("line is", "lines are")} unpriced."
+    </p>
+  }
+}
+
+view Excess(text: Str) {
+  <div class="excess owed"><dt>"Over by"</dt><dd>{text}</dd></div>
 }

@@ -1,5 +1,5 @@
-import test_tabs { css }
-import ../opening { open_sample, open_with }
+import test_tabs { css, open_tab }
+import ../opening { costs, open_sample, open_unpriced_example, open_with, set_budget, set_price }
 import ../rules/machines { Group }
 import ../rules/samples { from_july, sample_plan, web }
 
@@ -38,4 +38,54 @@ test "with no figure for building the old machines, there's no footnote about it
   unstated.put_group("web", Group { ..web, sunk_kg: none })
   tab = open_with(unstated)
   expect tab.texts(css(".receipt .amount")) == ["−208.6 t"] and tab.count(css(".sunk")) == 0
+}
+
+test "the bill gives its cost, and exactly the budget isn't over, on screen and in print" {
+  set_time_limit(2m)
+  tab = open_tab("/")
+  expect costs(tab) == ["Cost 18,622,700", "Budget none"]
+  for (budget, standing) in [
+    ("18,622,701", "Left 1"),
+    ("18,622,700", "Left 0"),
+    ("18,622,699", "Over by 1"),
+    ("0", "Over by 18,622,700"),
+  ] {
+    set_budget(tab, budget)
+    for is_printing in [true, false] {
+      tab.set_printing(is_printing)
+      expect costs(tab) == ["Cost 18,622,700", "Budget {budget}", standing]
+      expect tab.texts(css(".receipt .amount")) == ["−7,756.6 t"]
+    }
+  }
+}
+
+test "going over the budget doesn't block an edit, or change the order" {
+  // It takes 3 more of Condor, and 5, 7 and 5 more of Heron.
+  tab = open_tab("/")
+  set_budget(tab, "18622700")
+  tab.type("Headroom", "26")
+  expect tab.texts(css(".purchase strong")) == ["303 ×", "690 ×", "960 ×", "720 ×"]
+  expect costs(tab) == ["Cost 18,770,400", "Budget 18,622,700", "Over by 147,700"]
+}
+
+test "unpriced lines are counted, and the bill is then never said to be within budget" {
+  tab = open_tab("/")
+  expect tab.count(css(".unpriced")) == 0
+  set_price(tab, "Heron 1S", "")
+  expect costs(tab) == ["Cost at least 4,740,000", "Budget none"]
+  expect tab.texts(css(".unpriced")) == ["3 lines are unpriced."]
+  set_budget(tab, "4000000")
+  expect costs(tab)[1..] == ["Budget 4,000,000", "Over by at least 740,000"]
+  set_budget(tab, "5000000")
+  expect costs(tab) == ["Cost at least 4,740,000", "Budget 5,000,000"]
+}
+
+test "a plan with no prices shows costs only while it has a budget" {
+  tab = open_unpriced_example()
+  expect costs(tab).is_empty() and tab.value("Budget") == ""
+  set_budget(tab, "100")
+  expect costs(tab) == ["Cost at least 0", "Budget 100"]
+  expect tab.texts(css(".unpriced")) == ["4 lines are unpriced."]
+  set_budget(tab, "")
+  expect costs(tab).is_empty()
 }

@@ -1,0 +1,55 @@
+import test_tabs { css, open_tab }
+import ../opening { costs, set_budget }
+
+with test_tabs
+
+test "a budget is saved on leaving its field, outlasts a reload, and is undone in one step" {
+  tab = open_tab("/")
+  tab.type("Budget", "1000000000000")
+  tab.press("tab")
+  tab.reload()
+  expect costs(tab)[1] == "Budget 1,000,000,000,000" and tab.browser_messages().is_empty()
+  set_budget(tab, "")
+  expect costs(tab)[1] == "Budget none"
+  tab.click("Undo")
+  expect tab.value("Budget") == "1000000000000" and tab.is_disabled("Undo")
+}
+
+test "a budget that's out of range, or isn't a whole number, is refused in plain words" {
+  (typed, reason) = each(
+    ("-1", "Give a whole number from 0 to a trillion, or leave it blank."),
+    ("−1", "Give a whole number from 0 to a trillion, or leave it blank."),
+    ("1000000000001", "Give a whole number from 0 to a trillion, or leave it blank."),
+    ("12.5", "Enter a whole number."),
+    ("plenty", "Enter a whole number."),
+  )
+  tab = open_tab("/")
+  set_budget(tab, "500")
+  tab.type("Budget", typed)
+  tab.press(each("enter", "tab"))
+  expect tab.screen().contains(reason) and costs(tab)[1] == "Budget 500"
+}
+
+test "the browser asks before it leaves a budget that's still being typed" {
+  tab = open_tab("/")
+  tab.type("Budget", "500")
+  tab.reload()
+  expect tab.browser_messages() == ["Leave site?"]
+}
+
+test "nothing is picked while a refused budget is in the field, until it's mended or cleared" {
+  tab = open_tab("/")
+  tab.type("Budget", "-1")
+  tab.click("Pick the lowest-carbon order")
+  expect tab.is_disabled("Undo") and tab.is_focused("Budget")
+  tab.type("Budget", "")
+  tab.click("Pick the lowest-carbon order")
+  expect tab.is_visible("Replace Messaging 2018") and tab.count(css(".field-error")) == 0
+}
+
+test "the field follows a budget that another tab sets" {
+  (first, second) = (open_tab("/"), open_tab("/"))
+  set_budget(first, "500")
+  set_budget(second, "700")
+  expect first.value("Budget") == "700" and costs(first)[1] == "Budget 700"
+}
