@@ -96,6 +96,14 @@ pub fn winner_among(offers: [Offer], years: Life) -> Int? {
   winner
 }
 
+// Whether `offers[i]` pays back and comes before `offers[j]`, by figure and then by order added.
+pub fn is_ranked_above(offers: [Offer], i: Int, j: Int, years: Life) -> Bool {
+  require 0 <= i < offers.size and 0 <= j < offers.size
+
+  offers[i].pays_back()
+    and if i < j { not beats(offers[j], offers[i], years) } else { beats(offers[i], offers[j], years) }
+}
+
 fn beats(a: Offer, b: Offer, years: Life) -> Bool {
   claim result == has_lower_figure(a, b, years)
 

@@ -1,6 +1,7 @@
 // Round figures that the tests share, so that their answers can be worked out by hand.
 import time { Date }
 import ./days { Day }
+import ./example { example_plan }
 import ./machines { Group, Kilograms, Life, Machine, Model, Name, Watts }
 import ./plan { Plan, Purchase }
 import ./sites { Mix, Pue, Site, Supply }
@@ -106,4 +107,26 @@ pub fn rack_plan(here: Site, models: [Model]) -> Plan {
   }
 
   sample
+}
+
+// The example's sites and models, with this many groups of News feed's machines and no order.
+pub fn large_fleet(size: Int) -> Plan {
+  var fleet = example_plan()
+  feed = copy fleet.groups["feed"]
+  for id in fleet.groups.keys() { fleet.delete_group(id) }
+  for n in 1..=size {
+    count = 500 + 23 * n
+    fleet.put_group("group {n}", Group {
+      ..feed,
+      name: "Group {n}",
+      site_id: fleet.sites.key_at((n - 1) % 4),
+      count,
+      peak_work: 80 * count,
+      average_work: (30 + 5 * (n % 7)) * count,
+    }) catch _ {
+      panic("the sample names only what it has")
+    }
+  }
+
+  fleet
 }
