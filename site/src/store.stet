@@ -3,12 +3,14 @@ import locale
 import router
 import storage
 import time
+import worker
 import extra/undo
 import widgets/toasts
 import ./rules/advice
 import ./rules/costs { Budget }
 import ./rules/example { example_plan }
 import ./rules/machines { Group, Model }
+import ./rules/picking { pick_within }
 import ./rules/plan { OrderLine, Plan, Purchase, Refusal }
 import ./rules/sites { Site }
 import ./rules/sizing { Headroom }
@@ -90,11 +92,37 @@ pub fn delete_model(id: Str) { change(it => it.delete_model(id)) }
 
 pub fn set_budget(budget: Budget?) { change(it => it.set_budget(budget)) }
 
-pub fn order_the_best() {
+pub action order_the_best() {
+  restart if running
+
   (before, start) = (copy @current, @usual_start)
-  change(it => advice.order_the_best(edit it, start))
-  if @current == before { toasts.show("This is already the lowest-carbon order.") }
+  budget = before.budget else {
+    change(it => advice.order_the_best(edit it, start))
+    if @current == before { toasts.show("This is already the lowest-carbon order.") }
+    return
+  }
+
+  // The search can take seconds, and the page stays in use meanwhile.
+  match await worker.run(() => pick_within(before, budget, start)) {
+    some(:picked(after)) => adopt(after, before)
+    some(:unpriced(names)) => explain("Give a price to {names.join(", ")} first.")
+    some(:too_large) => explain("This plan is too large to settle exactly within this budget.")
+    none => explain("The search couldn't be started. Check your connection, and try again.")
+  }
 }
+
+// An order that was picked for `before` would erase any later edit, and might not fit the budget.
+fn adopt(picked: Plan, before: Plan) {
+  change(it => {
+    if it != before { fail Refusal.changed }
+    it = copy picked
+  })
+  if picked == before and @current == before {
+    toasts.show("This is already the order that's picked for this budget.")
+  }
+}
+
+fn explain(reason: Str) { toasts.show("{reason} Nothing has changed.", kind: :error, duration: 15s) }
 
 // A whole drag of the slider is one step, which `end_slide` finishes.
 pub fn slide_headroom(headroom: Headroom) {

@@ -9,7 +9,7 @@ import ./ranking { Offer, common_period, is_ranked_above }
 import ./search { Choice, Menu, best_selection }
 
 // README.md says what size of plan this settles, and how long it takes to give up.
-const max_search_steps = 5_000_000
+const max_search_steps = 10_000_000
 
 pub type Pick = picked(Plan) | unpriced(List<Name>) | too_large
 
@@ -23,7 +23,7 @@ pub fn pick_within(
   if not unpriced.is_empty() { return :unpriced(unpriced) }
 
   var recommended = copy plan
-  order_the_best(edit recommended, usual_start)
+  order_the_best(edit recommended, usual_start) catch _ { panic("it orders only what the plan has") }
   if spending_on(lines_of(recommended)).known <= budget { return :picked(recommended) }
 
   picks = best_selection(menus_for(plan, usual_start), budget, max_steps) else return :too_large
@@ -72,7 +72,7 @@ fn with_picks(plan: Plan, picks: [Choice]) -> Plan {
   var picked = copy plan
   for pick in picks {
     if pick.purchase is some(purchase) {
-      picked.replace(pick.group_id, purchase)
+      picked.replace(pick.group_id, purchase) catch _ { panic("a menu has only what the plan does") }
     } else {
       picked.keep(pick.group_id)
     }

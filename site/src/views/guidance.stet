@@ -64,6 +64,14 @@ pub view Method() {
         "model that was added first. The figure only ranks: bills, dates and savings charge all "
         "the manufacturing, and run for the model's own life."
       </Rule>
+      <Rule title="Picking within a budget">
+        "A line costs its count times the price, and every model needs one. If the recommended "
+        "models all fit, they're the order. Otherwise each group is kept, or replaced whole by a "
+        "model that breaks even, passing over any model if one ranked above it would cost no more. "
+        "Of those orders that fit, the one with the lowest exact net is picked, and then the "
+        "cheapest. Prices never change the ranking, so a larger budget can show a smaller saving "
+        "when a recommended model has a shorter life."
+      </Rule>
     </dl>
   </section>
 }

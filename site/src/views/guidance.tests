@@ -49,3 +49,7 @@ test "the example's models are named with its prices, with none, or with her own
 test "the method says how a model is recommended" {
   expect open_tab("/").has_text(css(".method"), "are compared over the shortest of those lives")
 }
+
+test "the method says how an order is picked within a budget" {
+  expect open_tab("/").has_text(css(".method"), "the one with the lowest exact net is picked")
+}

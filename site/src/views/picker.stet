@@ -46,7 +46,11 @@ pub view Picker() {
       disabled={store.current.groups.is_empty() or store.current.models.is_empty()}
       on.click={pick()}
     >
-      <Icon name={icons.leaf}/>"Pick the lowest-carbon order"
+      <Icon name={icons.leaf}/>
+      "Pick the lowest-carbon order{if store.current.budget is none { "" } else { " within budget" }}"
     </button>
+    <p class="muted" role="status">
+      if store.order_the_best.running { "Picking…" }
+    </p>
   </div>
 }

@@ -1,0 +1,137 @@
+// The lowest-carbon button with a budget, on January 8, 2027.
+import clock { FakeClock }
+import test_tabs { BrowserTab, css, open_tab, wait }
+import ./opening { costs, open_with, set_budget, set_price }
+import ./rules/machines { Group, Model }
+import ./rules/samples { gas_site, large_fleet, rack, rack_plan, short_lived }
+
+with test_tabs
+with Clock = FakeClock { ms: 1_799_398_800_000 }
+
+const button = "Pick the lowest-carbon order within budget"
+
+fn pick(tab: BrowserTab) {
+  tab.click(button)
+  wait(1s)
+}
+
+fn pick_for(tab: BrowserTab, budget: Str) {
+  set_budget(tab, budget)
+  pick(tab)
+}
+
+fn order(tab: BrowserTab) -> List<Text> {
+  tab.texts(css("#order td .link")).map(name => "{name}: {tab.value("Model for {name}")}")
+}
+
+fn net(tab: BrowserTab) -> Text { tab.texts(css(".receipt .amount")).join("") }
+
+test "the button picks the best order that fits, and one Undo reverses it" {
+  tab = open_tab("/")
+  before = order(tab)
+  pick_for(tab, "6000000")
+  expect order(tab) == ["News feed 2018: heron", "Search index 2019: heron"]
+  expect costs(tab) == ["Cost 5,799,700", "Budget 6,000,000", "Left 200,300"]
+  expect net(tab) == "−6,679.3 t" and tab.texts(css(".stamp")) == ["Breaks even Dec 8, 2027"]
+  tab.click("Undo")
+  expect order(tab) == before and tab.value("Budget") == "6000000"
+  expect tab.count(css(".kept .switch")) == 0
+}
+
+test "a budget of 0 keeps every group" {
+  tab = open_tab("/")
+  pick_for(tab, "0")
+  expect order(tab).is_empty() and costs(tab) == ["Cost 0", "Budget 0", "Left 0"]
+}
+
+test "a second press changes nothing, and trying another budget loses no date" {
+  tab = open_tab("/")
+  pick_for(tab, "9000000")
+  saved = tab.stored(:unsent, "plan")
+  expect order(tab) == ["News feed 2018: condor", "Search index 2019: condor"]
+  expect costs(tab)[0] == "Cost 6,525,400" and net(tab) == "−8,034.6 t"
+  pick(tab)
+  expect tab.is_visible("This is already the order that's picked for this budget.")
+  expect tab.stored(:unsent, "plan") == saved
+  tab.reload()
+  expect tab.texts(css(".kept .switch"))[1] == "Switch date Jul 1, 2027"
+  expect tab.texts(css(".kept p"))[1] == "Condor 2S would save 1,357.7 t for 6,320,000."
+  set_budget(tab, "")
+  tab.click("Pick the lowest-carbon order")
+  expect costs(tab)[0] == "Cost 17,395,800" and net(tab) == "−12,137.8 t"
+  expect order(tab)[2] == "Photo cache 2020: condor"
+  expect tab.texts(css("#order td .switch"))[2] == "Switch date Jul 1, 2027"
+}
+
+test "an unpriced model is named and stops the pick, unless there's no budget" {
+  tab = open_tab("/")
+  set_price(tab, "Heron 1S", "")
+  set_budget(tab, each("4000000", "5000000"))
+  saved = tab.stored(:unsent, "plan")
+  pick(tab)
+  expect tab.is_visible("Give a price to Heron 1S first. Nothing has changed.")
+  expect tab.stored(:unsent, "plan") == saved
+  set_budget(tab, "")
+  tab.click("Pick the lowest-carbon order")
+  expect net(tab) == "−12,137.8 t"
+}
+
+test "a press straight from the budget's field picks for what was typed" {
+  set_time_limit(2m)
+  tab = open_tab("/")
+  tab.resize(each(360, 600, 1280), 1200)
+  tab.type("Budget", "6000000")
+  box = tab.bounding_box("Pick the lowest-carbon order")
+  tab.point_at("Pick the lowest-carbon order", box.width / 2.0, 4.0)
+  tab.pointer_down()
+  tab.pointer_up()
+  wait(1s)
+  expect net(tab) == "−6,679.3 t"
+}
+
+test "an edit during the search, in this tab or another, is kept and the pick is dropped" {
+  (tab, other) = (open_tab("/"), open_tab("/"))
+  set_budget(tab, "6000000")
+  tab.click(button)
+  expect tab.is_visible("Picking…")
+  editor = if each(false, true) { tab } else { other }
+  editor.click("Keep Messaging 2018")
+  wait(1s)
+  expect tab.is_visible("The plan changed while its order was being picked. Pick it again.")
+  expect order(tab).size == 3 and not tab.is_visible("Picking…")
+}
+
+test "a press for a new budget takes the place of a search that's still running" {
+  tab = open_tab("/")
+  set_budget(tab, "6000000")
+  tab.click(button)
+  pick_for(tab, "742400")
+  expect order(tab) == ["Search index 2019: wren"] and net(tab) == "−1,011.0 t"
+}
+
+test "a hundred groups are picked for" {
+  set_time_limit(2m)
+  tab = open_with(large_fleet(100))
+  pick_for(tab, "60000000")
+  expect costs(tab)[0] == "Cost 59,964,800" and net(tab) == "−103,822.0 t"
+}
+
+test "a plan that's too large to settle says so, and is left as it was" {
+  set_time_limit(3m)
+
+  // All these groups save the same for their money, so no subtotal ever beats another.
+  var hard = rack_plan(gas_site, [Model { ..short_lived, price: 1 }])
+  for n in 1..=40 {
+    count = 2 * (50_000 + n * n * n * 7919 % 450_000)
+    hard.put_group("{n}", Group { ..rack, count, peak_work: 80 * count, average_work: 50 * count })
+  }
+
+  tab = open_with(hard)
+  set_budget(tab, "5000000")
+  saved = tab.stored(:unsent, "plan")
+  pick(tab)
+  expect tab.is_visible(
+    "This plan is too large to settle exactly within this budget. Nothing has changed."
+  )
+  expect tab.stored(:unsent, "plan") == saved
+}
