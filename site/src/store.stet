@@ -52,7 +52,10 @@ pub live current = @saved.value
 pub live is_unreadable = @saved.is_unreadable or (@saved.found is none and @earlier.is_unreadable)
 pub live order_lines = @current.order_lines()
 pub live lines = @order_lines.map(entry => entry.line)
-pub live shows_costs = @current.budget is not none or @current.models.any((_, model) => model.price is not none)
+
+pub live shows_costs =
+  @current.budget is not none or @current.models.any((_, model) => model.price is not none)
+
 pub live can_undo = @history.can_undo()
 pub live can_redo = @history.can_redo()
 
@@ -117,12 +120,15 @@ fn adopt(picked: Plan, before: Plan) {
     if it != before { fail Refusal.changed }
     it = copy picked
   })
+
   if picked == before and @current == before {
     toasts.show("This is already the order that's picked for this budget.")
   }
 }
 
-fn explain(reason: Str) { toasts.show("{reason} Nothing has changed.", kind: :error, duration: 15s) }
+fn explain(reason: Str) {
+  toasts.show("{reason} Nothing has changed.", kind: :error, duration: 15s)
+}
 
 // A whole drag of the slider is one step, which `end_slide` finishes.
 pub fn slide_headroom(headroom: Headroom) {

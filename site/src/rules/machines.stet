@@ -19,7 +19,13 @@ pub data Machine { capacity: Work, idle_watts: Watts, full_watts: Watts }
   where idle_watts <= full_watts, "A machine can't draw more at idle than at full load."
 
 // A server that's for sale.
-pub data Model { name: Name, machine: Machine, manufacturing_kg: Kilograms, life_years: Life, price: Price? = none }
+pub data Model {
+  name: Name,
+  machine: Machine,
+  manufacturing_kg: Kilograms,
+  life_years: Life,
+  price: Price? = none,
+}
 
 // Servers of one kind that are already owned, and the work that they share.
 pub data Group {

@@ -23,7 +23,10 @@ pub fn pick_within(
   if not unpriced.is_empty() { return :unpriced(unpriced) }
 
   var recommended = copy plan
-  order_the_best(edit recommended, usual_start) catch _ { panic("it orders only what the plan has") }
+  order_the_best(edit recommended, usual_start) catch _ {
+    panic("it orders only what the plan has")
+  }
+
   if spending_on(lines_of(recommended)).known <= budget { return :picked(recommended) }
 
   picks = best_selection(menus_for(plan, usual_start), budget, max_steps) else return :too_large
@@ -72,7 +75,9 @@ fn with_picks(plan: Plan, picks: [Choice]) -> Plan {
   var picked = copy plan
   for pick in picks {
     if pick.purchase is some(purchase) {
-      picked.replace(pick.group_id, purchase) catch _ { panic("a menu has only what the plan does") }
+      picked.replace(pick.group_id, purchase) catch _ {
+        panic("a menu has only what the plan does")
+      }
     } else {
       picked.keep(pick.group_id)
     }

@@ -93,7 +93,7 @@ pub table Refusal | reason: Str {
   missing         | "That has been deleted, perhaps in another tab."
   site_in_use     | "That site still has servers. Move or delete its groups first."
   model_in_use    | "That model is on the order. Choose another for its lines first."
-  changed | "The plan changed while its order was being picked. Pick it again."
+  changed         | "The plan changed while its order was being picked. Pick it again."
 }
 
 pub fn Plan.put_group(edit self, id: Str, group: Group) {

@@ -101,7 +101,11 @@ pub fn is_ranked_above(offers: [Offer], i: Int, j: Int, years: Life) -> Bool {
   require 0 <= i < offers.size and 0 <= j < offers.size
 
   offers[i].pays_back()
-    and if i < j { not beats(offers[j], offers[i], years) } else { beats(offers[i], offers[j], years) }
+    and if i < j {
+      not beats(offers[j], offers[i], years)
+    } else {
+      beats(offers[i], offers[j], years)
+    }
 }
 
 fn beats(a: Offer, b: Offer, years: Life) -> Bool {

@@ -3,6 +3,8 @@ import ./costs { Budget, Money }
 import ./meter { Micrograms }
 import ./plan { Purchase }
 
+part proofs/search
+
 // One thing to do with a group. With no purchase, the group is kept.
 pub data Choice { group_id: Text, purchase: Purchase?, cost: Money, net: Micrograms }
   where cost >= 0
@@ -18,7 +20,7 @@ pub spec fn total_net(picks: [Choice]) -> Int { picks.sum(pick => pick.net) }
 
 // Whether no selection that fits has a lower net than this, or the same net for less.
 pub spec fn is_unbeaten(cost: Int, net: Int, menus: [Menu], budget: Budget) -> Bool {
-  every rival: List<Choice> {
+  every rival: [Choice] {
     if is_selection(rival, menus) and total_cost(rival) <= budget {
       net < total_net(rival) or (net == total_net(rival) and cost <= total_cost(rival))
     }
@@ -31,6 +33,24 @@ data Subtotal { cost: Money, net: Micrograms }
 // Whether one of `frontier` is at least as good as this on both counts.
 spec fn matches(frontier: [Subtotal], cost: Int, net: Int) -> Bool {
   any kept in frontier { kept.cost <= cost and kept.net <= net }
+}
+
+// Whether `frontier` matches each selection from `menus` that fits.
+spec fn matches_all(frontier: [Subtotal], menus: [Menu], budget: Budget) -> Bool {
+  every rival: [Choice] {
+    if is_selection(rival, menus) and total_cost(rival) <= budget {
+      matches(frontier, total_cost(rival), total_net(rival))
+    }
+  }
+}
+
+// Whether `after` matches each way to add a choice to a subtotal of `before` within the budget.
+spec fn follows(after: [Subtotal], before: [Subtotal], menu: [Choice], budget: Budget) -> Bool {
+  every choice in menu {
+    every it in before {
+      it.cost + choice.cost > budget or matches(after, it.cost + choice.cost, it.net + choice.net)
+    }
+  }
 }
 
 // A step is one choice added to one subtotal. This returns none if it would take more than
@@ -46,9 +66,14 @@ pub fn best_selection(menus: [Menu], budget: Budget, max_steps: Int) -> List<Cho
   var frontiers: List<List<Subtotal>> = [[Subtotal { cost: 0, net: 0 }]]
   var steps = 0
   for done, menu in menus {
+    invariant frontiers.size == done + 1 and frontiers[0] == [Subtotal { cost: 0, net: 0 }]
+    invariant every it in frontiers[done] { it.cost <= budget }
+    invariant matches_all(frontiers[done], menus[..done], budget)
+
     steps += frontiers[done].size * menu.size
     if steps > max_steps { return none }
     frontiers.push(undominated(extended(frontiers[done], menu, budget)))
+    proof still_matches_all(frontiers[done], frontiers[done + 1], menus, done, budget)
   }
 
   best = try frontiers[menus.size].min_by(it => (it.net, it.cost))
@@ -56,9 +81,19 @@ pub fn best_selection(menus: [Menu], budget: Budget, max_steps: Int) -> List<Cho
 }
 
 fn extended(frontier: [Subtotal], menu: Menu, budget: Budget) -> List<Subtotal> {
+  claim follows(result, frontier, menu, budget)
+  claim every it in result { it.cost <= budget }
+
   var found = List<Subtotal>()
-  for choice in menu {
-    for before in frontier {
+  for at, choice in menu {
+    invariant follows(found, frontier, menu[..at], budget)
+
+    for i, before in frontier {
+      invariant follows(found, frontier, menu[..at], budget)
+      invariant every it in frontier[..i] {
+        it.cost + choice.cost > budget or matches(found, it.cost + choice.cost, it.net + choice.net)
+      }
+
       after = Subtotal { cost: before.cost + choice.cost, net: before.net + choice.net }
       if after.cost <= budget { found.push(after) }
     }
@@ -68,9 +103,15 @@ fn extended(frontier: [Subtotal], menu: Menu, budget: Budget) -> List<Subtotal> 
 }
 
 fn undominated(take subtotals: List<Subtotal>) -> List<Subtotal> {
+  claim every it in old subtotals { matches(result, it.cost, it.net) }
+  claim every it in result { (old subtotals).has(it) }
+
   subtotals.sort_by(it => (it.cost, it.net))
   var kept = List<Subtotal>()
-  for subtotal in subtotals {
+  for at, subtotal in subtotals {
+    invariant every it in kept { subtotals[..at].has(it) }
+    invariant every it in subtotals[..at] { matches(kept, it.cost, it.net) }
+
     if kept.last() is some(last) and last.net <= subtotal.net { continue }
     kept.push(subtotal)
   }
@@ -80,8 +121,17 @@ fn undominated(take subtotals: List<Subtotal>) -> List<Subtotal> {
 
 // Goes back through the frontiers to find the choices that add up to `total`.
 fn picks_behind(total: Subtotal, frontiers: [List<Subtotal>], menus: [Menu]) -> List<Choice> {
+  require frontiers.size == menus.size + 1 and frontiers[menus.size].has(total)
+  require frontiers[0] == [Subtotal { cost: 0, net: 0 }]
+  claim is_selection(result, menus)
+  claim total_cost(result) == total.cost and total_net(result) == total.net
+
   var picks = List<Choice>(), rest = total
   for at in reverse 0..menus.size {
+    invariant is_selection(picks, menus[at..]) and frontiers[at].has(rest)
+    invariant rest.cost + total_cost(picks) == total.cost
+      and rest.net + total_net(picks) == total.net
+
     pick = menus[at].first_where(choice => frontiers[at].has(without(rest, choice)))
       else panic("each subtotal comes from one in the frontier before it")
     rest = without(rest, pick)

@@ -28,12 +28,11 @@ fn cells(line: Line) -> List<Text> {
 
   // One cell reads back as the line's break-even date, and as no date if it ends up in debt.
   spec stated = Date.parse(result[11])
-  claim headings[11] == "Breaks even"
   claim if payback_of(line) is :on(day) { stated == Date.from_day_number(day) }
   claim if line.final_bill().balance() > 0 { stated is none }
 
   // A line that has no date says so, where a blank would look like an oversight.
-  claim not result[11].is_empty()
+  claim headings[11] == "Breaks even" and not result[11].is_empty()
 
   // Someone who orders from the file gets the count that covers the work.
   claim headings[4] == "Machines bought" and result[4].to_int() == line.count
