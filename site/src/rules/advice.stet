@@ -75,7 +75,7 @@ pub fn best_offer(plan: Plan, group: Group, start: SwitchDate) -> Offer? {
 }
 
 // Returns the best purchase for a group, or none if no model pays back.
-spec fn best_choice(plan: Plan, group: Group, start: SwitchDate) -> Purchase? {
+pub spec fn best_choice(plan: Plan, group: Group, start: SwitchDate) -> Purchase? {
   offer = try best_offer(plan, group, start)
   if offer.balance > 0 { none } else { offer.purchase }
 }

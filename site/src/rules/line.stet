@@ -159,6 +159,22 @@ pub proof fn sunk_carbon_never_counts(
   }
 }
 
+// Whatever the model's price, a line buys as many machines, and has the same bill on every day.
+pub proof fn price_never_counts(
+  group: Group,
+  site: Site,
+  model: Model,
+  start: SwitchDate,
+  headroom: Headroom,
+  day: Day,
+) {
+  claim if Line(group, site, model, start, headroom) returns priced {
+    if Line(group, site, Model { ..model, price: none }, start, headroom) returns unpriced {
+      priced.count == unpriced.count and priced.bill_by(day) == unpriced.bill_by(day)
+    }
+  }
+}
+
 // Only electricity can earn a credit. With none saved, all of the manufacturing is still owed.
 pub proof fn no_saving_without_less_power(line: Line, day: Day) {
   require line.new_watts >= line.old_watts and day >= line.first_day

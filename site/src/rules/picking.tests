@@ -1,5 +1,5 @@
 import ./example { example_plan }
-import ./machines { Model, Price }
+import ./machines { Group, Model, Price }
 import ./plan { Purchase }
 import ./samples {
   date, gas_site, large_fleet, level_model, long_lived, rack, rack_plan, short_lived,

@@ -199,6 +199,7 @@ pub fn Plan.order_lines(self) -> List<OrderLine> {
     @groups.get(entry.group_id) == entry.line.group
       and @order.get(entry.group_id) == entry.purchase
       and @gives(entry.line.group, entry.purchase, entry.line)
+      and entry.line == @quote(entry.line.group, entry.purchase)
   }
 
   claim result.map(entry => entry.group_id) == @groups.keys().filter(id => @order.has(id))

@@ -99,6 +99,10 @@ pub fn winner_among(offers: [Offer], years: Life) -> Int? {
 // Whether `offers[i]` pays back and comes before `offers[j]`, by figure and then by order added.
 pub fn is_ranked_above(offers: [Offer], i: Int, j: Int, years: Life) -> Bool {
   require 0 <= i < offers.size and 0 <= j < offers.size
+  claim result
+    == (offers[i].pays_back()
+      and (has_lower_figure(offers[i], offers[j], years)
+        or (i < j and not has_lower_figure(offers[j], offers[i], years))))
 
   offers[i].pays_back()
     and if i < j {

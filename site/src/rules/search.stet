@@ -20,6 +20,8 @@ pub spec fn total_net(picks: [Choice]) -> Int { picks.sum(pick => pick.net) }
 
 // Whether no selection that fits has a lower net than this, or the same net for less.
 pub spec fn is_unbeaten(cost: Int, net: Int, menus: [Menu], budget: Budget) -> Bool {
+  opaque
+
   every rival: [Choice] {
     if is_selection(rival, menus) and total_cost(rival) <= budget {
       net < total_net(rival) or (net == total_net(rival) and cost <= total_cost(rival))

@@ -39,6 +39,7 @@ fn cells(line: Line) -> List<Text> {
 
   // An unpriced line's cost is blank, and never 0.
   claim headings[12] == "Cost" and if line.model.price is none { result[12].is_empty() }
+  claim if cost_of(line) is some(cost) { result[12] == "{cost}" }
 
   bill = line.final_bill()
   [
