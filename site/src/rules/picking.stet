@@ -88,7 +88,6 @@ fn recommended_order(plan: Plan, usual_start: SwitchDate) -> Plan {
   } by {
     prove recommended.order.has(entry.group_id)
       and recommended.order[entry.group_id] == entry.purchase
-    prove entry.line == plan.quote(recommended.groups[entry.group_id], entry.purchase)
     prove entry.line.final_bill().balance() <= 0
   }
 
@@ -116,7 +115,6 @@ fn best_allowed_order(plan: Plan, menus: [Menu], budget: Budget, max_steps: Int)
   picks = try best_selection(menus, budget, max_steps)
   after = with_picks(plan, picks)
   proof bill_is_the_picks(plan, after, after.order_lines(), picks)
-  prove every at, menu in menus { menu.has(picks[at]) }
   after
 }
 

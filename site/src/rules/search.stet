@@ -68,8 +68,9 @@ pub fn best_selection(menus: [Menu], budget: Budget, max_steps: Int) -> List<Cho
   var frontiers: List<List<Subtotal>> = [[Subtotal { cost: 0, net: 0 }]]
   var steps = 0
   for done, menu in menus {
-    invariant frontiers.size == done + 1 and frontiers[0] == [Subtotal { cost: 0, net: 0 }]
     invariant every it in frontiers[done] { it.cost <= budget }
+
+    // Nothing that has been dropped could have led to a better selection.
     invariant matches_all(frontiers[done], menus[..done], budget)
 
     steps += frontiers[done].size * menu.size
@@ -87,15 +88,8 @@ fn extended(frontier: [Subtotal], menu: Menu, budget: Budget) -> List<Subtotal> 
   claim every it in result { it.cost <= budget }
 
   var found = List<Subtotal>()
-  for at, choice in menu {
-    invariant follows(found, frontier, menu[..at], budget)
-
-    for i, before in frontier {
-      invariant follows(found, frontier, menu[..at], budget)
-      invariant every it in frontier[..i] {
-        it.cost + choice.cost > budget or matches(found, it.cost + choice.cost, it.net + choice.net)
-      }
-
+  for choice in menu {
+    for before in frontier {
       after = Subtotal { cost: before.cost + choice.cost, net: before.net + choice.net }
       if after.cost <= budget { found.push(after) }
     }

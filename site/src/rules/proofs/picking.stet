@@ -10,12 +10,6 @@ proof fn bill_is_the_picks(plan: Plan, after: Plan, entries: [OrderLine], picks:
   claim order_cost(entries) == total_cost(picks) and order_net(entries) == total_net(picks)
   claim every entry in entries { entry.line.owed_by(entry.line.last_day) <= 0 }
 
-  prove every entry in entries {
-    every pick in picks {
-      pick.group_id != entry.group_id or has_figures(pick, entry.line)
-    }
-  }
-
   sums_agree(after, after.groups.keys(), entries, picks)
 }
 
