@@ -87,3 +87,13 @@ test "between cards and columns, the headings still sort" {
   expect tab.texts(css("#order td:nth-child(7)"))
     == ["4,041,500", "4,218,500", "4,740,000", "5,622,700"]
 }
+
+test "the models' prices are in view at any width" {
+  set_time_limit(2m)
+  tab = open_tab("/")
+  tab.click("Models")
+  for width in widths {
+    tab.resize(width, 900)
+    expect tab.is_visible("15,800") and not tab.overflows_horizontally(css(".data-table"))
+  }
+}

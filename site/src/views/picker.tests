@@ -1,4 +1,4 @@
-import test_tabs { css, open_tab }
+import test_tabs { css, open_tab, wait }
 import ../opening { costs, set_budget }
 
 with test_tabs
@@ -52,4 +52,14 @@ test "the field follows a budget that another tab sets" {
   set_budget(first, "500")
   set_budget(second, "700")
   expect first.value("Budget") == "700" and costs(first)[1] == "Budget 700"
+}
+
+test "a budget that's typed over and then put back doesn't hold up the button" {
+  tab = open_tab("/")
+  set_budget(tab, "500")
+  tab.focus("Budget")
+  for key in ["end", "7", "backspace"] { tab.press(key) }
+  tab.click("Pick the lowest-carbon order within budget")
+  wait(1s)
+  expect costs(tab) == ["Cost 0", "Budget 500", "Left 500"]
 }
