@@ -21,11 +21,18 @@ model or at another site. The sheet marks the recommended model, and gives the f
 pays back. *Save and more* saves the plan, exports CSV, prints or starts empty.
 Undo goes back 100 steps, until you reload or another tab changes the plan.
 
+Give the models prices, and the order, the sheet, the advice and the CSV show costs. Set a budget above
+the order, and the bill says what's left or how far it's over, and the button picks within it. The
+budget is saved at Enter or on leaving its field, and nothing is picked while a refused one is there.
+Going over never blocks an edit or changes the order. If the plan changes during a search, the pick is
+dropped, and the page says so.
+
 The order shows every line's switch date, on screen and in print. One that's before today, by your own
-calendar, is marked "in the past". It's still allowed, and savings are counted from it.
+calendar, is marked "in the past". It's still allowed, and savings are counted from it. A group that's
+taken off the order remembers its date, shows it, and uses it for its advice and its next line.
 
 Point at a chart, or tab to it and use the arrow keys, to read any day's balance. The statement names
-any group, model or site that's still unchanged from the example.
+any group, model or site that's still unchanged from the example, whatever a model's price.
 
 Each change is saved at once, where it outlasts a browser's crash. You're asked before Escape, Close or
 a reload drops what you've typed, and before you leave changes that couldn't be saved. A saved plan that
@@ -69,10 +76,31 @@ first in the plan's list of models. It's also proved that a longer life never le
 pays back, draws less and takes no more to build for each year of its life. That the list stays in the
 order that the models were added is only tested.
 
-**The lowest-carbon order has no line that adds carbon.** It's proved that each group gets the
-recommended model for its switch date, and is kept just when none pays back. It doesn't try other dates.
+**The lowest-carbon order has no line that adds carbon.** With no budget, it's proved that each group
+gets the recommended model for its switch date, and is kept just when none pays back. It doesn't try
+other dates.
 
-**An edit changes only what it names,** except that deleting a group deletes its line too. That's
+**An order that's picked within a budget never costs more than it.** That's proved, as is that it has
+no line that's unpriced or adds carbon, and that each line buys enough for the work and the headroom.
+It's also proved that an unpriced model stops the pick, and that the recommended order is picked
+whenever it fits. That the right models are named is only tested.
+
+**When the recommended order doesn't fit, no allowed order that fits beats the one that's picked.** It's
+proved that the pick is allowed, by "How it counts", and that no other has a lower exact net, or the same
+net for less. The proof lets the search give up, so which plans it settles is only tested. So are that
+a second press changes nothing, and that a pick is dropped if the plan has changed meanwhile.
+
+**Trying another budget loses no switch date.** It's proved that taking a group off the order, by hand
+or by the button, leaves its date as it was, and that the button uses that date. That the advice and
+*Replace* use it is only tested.
+
+**Costs are exact, and an unpriced line is never taken as free.** A line's cost, its cost per tonne, their
+total and what's left or over are proved to be what "How it counts" says, and so is the CSV's cell for
+the cost. It's proved that a total with an unpriced line never counts as within budget, and that a price
+changes neither a line's count nor its carbon, which is all that the ranking goes by.
+
+**An edit changes only what it names,** except that deleting a group deletes its line or its remembered
+date too, and that a date is remembered or forgotten as its line comes off the order or goes on. That's
 proved, as is that a plan never refers to something that's been deleted, and that it refuses an edit
 only to keep that so. That each form and button asks for the right edit is only tested.
 
@@ -84,32 +112,17 @@ with slow models. They only imitate a crash, and see the printout on a screen, a
 The limits on each figure, such as shares that add up to 100%, are **checked at run time**, when a form
 is sent or a plan is read.
 
-## Prices and the budget
-
-- A model's price is a whole number from 1 to 10,000,000, and the plan's budget is one from 0 to a
-  trillion. Blank means none. A plan with no prices or budget shows no costs.
-- A line costs its count times the price. If it saves carbon, its cost per tonne is that over its exact
-  whole-life saving, rounded to a whole number, halves up.
-- Exactly the budget isn't over, and going over never blocks an edit or changes the order. An unpriced
-  line is never taken as free, so the bill then costs "at least" so much, and isn't said to be within
-  budget.
-- Prices never change the ranking, a kept group's recommended model or any carbon figure.
-- A group that's taken off the order remembers its switch date, for its advice and its next line.
-
-With a budget, the lowest-carbon button picks like this:
-
-1. If any model has no price, it names those models and changes nothing.
-2. If giving every group its recommended model fits, that's the order.
-3. Otherwise each group is kept, or replaced whole by a model that pays back. A model is passed over
-   for a group if one that's ranked above it there would cost no more.
-4. Of those orders that fit, it takes the lowest exact net, and then the cheapest. If the plan is too
-   large to settle exactly, it says so and changes nothing.
-
-An order that's picked within a budget must never cost more than it, have a line that adds carbon, or
-buy fewer machines than cover the work and the headroom.
-
 ## Its limits
 
+- **A search can be too large.** It runs beside the page, and gives up after 10 million steps, which took
+  3 to 4 seconds where it was measured. It then says so, and changes nothing. With three models, that
+  settles any 11 groups. A varied fleet like the tests' `large_fleet` takes a third of a second for 100
+  groups, and is settled at any budget up to 250 groups, or up to 1,000 at a budget of 60,000,000. Groups
+  that all save about the same for their money are the hardest, and 40 large ones can be too many. The
+  recommended order needs no search, so it's picked at any size if it fits.
+- **A larger budget can show a smaller saving,** when a recommended model has a shorter life. The
+  recommended order is taken whenever it fits, but the bill counts each model for its own life, so a
+  cheaper one that lasts longer can net more.
 - **Some rounding remains.** The sources' figures are whole grams, a year between two mixes can be out
   by half a hundredth of a g/kWh, and the old and new machines' totals by half a watt each. That can
   still move a date, or decide a line that's as close as that.
@@ -141,6 +154,16 @@ buy fewer machines than cover the work and the headroom.
   lowest exact figure is recommended, and a tie goes to the model that was added first.
 - The figure only ranks models. Bills, dates and "would save" charge all the manufacturing, and run for
   the model's own life. If no model pays back, a kept group names the one that adds the least.
+- A price is a whole number from 1 to 10,000,000, and a budget is one from 0 to a trillion. Blank means
+  none. A plan with no prices or budget shows no costs, and its CSV's last two columns are blank.
+- A line costs its count times the price. If it saves carbon, its cost per tonne is that over its exact
+  whole-life saving, rounded to a whole number, halves up. A line that only ties has none.
+- Exactly the budget isn't over. With an unpriced line the bill costs "at least" the other lines' total,
+  and is said to be over only if that total is.
+- With a budget, every model needs a price. If the recommended order fits, that's the order. Otherwise
+  each group is kept, or replaced whole by a model that pays back, and a model is passed over for a group
+  if one that's ranked above it there would cost no more. Of those orders that fit, the one with the
+  lowest exact net is picked, and then the cheapest. A further tie always goes the same way.
 - Sums are exact, in micrograms, and are rounded to a tenth of a tonne only to be shown.
 - Work, watts, kilograms, years of life and shares are entered as whole numbers.
 - Failures, growth, resale and disposal are left out.
@@ -148,11 +171,12 @@ buy fewer machines than cover the work and the headroom.
 ## The code
 
 In site/src, rules/ has the arithmetic, with no state or views, and rules/proofs/ has the lemmas for
-the totals. store.stet has the saved plan and Undo, views/ has the statement, and editors/ has the
+the totals and the pick. store.stet has the saved plan and Undo, views/ has the statement, and editors/ has the
 other three screens.
 
 It uses Stet's look, data table, tabs, dialogs, menus, toasts, tooltips, icons, file button and undo.
-Stet has no chart here, so that's drawn by hand. These parts were left:
+Stet has no chart here, so that's drawn by hand. Between the data table's cards and a wide window,
+order.css lays each line out in two rows. These parts were left:
 
 - The data table's **grid**, since a record's figures limit each other and have to change together.
 - **combobox**, since a plain select suits the short lists of models and sites.
