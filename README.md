@@ -23,7 +23,7 @@ Undo goes back 100 steps, until you reload or another tab changes the plan.
 
 Give the models prices, and the order, the sheet, the advice and the CSV show costs. Set a budget above
 the order, and the bill says what's left or how far it's over, and the button picks within it. The
-budget is saved at Enter or on leaving its field, and nothing is picked while a refused one is there.
+budget is saved by *Set*, Enter or that button, and nothing is picked while a refused one is in its field.
 Going over never blocks an edit or changes the order. If the plan changes during a search, the pick is
 dropped, and the page says so.
 

@@ -69,7 +69,7 @@ test "an unpriced model is named and stops the pick, unless there's no budget" {
   set_budget(tab, each("4000000", "5000000"))
   saved = tab.stored(:unsent, "plan")
   pick(tab)
-  expect tab.is_visible("Give a price to Heron 1S first. Nothing has changed.")
+  expect tab.is_visible("Give a price to Heron 1S first. The order hasn't changed.")
   expect tab.stored(:unsent, "plan") == saved
   set_budget(tab, "")
   tab.click("Pick the lowest-carbon order")
@@ -131,7 +131,7 @@ test "a plan that's too large to settle says so, and is left as it was" {
   saved = tab.stored(:unsent, "plan")
   pick(tab)
   expect tab.is_visible(
-    "This plan is too large to settle exactly within this budget. Nothing has changed."
+    "This plan is too large to settle exactly within this budget. The order hasn't changed."
   )
   expect tab.stored(:unsent, "plan") == saved
 }

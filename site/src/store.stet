@@ -127,7 +127,7 @@ fn adopt(picked: Plan, before: Plan) {
 }
 
 fn explain(reason: Str) {
-  toasts.show("{reason} Nothing has changed.", kind: :error, duration: 15s)
+  toasts.show("{reason} The order hasn't changed.", kind: :error, duration: 15s)
 }
 
 // A whole drag of the slider is one step, which `end_slide` finishes.

@@ -4,47 +4,41 @@ import icons { Icon }
 import router
 import ../store
 
+// The budget isn't saved on leaving its field, since the bill would then grow or shrink in the
+// middle of a press, and move the button that's being pressed.
 pub view Picker() {
+  live has_typing = form_state.is_dirty("budget-form")
+
   task ask_before_leaving {
-    run while form_state.is_dirty("budget-form")
+    run while @has_typing
 
     await router.ask_before_leaving("Leave without saving?")
   }
 
-  // A budget that was refused is still in its field, and the saved one isn't what she means.
-  fn pick() {
-    if form_state.is_dirty("budget-form") {
-      Window.focus("budget-field")
-    } else {
-      store.order_the_best()
+  <form
+    id="budget-form"
+    on.submit={
+      store.set_budget(form)
+      form.reset()
     }
-  }
-
-  <div class="picker">
-    // Half a number would be another budget, so this is saved at Enter or on leaving the field.
-    <form
-      id="budget-form"
-      on.submit={
-        store.set_budget(form)
-        form.reset()
-      }
-    >
+  >
+    <div class="budget">
       <label>
         "Budget"
-        <input
-          id="budget-field"
-          inputmode="numeric"
-          placeholder="None"
-          name="budget"
-          value={store.current.budget}
-          on.change={form.submit()}
-        />
+        <input name="budget" inputmode="numeric" placeholder="None" value={store.current.budget}/>
       </label>
-    </form>
+      <button class.primary={@has_typing} aria-label="Set the budget">"Set"</button>
+    </div>
+    // What's in the field is the budget that she means, and if it's refused nothing is picked.
     <button
-      class="primary"
+      type="button"
+      class="primary pick"
       disabled={store.current.groups.is_empty() or store.current.models.is_empty()}
-      on.click={pick()}
+      on.click={
+        store.set_budget(form)
+        form.reset()
+        store.order_the_best()
+      }
     >
       <Icon name={icons.leaf}/>
       "Pick the lowest-carbon order{if store.current.budget is none { "" } else { " within budget" }}"
@@ -52,5 +46,5 @@ pub view Picker() {
     <p class="muted" role="status">
       if store.order_the_best.running { "Picking…" }
     </p>
-  </div>
+  </form>
 }

@@ -1,12 +1,12 @@
 import test_tabs { css, open_tab, wait }
-import ../opening { costs, set_budget }
+import ../opening { costs, open_sample, set_budget }
 
 with test_tabs
 
-test "a budget is saved on leaving its field, outlasts a reload, and is undone in one step" {
+test "a budget is saved, outlasts a reload, and is undone in one step" {
   tab = open_tab("/")
   tab.type("Budget", "1000000000000")
-  tab.press("tab")
+  tab.click("Set the budget")
   tab.reload()
   expect costs(tab)[1] == "Budget 1,000,000,000,000" and tab.browser_messages().is_empty()
   set_budget(tab, "")
@@ -26,7 +26,7 @@ test "a budget that's out of range, or isn't a whole number, is refused in plain
   tab = open_tab("/")
   set_budget(tab, "500")
   tab.type("Budget", typed)
-  tab.press(each("enter", "tab"))
+  if each(false, true) { tab.press("enter") } else { tab.click("Set the budget") }
   expect tab.screen().contains(reason) and costs(tab)[1] == "Budget 500"
 }
 
@@ -62,4 +62,17 @@ test "a budget that's typed over and then put back doesn't hold up the button" {
   tab.click("Pick the lowest-carbon order within budget")
   wait(1s)
   expect costs(tab) == ["Cost 0", "Budget 500", "Left 500"]
+}
+
+test "a budget that's been typed or cleared doesn't move a button in the middle of a press" {
+  // With no prices, the bill has rows about money only while there's a budget.
+  tab = open_sample()
+  set_budget(tab, "0")
+  tab.type("Budget", "")
+  height = tab.bounding_box(css(".receipt")).height
+  tab.press("tab")
+  expect tab.bounding_box(css(".receipt")).height == height
+  tab.focus("Budget")
+  tab.click("Pick the lowest-carbon order within budget")
+  expect tab.texts(css(".kept strong")) == ["Cache"] and costs(tab).is_empty()
 }

@@ -30,9 +30,6 @@ dd { margin: 0 0 0 auto; overflow-wrap: anywhere }
 .total { font-size: 1.3rem; font-weight: 700 }
 .excess { font-weight: 700 }
 
-/* Leaving the budget's field for the button beside it mustn't move that button from under the pointer. */
-.costs { grid-template-rows: repeat(3, minmax(1lh, auto)) }
-
 .stamp {
   margin: auto;
   padding: 0.45rem 1.1rem;
