@@ -9,6 +9,14 @@ the browser. It's written in Stet, whose pages are experimental, and has been tr
     stet prove
     stet release        # writes the site to site/dist
 
+## An open question
+
+**Should your own count be allowed to fall short of the work and the headroom?** The ticket for it allows
+any count from 1, but SPEC.md says that replacement counts cover both, and the ticket doesn't lift that.
+So the rule stands. A count below the page's is refused when it's typed. One that the page's count later
+overtakes is remembered, but the line buys the page's, and says so, until yours is enough again. To buy
+fewer, lower the headroom or the group's peak work.
+
 ## Using it
 
 It opens on a made-up example. Enter your own figures under **Sites**, **Fleet** and **Models**.
@@ -20,6 +28,13 @@ model or at another site. The sheet marks the recommended model, and gives the f
 *Pick the lowest-carbon order* gives each group its recommended model, and keeps those for which none
 pays back. *Save and more* saves the plan, exports CSV, prints or starts empty.
 Undo goes back 100 steps, until you reload or another tab changes the plan.
+
+To order by the rack, or with spares, type *Your count* on a line's sheet, and press its *Set* or Enter.
+Blank goes back to the page's count. The order and the sheet mark the count as yours and give the page's
+beside it, on screen and in print. It's saved with the plan, and lasts through changes to the switch date,
+the headroom, the group, its site and the model's figures. It's cleared when the line gets another model
+or comes off the order. The lowest-carbon button clears them all, unless it can't pick and so changes
+nothing, and one Undo brings them back.
 
 Give the models prices, and the order, the sheet, the advice and the CSV show costs. Set a budget above
 the order, and the bill says what's left or how far it's over, and the button picks within it. The
@@ -135,6 +150,10 @@ is sent or a plan is read.
 
 - Headroom goes on top of the peak work: 25% means capacity for 1.25 times the peak, and not a quarter
   of the capacity left free. One figure covers the whole order.
+- The page's count is the fewest machines that cover that. Your own is a whole number from 1 to 1,000,000,
+  and the line buys it whenever it's at least the page's. All those machines are built, paid for and on,
+  and every figure of the line follows, at its own site and at the others. The ranking, the sheet's list
+  of models, a kept group's advice and the lowest-carbon button use the page's counts.
 - The old machines last as long as the new ones would, on the same work. No second replacement is modeled.
 - A machine's power rises in a straight line from idle to full load. All the machines are on, and share
   the average work. Their total is multiplied by the site's PUE, and rounded to a watt.
