@@ -1,6 +1,6 @@
 // One line of the order: a group to retire, and the machines that take over its work.
 import ./days { Day, SwitchDate, last_day_of_life }
-import ./machines { Group, Model }
+import ./machines { Count, Group, Model }
 import ./meter { Meter, Micrograms, emitted }
 import ./power { draws, watts_drawn }
 import ./sites { Site }
@@ -13,6 +13,9 @@ pub type Line {
   pub readonly site: Site,
   pub readonly model: Model,
   pub readonly headroom: Headroom,
+  // The page's count, the planner's if she has set one, and the one that the line buys.
+  pub readonly needed: Needed,
+  pub readonly own_count: Count?,
   pub readonly count: Needed,
   pub readonly old_watts: Int,
   pub readonly new_watts: Int,
@@ -21,9 +24,13 @@ pub type Line {
   pub readonly last_day: Day,
   pub readonly meter: Meter,
 }
-  // A line buys the fewest whole machines that cover its group's peak work and the headroom.
+  // The page's count is the fewest whole machines that cover the peak work and the headroom.
+  claim covers(@needed, @model.machine.capacity, @group.peak_work, @headroom)
+  claim not covers(@needed - 1, @model.machine.capacity, @group.peak_work, @headroom)
+  // A line buys the planner's count, unless she has none or it's less than the page's.
+  claim @count == max(@own_count else @needed, @needed)
+  // Whatever she has typed or changed since, the service is never left short.
   claim covers(@count, @model.machine.capacity, @group.peak_work, @headroom)
-  claim not covers(@count - 1, @model.machine.capacity, @group.peak_work, @headroom)
   // Each side draws for its own machines and count, on the same average work at the same site.
   claim draws(@old_watts, @group.machine, @group.count, @group.average_work, @site.pue)
   claim draws(@new_watts, @model.machine, @count, @group.average_work, @site.pue)
@@ -36,13 +43,16 @@ pub fn Line.new(
   model: Model,
   start: SwitchDate,
   headroom: Headroom,
+  own_count: Count? = none,
 ) -> Line {
   claim never panics
   claim result.group == group and result.model == model and result.headroom == headroom
   claim result.site == site and result.first_day == start.day_number()
   claim result.last_day == last_day_of_life(start, model.life_years)
+  claim result.own_count == own_count
 
-  count = machines_needed(group.peak_work, headroom, model.machine.capacity)
+  needed = machines_needed(group.peak_work, headroom, model.machine.capacity)
+  count: Needed = if own_count is some(own) and own >= needed { own } else { needed }
   first_day = start.day_number()
   last_day = last_day_of_life(start, model.life_years)
   Line {
@@ -50,6 +60,8 @@ pub fn Line.new(
     site,
     model,
     headroom,
+    needed,
+    own_count,
     count,
     old_watts: watts_drawn(group.machine, group.count, group.average_work, site.pue),
     new_watts: watts_drawn(model.machine, count, group.average_work, site.pue),
@@ -150,10 +162,18 @@ pub proof fn sunk_carbon_never_counts(
   model: Model,
   start: SwitchDate,
   headroom: Headroom,
+  own_count: Count?,
   day: Day,
 ) {
-  claim if Line(group, site, model, start, headroom) returns stated {
-    if Line(Group { ..group, sunk_kg: none }, site, model, start, headroom) returns unstated {
+  claim if Line(group, site, model, start, headroom, own_count: own_count) returns stated {
+    if Line(
+      Group { ..group, sunk_kg: none },
+      site,
+      model,
+      start,
+      headroom,
+      own_count: own_count,
+    ) returns unstated {
       stated.bill_by(day) == unstated.bill_by(day)
     }
   }
@@ -166,10 +186,18 @@ pub proof fn price_never_counts(
   model: Model,
   start: SwitchDate,
   headroom: Headroom,
+  own_count: Count?,
   day: Day,
 ) {
-  claim if Line(group, site, model, start, headroom) returns priced {
-    if Line(group, site, Model { ..model, price: none }, start, headroom) returns unpriced {
+  claim if Line(group, site, model, start, headroom, own_count: own_count) returns priced {
+    if Line(
+      group,
+      site,
+      Model { ..model, price: none },
+      start,
+      headroom,
+      own_count: own_count,
+    ) returns unpriced {
       priced.count == unpriced.count and priced.bill_by(day) == unpriced.bill_by(day)
     }
   }

@@ -1,3 +1,4 @@
+import ./machines { Machine }
 import ./samples { date, day, swift, valley, web }
 
 fn sample() -> Line { Line(web, valley, swift, date("2027-07-01"), 25) }
@@ -43,4 +44,35 @@ test "a line that switches on February 29 is billed for that day, and for a whol
   per_watt: i128 = 24_000 * (307 * 710 + 365 * 600 + 365 * 490 + 58 * 490)
   expect line.last_day == day("2031-02-27")
   expect line.final_bill().electricity_saved() == 15_000 * per_watt
+}
+
+fn with_count(own_count: Count) -> Line {
+  Line(web, valley, swift, date("2027-07-01"), 25, own_count: own_count)
+}
+
+test "all of the planner's own count are built and on, and share the same work" {
+  // 30 take 60 t to build. Before the building's overhead, they draw 3.6 kW + 5 kW.
+  line = with_count(30)
+  expect (line.count, line.needed, line.old_watts, line.new_watts) == (30, 25, 25_000, 10_750)
+  expect line.final_bill().manufacturing == 60_000_000_000_000
+}
+
+test "an own count that's too few for the work and the headroom is never bought" {
+  // 13 would carry the average work, and 20 the peak.
+  line = with_count(each(1, 13, 20, 24))
+  expect line.count == 25 and line.final_bill() == sample().final_bill()
+}
+
+test "an own count is billed as it would be if the peak called for that many" (count: Count) {
+  // Each Swift covers 320 of the peak.
+  busier = Group {
+    ..web,
+    machine: Machine { ..web.machine, capacity: 4_000_000 },
+    peak_work: 320 * max(count, 25),
+  }
+
+  (hers, sized) = (with_count(count), Line(busier, valley, swift, date("2027-07-01"), 25))
+  expect hers.count == sized.count
+  expect hers.final_bill().manufacturing == sized.final_bill().manufacturing
+  expect hers.final_bill().new_electricity == sized.final_bill().new_electricity
 }

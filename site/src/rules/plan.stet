@@ -3,12 +3,13 @@ import json { Json }
 import ./costs { Budget }
 import ./days { SwitchDate, last_day_of_life }
 import ./line { Line }
-import ./machines { Group, Model }
+import ./machines { Count, Group, Model }
 import ./sites { Site }
 import ./sizing { Headroom }
 
-// A purchase has no count. That's worked out afresh each time, so it can't go stale.
-pub data Purchase { model_id: Text, start: SwitchDate }
+// Only the planner's own count is kept. The page's is worked out afresh each time, so it can't go
+// stale.
+pub data Purchase { model_id: Text, start: SwitchDate, own_count: Count? = none }
 
 pub type Plan {
   pub readonly sites: Map<Text, Site>,
@@ -172,13 +173,14 @@ pub fn Plan.delete_model(edit self, model_id: Str) {
   @models.retain((id, _) => id != model_id)
 }
 
-// Whether `line` has this purchase's model and dates, the group's own site, and the plan's
-// headroom.
+// Whether `line` has this purchase's model, dates and own count, the group's own site, and the
+// plan's headroom.
 pub spec fn Plan.gives(self, group: Group, purchase: Purchase, line: Line) -> Bool {
   line.group == group
     and @sites.get(group.site_id) == line.site
     and @models.get(purchase.model_id) == line.model
     and line.headroom == @headroom
+    and line.own_count == purchase.own_count
     and line.first_day == purchase.start.day_number()
     and line.last_day == last_day_of_life(purchase.start, line.model.life_years)
 }
@@ -187,7 +189,8 @@ pub spec fn Plan.gives(self, group: Group, purchase: Purchase, line: Line) -> Bo
 pub fn Plan.quote(self, group: Group, purchase: Purchase) -> Line {
   claim @gives(group, purchase, result)
 
-  Line(group, @sites[group.site_id], @models[purchase.model_id], purchase.start, @headroom)
+  (site, model) = (@sites[group.site_id], @models[purchase.model_id])
+  Line(group, site, model, purchase.start, @headroom, own_count: purchase.own_count)
 }
 
 pub data OrderLine { key group_id: Text, purchase: Purchase, line: Line }

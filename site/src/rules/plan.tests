@@ -1,4 +1,5 @@
-import ./samples { date, from_july, sample_plan, web }
+import ./machines { Machine }
+import ./samples { date, fjord, from_july, sample_plan, swift, web }
 
 fn summary(plan: Plan) -> List<Text> {
   plan.order_lines()
@@ -49,6 +50,8 @@ test "a saved plan reads back, unless it has been made to break a rule" {
     (`"capacity":400`, `"capacity":0`),
     (`"headroom":25`, `"headroom":25,"budget":-1`),
     (`"life_years":3`, `"life_years":3,"price":0`),
+    (`"start":"2027-07-01"`, `"start":"2027-07-01","own_count":0`),
+    (`"start":"2027-07-01"`, `"start":"2027-07-01","own_count":1000001`),
   )
   expect json.try_decode<Plan>(text.replace(good, bad)) is none
 }
@@ -61,4 +64,25 @@ test "a group remembers its date while it's kept, and until it's replaced or del
   plan.replace("web", Purchase { model_id: "swift", start: date("2030-01-01") })
   plan.delete_group("cache")
   expect plan.remembered.is_empty() and plan.start_of("web") == date("2030-01-01")
+}
+
+test "an own count is saved, and outlasts an edit, even one that makes it too few for a while" {
+  var plan = sample_plan()
+  plan.replace("web", Purchase { ..from_july("swift"), own_count: 30 })
+  expect json.try_decode<Plan>(json.encode(plan)) == plan
+  plan.put_site("valley", fjord)
+  plan.set_headroom(50)
+  expect summary(plan)[0] == "Web at Fjord: 30 Swift"
+  match each(0..3) {
+    0 => plan.set_headroom(51)
+    1 => plan.put_group("web", Group { ..web, peak_work: 8001 })
+    else => plan.put_model("swift", Model {
+      ..swift,
+      machine: Machine { ..swift.machine, capacity: 399 },
+    })
+  }
+
+  expect summary(plan)[0] == "Web at Fjord: 31 Swift"
+  plan.set_headroom(0)
+  expect summary(plan)[0] == "Web at Fjord: 30 Swift"
 }
