@@ -11,6 +11,14 @@ import ./sizing { Headroom }
 // stale.
 pub data Purchase { model_id: Text, start: SwitchDate, own_count: Count? = none }
 
+// A count is for one model, so choosing another clears it.
+pub fn Purchase.with_model(self, model_id: Str) -> Purchase {
+  claim result.model_id == model_id and result.start == @start
+  claim result.own_count == if model_id == @model_id { @own_count } else { none }
+
+  if model_id == @model_id { self } else { Purchase { model_id, start: @start } }
+}
+
 pub type Plan {
   pub readonly sites: Map<Text, Site>,
   pub readonly models: Map<Text, Model>,

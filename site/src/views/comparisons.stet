@@ -34,11 +34,11 @@ view ModelOptions(entry: OrderLine) {
   <section class="models">
     <h3>"Choose a model"</h3>
     for offer in @offers key offer.purchase.model_id {
-      line = offer.line
+      (line, model_id) = (offer.line, offer.purchase.model_id)
       <button
         class="plain option"
-        aria-pressed={offer.purchase == entry.purchase}
-        on.click={store.replace(entry.group_id, offer.purchase)}
+        aria-pressed={model_id == entry.purchase.model_id}
+        on.click={store.replace(entry.group_id, entry.purchase.with_model(model_id))}
       >
         <Outcome title="{line.count.with_commas()} × {line.model.name}" line={line}/>
         if store.shows_costs { <span class="cost">{cost_text(line)}</span> }
@@ -53,6 +53,9 @@ view ModelOptions(entry: OrderLine) {
       </button>
     }
     <small class="muted">
+      if entry.purchase.own_count is not none {
+        "These are at the page's counts, and choosing another model clears yours. "
+      }
       "Each net is for the model's whole life. "
       if @period is none {
         "None pays back, so none is recommended."

@@ -9,6 +9,7 @@ import ../rules/wording { from_hundredths, tonnes }
 import ../store
 import ./chart { Chart }
 import ./comparisons { Comparisons }
+import ./own_count { CountNote }
 import ./unsaved { typing_guard }
 import ./verdict { date_text }
 import ./workings { Workings }
@@ -32,6 +33,7 @@ pub view LineSheet(entry: OrderLine, on.close) {
         <hgroup>
           <h2>{line.group.name}</h2>
           <p>"Replaced by {line.model.name} in {line.site.name}"</p>
+          <CountNote line={line}/>
         </hgroup>
         <button class="ghost icon" aria-label="Close" on.click={@guard.close()}>
           <Icon name={icons.x}/>

@@ -5,12 +5,13 @@ import time
 import extra/data_table { column }
 import ../rules/costs { cost_of, cost_per_tonne }
 import ../rules/line { Line }
-import ../rules/plan { OrderLine, Purchase }
+import ../rules/plan { OrderLine }
 import ../rules/payback { payback_of }
 import ../rules/wording { signed_tonnes, with_commas }
 import ../store
 import ./kept { KeptGroups }
 import ./line_sheet { LineSheet }
+import ./own_count { CountNote }
 import ./picker { Picker }
 import ./switch_day { SwitchDay }
 import ./tables { all_rows }
@@ -127,6 +128,7 @@ view Cell(entry: OrderLine, field: Str) {
     </div>
     "model" => <div class="buy">
       <ModelChoice entry={entry}/>
+      <CountNote line={line}/>
       <SwitchDay start={entry.purchase.start}/>
     </div>
     "break_even" => <Verdict line={line}/>
@@ -158,7 +160,7 @@ view ModelChoice(entry: OrderLine) {
     <select
       aria-label="Model for {entry.line.group.name}"
       value={entry.purchase.model_id}
-      on.change={store.replace(entry.group_id, Purchase { ..entry.purchase, model_id: value })}
+      on.change={store.replace(entry.group_id, entry.purchase.with_model(value))}
     >
       for id, model in store.current.models { <option value={id}>{model.name}</option> }
     </select>

@@ -21,6 +21,10 @@ view Sizing(line: Line) {
       <dt>"Peak work"</dt><dd>{group.peak_work.with_commas()}</dd>
       <dt>"With {line.headroom}% headroom"</dt><dd>{line.capacity_needed().with_commas()}</dd>
       <dt>"Each new machine does"</dt><dd>{model.machine.capacity.with_commas()}</dd>
+      if line.own_count == line.count {
+        <dt>"The page's count"</dt><dd>{line.needed.with_commas()}</dd>
+        <dt>"Your count"</dt><dd>{line.count.with_commas()}</dd>
+      }
       <dt>"All of them do"</dt><dd>{capacity.with_commas()}</dd>
       <dt>"Building them, at {model.manufacturing_kg.with_commas()} kg each"</dt>
       <dd>{tonnes(line.manufacturing())}</dd>

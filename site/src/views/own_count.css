@@ -1,0 +1,1 @@
+.own-count { font-weight: 400; white-space: normal; overflow-wrap: anywhere }
