@@ -1,6 +1,6 @@
 // The order at each width, and on paper.
 import test_tabs { BoundingBox, BrowserTab, css, open_tab }
-import ./opening { open_unpriced_example, open_with }
+import ./opening { open_unpriced_example, open_with, set_count }
 import ./rules/machines { Group, Machine, Model }
 import ./rules/samples { gas_site, rack, rack_plan }
 
@@ -95,5 +95,37 @@ test "the models' prices are in view at any width" {
   for width in widths {
     tab.resize(width, 900)
     expect tab.is_visible("15,800") and not tab.overflows_horizontally(css(".data-table"))
+  }
+}
+
+test "the largest count, its note and a refusal aren't cut off or overlapped" {
+  set_time_limit(2m)
+  machine = Machine { capacity: 1_000_000_000_000, idle_watts: 100_000, full_watts: 100_000 }
+  giant = Model {
+    name: "Giant",
+    machine,
+    manufacturing_kg: 1_000_000,
+    life_years: 20,
+    price: 10_000_000,
+  }
+
+  tab = open_with(rack_plan(gas_site, [giant]))
+  set_count(tab, "Rack", "1000000")
+  expect tab.texts(css(".costs dd"))[0] == "10,000,000,000,000"
+  for width in widths {
+    tab.resize(width, 900)
+    expect_all_to_show(tab, 8)
+    expect is_inside(tab.bounding_box(css(".own-count")), tab.bounding_box(css("#order")))
+  }
+
+  tab.click("Rack")
+  expect tab.texts(css(".sums dd"))[5..] == ["1,000,000,000,000,000,000", "1,000,000,000.0 t"]
+  tab.type("Your count", "0")
+  tab.press("enter")
+  for width in [320, 700, 1600] {
+    tab.resize(width, 900)
+    boxes = tab.bounding_boxes(css(".settings :is(input, button, .field-error)"))
+    expect boxes.size == 5 and boxes.all(box => boxes.count(other => other.overlaps(box)) == 1)
+    expect not tab.overflows_horizontally(css("dialog"))
   }
 }

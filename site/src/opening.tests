@@ -37,6 +37,13 @@ pub fn set_budget(tab: BrowserTab, budget: Str) {
   tab.press("enter")
 }
 
+// This starts and ends on the statement, with no sheet open.
+pub fn set_count(tab: BrowserTab, group: Str, count: Str) {
+  tab.click(group)
+  tab.type("Your count", count)
+  for button in ["Set your count", "Close"] { tab.click(button) }
+}
+
 // The bill's rows about money.
 pub fn costs(tab: BrowserTab) -> List<Text> { tab.texts(css(".costs > div")) }
 

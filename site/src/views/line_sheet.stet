@@ -1,8 +1,11 @@
 // One line of the order in full, in a sheet beside the statement.
+import calls
+import form_state
 import icons { Icon }
 import widgets/dialog
 import ../rules/days { SwitchDate }
 import ../rules/line { Line }
+import ../rules/machines { Count }
 import ../rules/payback { intensity_needed, payback_of }
 import ../rules/plan { OrderLine, Purchase }
 import ../rules/wording { from_hundredths, tonnes }
@@ -15,10 +18,13 @@ import ./verdict { date_text }
 import ./workings { Workings }
 import ./years { YearTable }
 
+const count_form_id = "count-form"
+
 pub view LineSheet(entry: OrderLine, on.close) {
   var typed_date: SwitchDate? = entry.purchase.start
   live alone: List<Line> = [copy entry.line]
-  live guard = typing_guard(@typed_date != entry.purchase.start, on.close: on.close())
+  live has_typing = @typed_date != entry.purchase.start or form_state.is_dirty(count_form_id)
+  live guard = typing_guard(@has_typing, on.close: on.close())
 
   line = entry.line
 
@@ -41,7 +47,10 @@ pub view LineSheet(entry: OrderLine, on.close) {
       </header>
       <div class="lead">
         <Conclusion line={line}/>
-        <SwitchDateForm entry={entry} typed={edit @typed_date}/>
+        <div class="settings">
+          <SwitchDateForm entry={entry} typed={edit @typed_date}/>
+          <CountForm key={entry.purchase.model_id} entry={entry}/>
+        </div>
       </div>
       <Chart lines={@alone}/>
       <Comparisons entry={entry}/>
@@ -70,6 +79,41 @@ view SwitchDateForm(entry: OrderLine, edit typed: SwitchDate?) {
   <form on.submit={save()}>
     <label>"Switch date" <input type="date" required value={edit @typed}/></label>
     <button class.primary={@typed != entry.purchase.start}>"Set"</button>
+  </form>
+}
+
+// A count is for one model, so this is keyed to start afresh for another.
+view CountForm(entry: OrderLine) {
+  fn save(own_count: Count?) {
+    line = entry.line
+    if own_count is some(own) and own < line.needed {
+      reason = "It takes at least {line.needed.with_commas()} to cover the peak work with {line.headroom}% headroom."
+      fail calls.invalid(reason, field: "own_count")
+    }
+
+    store.replace(entry.group_id, Purchase { ..entry.purchase, own_count })
+  }
+
+  <form
+    id={count_form_id}
+    class="count"
+    on.submit={
+      save(form)
+      form.reset()
+    }
+  >
+    <label>
+      "Your count"
+      <input
+        name="own_count"
+        inputmode="numeric"
+        placeholder={entry.line.needed.with_commas()}
+        value={entry.purchase.own_count}
+      />
+    </label>
+    <button class.primary={form_state.is_dirty(count_form_id)} aria-label="Set your count">
+      "Set"
+    </button>
   </form>
 }
 

@@ -1,6 +1,6 @@
 import csv
 import test_tabs { BrowserTab, css, open_tab, role }
-import ../opening { costs, open_sample, open_with, set_budget, set_price }
+import ../opening { costs, open_sample, open_with, set_budget, set_count, set_price }
 import ../rules/samples { gas_site, level_model, rack_plan, short_lived }
 
 with test_tabs
@@ -107,4 +107,14 @@ test "prices, the budget and remembered dates go into a plan file" {
   choose_file(theirs, mine.downloads()[0].body)
   expect costs(theirs) == ["Cost 13,060,000", "Budget 9,000,000", "Over by 4,060,000"]
   expect theirs.texts(css(".kept .switch")) == ["Switch date Jul 1, 2027"]
+}
+
+test "her count goes into a plan file" {
+  mine = open_tab("/")
+  set_count(mine, "Video encoding 2021", "720")
+  pick(mine, "Save the plan to a file")
+  theirs = open_tab("/", browser: "colleague")
+  choose_file(theirs, mine.downloads()[0].body)
+  expect net(theirs) == "−7,614.3 t" and theirs.is_visible("Your count is 720. The page's is 685.")
+  expect theirs.texts(role(:tabpanel)) == mine.texts(role(:tabpanel))
 }

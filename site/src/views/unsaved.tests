@@ -23,6 +23,8 @@ fn each_form() -> Form {
     group_form,
     model_form,
     date_form,
+    count_form,
+    Form { ..count_form, text: "many" },
   )
 }
 
@@ -30,6 +32,7 @@ const site_form = Form { path: ["Sites", "Edit Fjord"], field: "Year later", tex
 const group_form = Form { path: ["Fleet", "Edit Web"], field: "Work at peak", text: "9000" }
 const model_form = Form { path: ["Models", "Edit Swift"], field: "Life in years", text: "7" }
 const date_form = Form { path: ["Web"], field: "Switch date", text: "2029-01-01", send: "Set" }
+const count_form = Form { path: ["Web"], field: "Your count", text: "30", send: "Set your count" }
 
 fn open_form(form: Form) -> BrowserTab {
   tab = open_sample()
@@ -68,7 +71,7 @@ test "closing a line's sheet doesn't silently drop a date that wasn't set" {
 
 test "nothing is asked about a form that's untouched, or has been sent" {
   set_time_limit(2m)
-  form = each(site_form, group_form, model_form, date_form)
+  form = each(site_form, group_form, model_form, date_form, count_form)
   tab = open_form(form)
   if each(false, true) {
     tab.type(form.field, form.text)
