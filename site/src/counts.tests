@@ -1,8 +1,8 @@
 // Setting a line's count in the example, on January 8, 2027.
 import clock { FakeClock }
 import csv
-import test_tabs { BrowserTab, css, open_tab }
-import ./opening { costs, open_unpriced_example, set_count }
+import test_tabs { BrowserTab, css, open_tab, wait }
+import ./opening { costs, open_unpriced_example, set_budget, set_count, set_price }
 
 with test_tabs
 with Clock = FakeClock { ms: 1_799_398_800_000 }
@@ -82,6 +82,34 @@ test "another model buys the page's count, and so does going back to the first" 
   expect counts(tab)[1] == "288 ×" and notes(tab).is_empty()
   tab.type("Model for {video}", "Heron 1S")
   expect counts(tab)[1] == "685 ×" and notes(tab).is_empty()
+}
+
+test "the button clears all her counts and picks as it did, and one Undo brings them back" {
+  (budget, bought, cost, balance) = each(
+    ("", "300 ×", "Cost 17,395,800", "−12,137.8 t"),
+    ("17395800", "300 ×", "Cost 17,395,800", "−12,137.8 t"),
+    ("6000000", "715 ×", "Cost 5,799,700", "−6,679.3 t"),
+  )
+  tab = open_with_720()
+  set_count(tab, "News feed 2018", "320")
+  expect figures(tab, 1).contains("| −4,942.8 t |") and figures(tab, 1).contains("| 5,056,000 |")
+  set_budget(tab, budget)
+  tab.click(css(".pick"))
+  wait(1s)
+  expect counts(tab)[0] == bought and notes(tab).is_empty()
+  expect costs(tab)[0] == cost and net(tab) == balance
+  tab.click("Undo")
+  expect counts(tab)[..2] == ["320 ×", "720 ×"] and notes(tab).size == 2
+}
+
+test "a button that can't pick leaves her count, as it does all else" {
+  tab = open_with_720()
+  set_price(tab, "Wren refurbished", "")
+  set_budget(tab, "6000000")
+  tab.click(css(".pick"))
+  wait(1s)
+  expect tab.is_visible("Give a price to Wren refurbished first. The order hasn't changed.")
+  expect counts(tab)[1] == "720 ×"
 }
 
 test "a count that's out of range, isn't whole or is too few is refused, and changes nothing" {

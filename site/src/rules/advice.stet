@@ -18,14 +18,23 @@ fn offer_for(plan: Plan, group: Group, purchase: Purchase) -> Offer {
 
 // One offer for each model, in the order that the models were added.
 pub fn offers_for(plan: Plan, group: Group, start: SwitchDate) -> List<Offer> {
+  claim result.size == plan.models.size
+  claim every at, offer in result {
+    offer.purchase == Purchase { model_id: plan.models.key_at(at), start, own_count: none }
+      and plan.gives(group, offer.purchase, offer.line)
+  }
+
   plan.models.map((model_id, _) => offer_for(plan, group, Purchase { model_id, start }))
 }
 
-// No model is left out of the comparison, or moved ahead of an earlier one.
+// No model is left out of the comparison, moved ahead of an earlier one, or offered at any but the
+// page's count.
 pub proof fn every_model_is_offered(plan: Plan, group: Group, start: SwitchDate) {
   claim if offers_for(plan, group, start) returns offers {
     offers.map(offer => offer.purchase.model_id) == plan.models.keys() and every offer in offers {
-      offer.purchase.start == start and plan.gives(group, offer.purchase, offer.line)
+      offer.purchase.start == start
+        and offer.purchase.own_count is none
+        and plan.gives(group, offer.purchase, offer.line)
     }
   }
 }
@@ -36,6 +45,7 @@ pub fn best_offer(plan: Plan, group: Group, start: SwitchDate) -> Offer? {
   claim (result is none) == plan.models.is_empty()
   claim if result is some(best) {
     best.purchase.start == start
+      and best.purchase.own_count is none
       and plan.models.has(best.purchase.model_id)
       and best == offer_for(plan, group, best.purchase)
   }
@@ -88,7 +98,7 @@ pub fn order_the_best(edit plan: Plan, usual_start: SwitchDate) {
   }
 
   claim succeeds and plan.has_figures_of(old plan)
-  claim plan.keeps_dates_of(old plan)
+  claim plan.keeps_dates_of(old plan) and plan.has_no_own_counts()
 
   // Nothing that adds carbon is left on the order.
   claim every id, purchase in plan.order {

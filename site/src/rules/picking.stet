@@ -45,6 +45,7 @@ pub fn pick_within(
   claim (result is :unpriced(_)) == not is_priced(plan)
   claim if result is :picked(after) { does_no_harm(after, budget) }
   claim if result is :picked(after) { after.has_figures_of(plan) and after.keeps_dates_of(plan) }
+  claim if result is :picked(after) { after.has_no_own_counts() }
 
   // The recommended order is picked whenever it fits, and otherwise the best that's allowed.
   claim if is_priced(plan) and recommended_order(plan, usual_start) returns ideal {
@@ -75,7 +76,7 @@ fn recommended_order(plan: Plan, usual_start: SwitchDate) -> Plan {
     result.order.get(id) == best_choice(plan, group, plan.start_of(id) else usual_start)
   }
 
-  claim result.has_figures_of(plan) and result.keeps_dates_of(plan)
+  claim result.has_figures_of(plan) and result.keeps_dates_of(plan) and result.has_no_own_counts()
   claim every entry in result.order_lines() { entry.line.owed_by(entry.line.last_day) <= 0 }
 
   var recommended = copy plan
@@ -107,7 +108,7 @@ spec fn is_best_of(plan: Plan, entries: [OrderLine], menus: [Menu], budget: Budg
 fn best_allowed_order(plan: Plan, menus: [Menu], budget: Budget, max_steps: Int) -> Plan? {
   proved require is_priced(plan) and are_menus_for(plan, menus)
   claim if result is some(after) { after.has_figures_of(plan) and after.keeps_dates_of(plan) }
-  claim if result is some(after) { does_no_harm(after, budget) }
+  claim if result is some(after) { does_no_harm(after, budget) and after.has_no_own_counts() }
   claim if result is some(after) and after.order_lines() returns entries {
     is_best_of(after, entries, menus, budget)
   }
@@ -126,6 +127,7 @@ spec fn is_choice_for(plan: Plan, at: Int, choice: Choice) -> Bool {
     and match choice.purchase {
       none => choice.cost == 0 and choice.net == 0
       some(purchase) => plan.models.has(purchase.model_id)
+        and purchase.own_count is none
         and (plan.start_of(choice.group_id) else purchase.start) == purchase.start
         and has_figures(choice, plan.quote(plan.groups.value_at(at), purchase))
     }
@@ -151,7 +153,17 @@ fn menus_for(plan: Plan, usual_start: SwitchDate) -> List<Menu> {
 
   var menus = List<Menu>()
   for id, group in plan.groups {
-    menus.push(menu_of(id, offers_for(plan, group, plan.start_of(id) else usual_start)))
+    invariant every at, menu in menus {
+      every choice in menu { is_choice_for(plan, at, choice) }
+    }
+
+    offers = offers_for(plan, group, plan.start_of(id) else usual_start)
+    prove every offer in offers { offer.line == plan.quote(group, offer.purchase) }
+    prove every offer in offers { offer.balance == offer.line.owed_by(offer.line.last_day) }
+    menu = menu_of(id, offers)
+    prove id == plan.groups.key_at(menus.size) and group == plan.groups.value_at(menus.size)
+    prove every choice in menu { is_choice_for(plan, menus.size, choice) }
+    menus.push(menu)
   }
 
   menus

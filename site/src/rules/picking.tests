@@ -1,5 +1,5 @@
 import ./example { example_plan }
-import ./machines { Group, Model, Price }
+import ./machines { Count, Group, Model, Price }
 import ./plan { Purchase }
 import ./samples {
   date, gas_site, large_fleet, level_model, long_lived, rack, rack_plan, short_lived,
@@ -96,7 +96,8 @@ fn drawn_plan(models: [Drawn], groups: [u8]) -> Plan {
     drawn.put_group("{i}", group)
     if it % 4 > 0 {
       start = date(["2001-01-01", "2028-02-29", "2035-07-01"][it / 16 % 3])
-      drawn.replace("{i}", Purchase { model_id: "0", start })
+      own_count: Count? = if it % 5 < 2 { 1 + 2 * Int(it) } else { none }
+      drawn.replace("{i}", Purchase { model_id: "0", start, own_count })
     }
 
     if it % 4 == 1 { drawn.keep("{i}") }

@@ -72,6 +72,10 @@ pub spec fn Plan.keeps_dates_of(self, other: Plan) -> Bool {
   }
 }
 
+pub spec fn Plan.has_no_own_counts(self) -> Bool {
+  every _, purchase in @order { purchase.own_count is none }
+}
+
 pub fn Plan.set_headroom(edit self, headroom: Headroom) {
   claim identical(self, Plan { ..old self, headroom })
 

@@ -57,6 +57,14 @@ pub view Method() {
         "A site's intensity in each year is counted to a hundredth. "
         "Rounding can make a total differ from its parts in the last digit."
       </Rule>
+      <Rule title="Your own count">
+        "The page's count is the fewest machines that cover the peak and the headroom. Set your "
+        "own on a line's sheet, and all of them are built, paid for and switched on, sharing the "
+        "same average work. It can't be less than the page's, and while a later change makes it "
+        "so, the line buys the page's and says that. Yours is cleared by another model, by taking "
+        "the line off the order, and by the lowest-carbon button. The ranking, the list of models "
+        "and a kept group's advice use the page's counts."
+      </Rule>
       <Rule title="The recommended model">
         "Models that break even within their own life are compared over the shortest of those "
         "lives. A model's figure is its electricity against the old machines over that period, "

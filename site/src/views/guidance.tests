@@ -53,3 +53,7 @@ test "the method says how a model is recommended" {
 test "the method says how an order is picked within a budget" {
   expect open_tab("/").has_text(css(".method"), "the one with the lowest exact net is picked")
 }
+
+test "the method says how her own count is used" {
+  expect open_tab("/").has_text(css(".method"), "all of them are built, paid for and switched on")
+}
