@@ -73,6 +73,8 @@ pub spec fn Plan.keeps_dates_of(self, other: Plan) -> Bool {
 }
 
 pub spec fn Plan.has_no_own_counts(self) -> Bool {
+  opaque
+
   every _, purchase in @order { purchase.own_count is none }
 }
 
