@@ -23,10 +23,10 @@ It opens on a made-up example. Enter your own figures under **Sites**, **Fleet**
 Then, on the **Statement**, press *Replace* on a group, choose its model and set the headroom. The
 bill, the chart, and the totals for each site and year follow at once.
 
-Press a line's name to set its switch date, check its arithmetic, and see how it would do with another
-model or at another site. The sheet marks the recommended model, and gives the figures that rank them.
-*Pick the lowest-carbon order* gives each group its recommended model, and keeps those for which none
-pays back. *Save and more* saves the plan, exports CSV, prints or starts empty.
+Press a line's name to set its switch date or count, check its arithmetic, and see how it would do with
+another model or at another site. The sheet marks the recommended model, and gives the figures that rank
+them. *Pick the lowest-carbon order* gives each group its recommended model, and keeps those for which
+none pays back. *Save and more* saves the plan, exports CSV, prints or starts empty.
 Undo goes back 100 steps, until you reload or another tab changes the plan.
 
 To order by the rack, or with spares, type *Your count* on a line's sheet, and press its *Set* or Enter.
@@ -59,8 +59,17 @@ The claims are in site/src/rules. It's proved that working out a plan's lines, a
 can't panic. The other claims hold for calls that return, and it's only tested that those do.
 
 **Replacement counts are whole machines that cover the work and the headroom.** It's proved that each
-group on the order has exactly one line, and that it buys the fewest that do, for the plan's current
-figures and headroom. The line's cell for the CSV is proved to hold that count.
+group on the order has exactly one line, and that what it buys covers them, whoever set the count. The
+page's count is proved to be the fewest that do, for the plan's current figures and headroom.
+
+**A line's carbon, date and costs are all worked from the one count that it buys.** It's proved that this
+is your count if that's at least the page's, and otherwise the page's, so a plan with none of yours is
+counted as it always was. The line's cell for the CSV is proved to hold that count. That the order shows
+it and marks it, and that a count which is too few is refused as it's typed, are only tested.
+
+**Your count never carries over to another model, or into the advice.** It's proved that choosing another
+model clears it and choosing the same one doesn't, that models are ranked and offered at the page's
+counts, and that the button's order has none of yours, with a budget or without.
 
 **A kept group that lacks the headroom says so,** on screen and in print, which changes no advice or
 bill. It's proved that a group counts as short just when its machines don't cover its peak plus the
@@ -115,9 +124,10 @@ the cost. It's proved that a total with an unpriced line never counts as within 
 changes neither a line's count nor its carbon, which is all that the ranking goes by.
 
 **An edit changes only what it names,** except that deleting a group deletes its line or its remembered
-date too, and that a date is remembered or forgotten as its line comes off the order or goes on. That's
-proved, as is that a plan never refers to something that's been deleted, and that it refuses an edit
-only to keep that so. That each form and button asks for the right edit is only tested.
+date too, that your count goes with its line or model, and that a date is remembered or forgotten as its
+line comes off the order or goes on. That's proved, as is that a plan never refers to something that's been
+deleted, and that it refuses an edit only to keep that so. That each form and button asks for the right
+edit is only tested.
 
 These are **only tested** too: saving, asking before work is lost, plan files, the rest of the CSV,
 Undo, the date that a new line gets, which dates are past, and all that the page draws, including its
