@@ -55,87 +55,85 @@ can't be read is offered as a download, until your next change takes its place.
 
 ## Its rules
 
-The claims are in site/src/rules. It's proved that working out a plan's lines, and each line's date,
-can't panic. The other claims hold for calls that return, and it's only tested that those do.
+What's proved is the arithmetic and the changes to a plan, in site/src/rules. The page around them is
+**only tested**, and that gap applies to every rule below:
+
+- **All that you see,** on screen and in print, including the marks, warnings, rounding and charts.
+- **That each form and button does the right thing,** such as clearing your count when you choose another
+  model, keeping it when you set a date, and refusing one that's too few.
+- **Keeping your work:** saving, plan files, Undo, and asking before work is lost.
+- **The CSV,** except that a line's count, cost and break-even date are proved to be right in its row.
+  That date is never left blank.
+- **That an answer comes at all.** Working out the lines and their dates is proved never to crash. The
+  other proofs say that an answer is right if there is one.
 
 **Replacement counts are whole machines that cover the work and the headroom.** It's proved that each
-group on the order has exactly one line, and that what it buys covers them, whoever set the count. The
-page's count is proved to be the fewest that do, for the plan's current figures and headroom.
+group on the order has exactly one line, and that the line buys enough, whoever set the count. The page's
+count is proved to be the fewest that are enough.
 
-**A line's carbon, date and costs are all worked from the one count that it buys.** It's proved that this
-is your count if that's at least the page's, and otherwise the page's, so a plan with none of yours is
-counted as it always was. The line's cell for the CSV is proved to hold that count. That the order shows
-it and marks it, and that a count which is too few is refused as it's typed, are only tested.
+**A line's carbon, date and costs all come from the one count that it buys.** It's proved that this is
+your count if that's at least the page's, and otherwise the page's.
 
-**Your count never carries over to another model, or into the advice.** It's proved that choosing another
-model clears it and choosing the same one doesn't, that models are ranked and offered at the page's
-counts, and that the button's order has none of yours, with a budget or without.
+**Your count never carries over to another model, or into the advice.** It's proved that a change of model
+clears it, and that choosing the same model doesn't. It's also proved that models are ranked and offered
+at the page's counts, and that the lowest-carbon order has none of yours.
 
-**A kept group that lacks the headroom says so,** on screen and in print, which changes no advice or
-bill. It's proved that a group counts as short just when its machines don't cover its peak plus the
-headroom, and that the headroom it has is rounded down to a whole percent. Exactly enough isn't short.
-Showing the warning is only tested.
+**A kept group that lacks the headroom says so.** It's proved that a group counts as short just when its
+machines don't cover its peak plus the headroom, so exactly enough isn't short. The headroom that it has
+is proved to be rounded down to a whole percent. Being short changes no advice or bill.
 
-**Building the machines that you own never counts as a saving.** It's proved that a line's bill is the
-same on every day whatever that figure is, and that a line which saves no power owes at least its
-manufacturing from the switch on.
+**Building the machines that you own never counts as a saving.** It's proved that the carbon which they
+took to build changes no line's bill on any day, and that a line which saves no power repays nothing.
 
-**A line that doesn't break even within the new machines' life says so.** It's proved that a line's
-date is the first day of that life by whose end its bill is repaid, that it stays repaid, and that a
-line has no date only if there's no such day. That's at its site's intensity to the hundredth of a
-g/kWh, and an exact tie counts as repaid. The line's cell for the CSV is proved to hold that date, no
-date if it ends in debt, and never a blank.
+**A line that doesn't break even within the new machines' life says so.** It's proved that a line's date
+is the first day of that life by whose end it's repaid, and that it stays repaid. It has no date only if
+there's no such day. An exact tie counts as repaid.
 
 **A line is billed for its own machines, site and days.** It's proved that a line uses its group's
 site, starts on its switch date and ends on the right day, even from February 29. Its watts, each
 year's intensity and its bill on every day are proved to be just what "How it counts" says.
 
-**A total is the sum of its lines.** That's proved for any set of lines, in all and for each year.
-Their break-even date is proved to be the first day, from their first switch on, from which they never
-owe anything. They have no date just when they end in debt. Picking out a site's lines is only tested.
+**A carbon total is the sum of its lines.** That's proved, in all and for each year. A total's break-even
+date is proved to be the day that it gets out of debt for good, and it has none just when it ends in debt.
+Which lines go into a site's total is only tested. So are the bill's numbers of machines retired and
+bought, and of lines that don't break even.
 
-**A recommended model pays back within its own life, and no other that does has a lower figure.** That's
-proved, as is that the period and the figures are what "How it counts" says, and that a tie goes to the
-first in the plan's list of models. It's also proved that a longer life never lets a model beat one that
-pays back, draws less and takes no more to build for each year of its life. That the list stays in the
-order that the models were added is only tested.
+**A recommended model pays back within its own life, and ranks first among those that do.** It's proved
+that they're ranked as "How it counts" says, and that a tie goes to the first in the plan's list of models.
+It's also proved that a longer life never lets a model beat one that pays back, draws less and takes no
+more to build for each year of its life. That the list stays in the order that you added them is only tested.
 
 **The lowest-carbon order has no line that adds carbon.** With no budget, it's proved that each group
-gets the recommended model for its switch date, and is kept just when none pays back. It doesn't try
-other dates.
+gets its recommended model, and is kept just when none pays back. That isn't always the lowest net on the
+bill: a model that lasts longer can net more (see "Its limits"), and other switch dates aren't tried.
 
-**An order that's picked within a budget never costs more than it.** That's proved, as is that it has
-no line that's unpriced or adds carbon, and that each line buys enough for the work and the headroom.
-It's also proved that an unpriced model stops the pick, and that the recommended order is picked
-whenever it fits. That the right models are named is only tested.
+**An order that's picked within a budget never costs more than it.** That's proved, as is that none of
+its lines is unpriced or adds carbon. It's also proved that an unpriced model stops the pick, and that the
+recommended order is picked whenever it fits.
 
-**When the recommended order doesn't fit, no allowed order that fits beats the one that's picked.** It's
-proved that the pick is allowed, by "How it counts", and that no other has a lower exact net, or the same
-net for less. The proof lets the search give up, so which plans it settles is only tested. So are that
-a second press changes nothing, and that a pick is dropped if the plan has changed meanwhile.
+**When the recommended order doesn't fit, the best allowed order that fits is picked.** "How it counts"
+says which are allowed. It's proved that the pick is one of them, and that no other that fits has a lower
+net, or the same net for less money. The search may give up instead, and which plans it settles is only
+tested. So are that a second press changes nothing, and that a pick is dropped if the plan changes meanwhile.
 
-**Trying another budget loses no switch date.** It's proved that taking a group off the order, by hand
-or by the button, leaves its date as it was, and that the button uses that date. That the advice and
-*Replace* use it is only tested.
+**Trying another budget loses no switch date.** It's proved that a group keeps its date when it's taken
+off the order, by hand or by the lowest-carbon button, and that the button uses that date. That the advice
+and *Replace* use it is only tested, as are the date that a new line gets and which dates are past.
 
-**Costs are exact, and an unpriced line is never taken as free.** A line's cost, its cost per tonne, their
-total and what's left or over are proved to be what "How it counts" says, and so is the CSV's cell for
-the cost. It's proved that a total with an unpriced line never counts as within budget, and that a price
-changes neither a line's count nor its carbon, which is all that the ranking goes by.
+**Costs are exact, and an unpriced line is never taken as free.** A line's cost, its cost per tonne, the
+total cost and what's left or over are proved to be what "How it counts" says. It's proved that a bill with
+an unpriced line never counts as within budget, and that a price changes neither a line's count nor its carbon.
 
-**An edit changes only what it names,** except that deleting a group deletes its line or its remembered
-date too, that your count goes with its line or model, and that a date is remembered or forgotten as its
-line comes off the order or goes on. That's proved, as is that a plan never refers to something that's been
-deleted, and that it refuses an edit only to keep that so. That each form and button asks for the right
-edit is only tested.
-
-These are **only tested** too: saving, asking before work is lost, plan files, the rest of the CSV,
-Undo, the date that a new line gets, which dates are past, and all that the page draws, including its
-words, its rounding and where the chart puts things. The tests compare with answers worked by hand and
-with slow models. They only imitate a crash, and see the printout on a screen, and not as sheets of paper.
+**An edit changes only what it names.** That's proved, with these exceptions: deleting a group deletes its
+line or its remembered date, your count goes with its line or model, and a date is remembered while its
+group is off the order. It's also proved that a plan never refers to something that's been deleted, and that
+saving or deleting a valid group, model or site is refused only to prevent that.
 
 The limits on each figure, such as shares that add up to 100%, are **checked at run time**, when a form
 is sent or a plan is read.
+
+The tests compare with answers worked by hand and with slow models. They only imitate a browser's crash,
+and see the printout on a screen, and not as sheets of paper.
 
 ## Its limits
 
