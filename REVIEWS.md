@@ -53,3 +53,41 @@ README.md names each of the first four, and none is counted as a bug.
    doesn't give the range. On paper, a long order can split a line across two sheets.
 
 The sources' intensities are still unchecked, since the IPCC's report wasn't at hand.
+
+## 2027-01-08, a second review, of c1ded37
+
+No new bug was found. The code hasn't changed since the review above, so its bug and its points stand.
+
+### What was tried
+
+All of it was on the released page, in Chromium, in places that the first review doesn't list.
+
+- A line's sheet and a kept group's advice, for 100 random plans, against a separate day-by-day model:
+  each model's net, date, cost and figure, the recommendation, the swap at each site, the watts, the
+  intensity that payback needs and the headroom warning. The only difference was a fair reading: June 30
+  is "month 6" of a life that began on December 31, where the model said 7.
+- About 500 random edits, deletions, picks, Undos and opened plans. After each, the statement matched a
+  newly opened tab's, and so did 102 sheets.
+- The forms for sites, groups and models: starting from empty, figures that limit each other, decimal
+  commas and points, "Use the same mix later", and a record that another tab changes or deletes meanwhile.
+- Plans saved by three earlier builds, and a tab of each left open beside today's. None overwrote a newer plan.
+- The Back button, a frozen tab, blocked storage, midnight, time zones from −11 to +14, a site in a
+  subfolder, and a search whose script fails to load and then comes back.
+- Sorting the order, changing a sorted line by the keyboard, reading the chart, and repeated Escapes.
+- Names like formulas in the CSV, and plan files with other encodings, repeated keys or unknown fields.
+- Widths from 320 to 1,400 px with long names, and PDFs in dark mode and of Fleet, Models and Sites.
+
+### For the owner to decide
+
+None of these gives a wrong figure, and none is counted as a bug.
+
+1. **The order on screen can hide which model a line buys.** Rename Heron "PowerEdge R660" and Condor
+   "PowerEdge R760". Even in a window 1,920 px wide, all four lines read "PowerEdge R…", though they buy
+   two different models. The sheet, the printout and the CSV give a model's whole name.
+2. **Two models can have the same name.** Heron can be renamed "Condor 2S" without a word. The order and
+   the CSV identify a model only by its name.
+3. **A pick that arrives late can drop typing.** With 226 groups and a budget of 300,000,000, press the
+   button, open Messaging while it says "Picking…", and type a count without setting it. The pick takes
+   that line off the order, and the sheet closes without asking.
+4. **The headroom slider lags on a large order.** With 300 lines on 100 dates, 20 quick presses of an
+   arrow key took 7.6 seconds to catch up. With 1,000 lines on 730 dates, one press took 2 seconds.
