@@ -4,7 +4,7 @@ import assert from "node:assert/strict";
 import { after, test } from "node:test";
 import { openChromium, papers } from "./chromium.mjs";
 import { print } from "./faults.mjs";
-import { example } from "./plans.mjs";
+import { example, longOrder } from "./plans.mjs";
 
 const chromium = await openChromium(process.env.SITE);
 after(chromium.close);
@@ -38,4 +38,24 @@ test("text that's covered, cut or split is noticed", async () => {
     `"Kept running" can't be read`,
     `"Nebraska" is split between pages`,
   ]) assert(faults.includes(fault), fault);
+});
+
+test("the kept groups and their warning follow a long order", async () => {
+  const tab = await chromium.open({ ...longOrder(100, ["search", "ads"]), headroom: 30 });
+  await expectOnPaper(tab, [
+    "−169,304.2 t", "Group 100", "Kept running", "Search index 2019", "Ad ranking 2025",
+    "Short of headroom: it has 26% where 30% is required.", "Site by site", "Coal", "Wind", "2030",
+  ]);
+});
+
+test("the sites follow a long order, and aren't drawn over it", async () => {
+  await expectOnPaper(await chromium.open(longOrder(100)), [
+    "−173,757.1 t", "Group 100", "Nebraska", "−58,428.6 t", "Singapore", "Ireland", "North Sweden", "+8,751.0 t",
+  ]);
+});
+
+test("a line at the foot of a page stays whole", async () => {
+  await expectOnPaper(await chromium.open(longOrder(45)), [
+    "−48,567.4 t", "Group 22", "1,006 in Singapore", "Switch date Apr 1, 2027", "Group 23", "Site by site",
+  ]);
 });
