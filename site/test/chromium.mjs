@@ -62,7 +62,8 @@ export async function openChromium(site) {
     // Runs a function in the page.
     async function run(code, ...values) {
       const expression = `(${code})(...${JSON.stringify(values)})`;
-      const { result, exceptionDetails } = await send("Runtime.evaluate", { expression, returnByValue: true });
+      const { result, exceptionDetails } =
+        await send("Runtime.evaluate", { expression, returnByValue: true, awaitPromise: true });
       if (exceptionDetails) throw new Error(exceptionDetails.exception.description);
       return result.value;
     }
@@ -74,8 +75,15 @@ export async function openChromium(site) {
       }
     }
 
-    async function pdf([paperWidth, paperHeight], printBackground = false) {
-      const { data } = await send("Page.printToPDF", { paperWidth, paperHeight, printBackground });
+    // Clicks the first match that has this text, and waits until the page has been drawn.
+    const click = (selector, text = "") =>
+      run((selector, text) => {
+        [...document.querySelectorAll(selector)].find((it) => it.textContent.includes(text)).click();
+        return new Promise((resolve) => requestAnimationFrame(() => setTimeout(resolve)));
+      }, selector, text);
+
+    async function pdf([paperWidth, paperHeight]) {
+      const { data } = await send("Page.printToPDF", { paperWidth, paperHeight });
       return Buffer.from(data, "base64");
     }
 
@@ -90,7 +98,7 @@ export async function openChromium(site) {
     const { result } = await send("Runtime.evaluate", { expression: `document.querySelector("[type=file]")` });
     await send("DOM.setFileInputFiles", { files: [file], objectId: result.objectId });
     await until(() => !document.querySelector("[aria-label=Undo]").disabled);
-    return { send, run, until, pdf, close: () => call("Target.disposeBrowserContext", { browserContextId }) };
+    return { send, run, click, pdf, close: () => call("Target.disposeBrowserContext", { browserContextId }) };
   }
 
   async function close() {

@@ -68,3 +68,19 @@ export async function print(tab, paper) {
   }
   return { read: texts.filter(isRead).map((it) => it.text), faults };
 }
+
+// Prints each screen and a line's sheet, on both papers.
+export async function faultsAnywhere(tab) {
+  const found = [];
+  async function check(place) {
+    for (const paper in papers) found.push(...(await print(tab, paper)).faults.map((it) => `${place}, ${paper}: ${it}`));
+  }
+
+  for (const screen of ["Fleet", "Models", "Sites", "Statement"]) {
+    await tab.click("[role=tab]", screen);
+    await check(screen);
+  }
+  await tab.click("#order td .link");
+  await check("A line's sheet");
+  return found;
+}
