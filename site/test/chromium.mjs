@@ -89,11 +89,12 @@ export async function openChromium(site) {
 
     await send("Page.enable");
     await send("Emulation.setDeviceMetricsOverride", { width: 1280, height: 900, deviceScaleFactor: 1, mobile: false });
+    await send("Emulation.setEmulatedMedia", { features: [{ name: "prefers-reduced-motion", value: "reduce" }] });
     await send("Page.addScriptToEvaluateOnNewDocument", { source: "Date.now = () => Date.UTC(2027, 0, 8, 12)" });
     await send("Page.navigate", { url: `http://127.0.0.1:${server.address().port}/` });
     await until(() => document.querySelector("#order td") !== null);
 
-    const file = join(folder, "plan.json");
+    const file = join(folder, `${targetId}.json`);
     writeFileSync(file, JSON.stringify(plan));
     const { result } = await send("Runtime.evaluate", { expression: `document.querySelector("[type=file]")` });
     await send("DOM.setFileInputFiles", { files: [file], objectId: result.objectId });
