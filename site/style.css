@@ -81,7 +81,15 @@ legend { font-weight: 700 }
 @media print {
   :root { --desk: white; --background: white }
   .page { padding: 0; zoom: 0.66 }
-  .panel { break-inside: avoid }
+
+  /* A table that runs over a page outgrows a grid or a flex box, and is then drawn under what follows.
+     Only what's shorter than a page may avoid a break, or Chromium breaks it anywhere. */
+  .page, .screen, .panel { display: block }
+  .screen, .screen > * + * { margin-top: 1.25rem }
+  .panel > * + * { margin-top: 1rem }
+  tr { break-inside: avoid }
+  h2, h3, hgroup, .panel > header { break-inside: avoid; break-after: avoid }
+
   .panel .wrap { overflow-wrap: anywhere }
   .bar, .page button:not(.link, .option, th button), input[type=range] { display: none }
 }

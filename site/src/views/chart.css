@@ -7,6 +7,7 @@
   color: var(--muted-foreground);
   font-size: 0.78rem;
   font-variant-numeric: tabular-nums;
+  break-inside: avoid;
 }
 
 .empty { margin: auto }

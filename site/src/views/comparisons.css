@@ -9,6 +9,7 @@ section { display: grid; align-content: start; gap: 0.5rem }
   width: 100%;
   text-align: start;
   white-space: normal;
+  break-inside: avoid;
 }
 
 button.option { padding: 0.65rem 0.8rem; border: 1px solid var(--input); border-radius: var(--radius) }

@@ -8,8 +8,13 @@ li {
   padding: 0.7rem 0.9rem;
   border: 1px dashed var(--input);
   border-radius: var(--radius);
+  break-inside: avoid;
 }
 
 h3 { margin: 0.5rem 0 0 }
 p { margin: 0; flex: 1 1 9rem; font-size: 0.85rem; overflow-wrap: anywhere }
 .short { display: flex; flex-basis: 100%; align-items: center; gap: 0.4rem; font-weight: 600 }
+
+@media print {
+  h3 { margin: 1.5rem 0 1rem }
+}

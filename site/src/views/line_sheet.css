@@ -14,7 +14,10 @@ form button { align-self: end }
 .conclusion { flex: 1 1 18rem }
 .conclusion strong { display: block; font-size: 1.2rem }
 
-/* The heading has the count, and on paper a placeholder would pass for hers. */
 @media print {
+  .contents { display: block }
+  .contents > :global(* + *) { margin-top: 1.6rem }
+
+  /* The heading has the count, and on paper a placeholder would pass for hers. */
   .count { display: none }
 }

@@ -1,5 +1,6 @@
-.summary { display: grid; grid-template-columns: minmax(0, 1fr); gap: 1.25rem }
+.summary { display: grid; grid-template-columns: minmax(0, 1fr); gap: 1.25rem; break-inside: avoid }
 
 @media (min-width: 46rem), print {
   .summary { grid-template-columns: 21rem minmax(0, 1fr) }
+  .summary > .panel { display: flex }
 }

@@ -1,4 +1,4 @@
-.workings { display: grid; grid-template-columns: repeat(auto-fit, minmax(min(100%, 19rem), 1fr)); gap: 1.5rem 2.5rem }
+.workings { display: grid; grid-template-columns: repeat(auto-fit, minmax(min(100%, 19rem), 1fr)); gap: 1.5rem 2.5rem; break-inside: avoid }
 section { display: grid; align-content: start; gap: 0.6rem }
 
 .sums { display: grid; grid-template-columns: 1fr auto; gap: 0; margin: 0 }
