@@ -74,3 +74,24 @@ test "an open sheet follows a switch date that another tab sets" {
   expect first.value("Switch date") == "2028-02-29"
   expect conclusion(first)[1].ends_with("life ends on Feb 27, 2031")
 }
+
+// The sheet's switch date, break-even date and net, as they're printed.
+fn printed(tab: BrowserTab) -> List<Text> {
+  tab.set_printing(true)
+  expect not tab.is_visible(css("dialog input"))
+  found = tab.texts(css("dialog :is(.switch, .conclusion strong, [aria-pressed=true] .amount)"))
+  tab.set_printing(false)
+  found
+}
+
+test "a printed sheet gives the switch date that's set, and leaves what's typed as it is" {
+  typed = each("2029-07-01", "")
+  tab = open_tab("/")
+  tab.click("Video encoding 2021")
+  tab.type("Switch date", typed)
+  expect printed(tab) == ["Breaks even on Aug 31, 2028.", "Switch date Apr 1, 2027", "−2,127.6 t"]
+  expect tab.value("Switch date") == typed and tab.stored(:unsent, "plan") is none
+  tab.type("Switch date", "2029-07-01")
+  tab.click("Set")
+  expect printed(tab) == ["Breaks even on Jan 15, 2031.", "Switch date Jul 1, 2029", "−1,863.6 t"]
+}
