@@ -33,6 +33,7 @@ const group_form = Form { path: ["Fleet", "Edit Web"], field: "Work at peak", te
 const model_form = Form { path: ["Models", "Edit Swift"], field: "Life in years", text: "7" }
 const date_form = Form { path: ["Web"], field: "Switch date", text: "2029-01-01", send: "Set" }
 const count_form = Form { path: ["Web"], field: "Your count", text: "30", send: "Set your count" }
+const budget_form = Form { path: [], field: "Budget", text: "500", send: "Set the budget" }
 
 fn open_form(form: Form) -> BrowserTab {
   tab = open_sample()
@@ -103,4 +104,28 @@ test "a form that was refused is still guarded" {
   tab.press("escape")
   tab.click("Keep editing")
   expect tab.value("Watts at idle") == "9000"
+}
+
+// A field may hold anything, and `screen` doesn't read it, so paper mustn't have one.
+fn on_paper(tab: BrowserTab) -> Text {
+  tab.set_printing(true)
+  expect not tab.is_visible(css("input, select, textarea"))
+  printed = tab.screen()
+  tab.set_printing(false)
+  printed
+}
+
+test "nothing that's typed and not set, or refused, changes the paper, and printing keeps it" {
+  set_time_limit(2m)
+  form = each(date_form, count_form, budget_form)
+  refused = if form == date_form { "1999-12-31" } else { "many" }
+  tab = open_form(form)
+  before = on_paper(tab)
+  for text in [form.text, "", refused] {
+    tab.type(form.field, text)
+    if text == refused { tab.click(form.send) }
+    expect on_paper(tab) == before and tab.value(form.field) == text
+  }
+
+  expect tab.is_disabled("Undo")
 }
