@@ -13,11 +13,14 @@ form button { align-self: end }
 .count :global(.field-error) { grid-column: 1 / -1; width: 0; min-width: 100%; margin: 0 }
 .conclusion { flex: 1 1 18rem }
 .conclusion strong { display: block; font-size: 1.2rem }
+.printed { display: none }
 
 @media print {
   .contents { display: block }
   .contents > :global(* + *) { margin-top: 1.6rem }
 
-  /* The heading has the count, and on paper a placeholder would pass for hers. */
-  .count { display: none }
+  /* On paper, what's typed and not set would pass for what the figures were worked from. */
+  .settings { display: none }
+  .printed { display: block; margin: 0 }
+  .printed :global(.switch) { color: inherit; font-size: inherit }
 }

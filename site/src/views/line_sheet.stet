@@ -13,6 +13,7 @@ import ../store
 import ./chart { Chart }
 import ./comparisons { Comparisons }
 import ./own_count { CountNote }
+import ./switch_day { SwitchDay }
 import ./unsaved { typing_guard }
 import ./verdict { date_text }
 import ./workings { Workings }
@@ -51,6 +52,7 @@ pub view LineSheet(entry: OrderLine, on.close) {
           <SwitchDateForm entry={entry} typed={edit @typed_date}/>
           <CountForm key={entry.purchase.model_id} entry={entry}/>
         </div>
+        <p class="printed"><SwitchDay start={entry.purchase.start}/></p>
       </div>
       <Chart lines={@alone}/>
       <Comparisons entry={entry}/>
