@@ -1,7 +1,8 @@
 // The order at each width, and on paper.
 import test_tabs { BoundingBox, BrowserTab, css, open_tab }
 import ./opening { open_unpriced_example, open_with, set_count }
-import ./rules/machines { Group, Machine, Model }
+import ./rules/example { example_plan }
+import ./rules/machines { Group, Machine, Model, Name }
 import ./rules/samples { gas_site, rack, rack_plan }
 
 with test_tabs
@@ -127,5 +128,40 @@ test "the largest count, its note and a refusal aren't cut off or overlapped" {
     boxes = tab.bounding_boxes(css(".settings :is(input, button, .field-error)"))
     expect boxes.size == 5 and boxes.all(box => boxes.count(other => other.overlaps(box)) == 1)
     expect not tab.overflows_horizontally(css("dialog"))
+  }
+}
+
+// In the example, the first line buys Condor and the other three buy Heron.
+fn open_renamed(heron: Name, condor: Name) -> BrowserTab {
+  var renamed = example_plan()
+  for (id, name) in [("heron", heron), ("condor", condor)] {
+    renamed.put_model(id, Model { ..renamed.models[id], name })
+  }
+
+  open_with(renamed)
+}
+
+// Each name has to be text, since a select cuts its own short, and to lie clear of all around it.
+fn expect_models_to_show(tab: BrowserTab, names: List<Text>) {
+  expect tab.texts(css(".purchase span")) == names
+  expect not tab.overflows_horizontally(css(".purchase, .purchase :not(select, option)"))
+  cells = tab.bounding_boxes(css("#order td:has(.purchase)"))
+  others = tab.bounding_boxes(css("#order td :is(strong, small, .digits, button)"))
+  for i, box in tab.bounding_boxes(css(".purchase span")) {
+    expect is_inside(box, cells[i]) and not others.any(other => other.overlaps(box))
+  }
+
+  expect_all_to_show(tab, 32)
+}
+
+test "each line shows its model's whole name, however alike two are" {
+  set_time_limit(2m)
+  long = "PowerEdge R7625 2x EPYC 9654 768GB 24x NVMe, rack kit, rev "
+  (heron, condor) = each(("PowerEdge R660", "PowerEdge R760"), ("{long}A", "{long}B"))
+  tab = open_renamed(heron, condor)
+  for width in [320, 700, 1000, 1280, 1920] {
+    tab.resize(width, 900)
+    expect_models_to_show(tab, [condor, heron, heron, heron])
+    expect tab.bounding_boxes(css(".digits")).all(box => box.height < 30.0)
   }
 }
