@@ -14,6 +14,10 @@ fn is_inside(inner: BoundingBox, outer: BoundingBox) -> Bool {
   outer.x - 1.0 <= inner.x and inner.x + inner.width <= outer.x + outer.width + 1.0
 }
 
+fn is_inside_vertically(inner: BoundingBox, outer: BoundingBox) -> Bool {
+  outer.y - 1.0 <= inner.y and inner.y + inner.height <= outer.y + outer.height + 1.0
+}
+
 // A card draws a label beside its figure, a line of two rows draws it above, and a table has
 // headings.
 fn is_labeled(tab: BrowserTab, position: Int, width: Int) -> Bool {
@@ -163,5 +167,24 @@ test "each line shows its model's whole name, however alike two are" {
     tab.resize(width, 900)
     expect_models_to_show(tab, [condor, heron, heron, heron])
     expect tab.bounding_boxes(css(".digits")).all(box => box.height < 30.0)
+  }
+}
+
+type Width = Int where 320 <= it <= 2560
+
+test "any name shows whole at any width, with its select under it" (drawn: Name, width: Width) {
+  set_time_limit(5m)
+
+  // No letter is wider than W, and a run of them has nowhere to wrap.
+  widest = "W".repeat(60)
+  tab = open_renamed(drawn, widest)
+  tab.resize(width, 900)
+  tab.click("Models")
+  shown = copy tab.texts(css("td strong"))[0]
+  tab.click("Statement")
+  expect_models_to_show(tab, [widest, shown, shown, shown])
+  selects = tab.bounding_boxes(css(".purchase select"))
+  for i, name in tab.bounding_boxes(css(".purchase span")) {
+    expect is_inside(name, selects[i]) and is_inside_vertically(name, selects[i])
   }
 }
