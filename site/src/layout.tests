@@ -1,4 +1,5 @@
 // The order at each width, and on paper.
+import random
 import test_tabs { BoundingBox, BrowserTab, css, open_tab }
 import ./opening { open_unpriced_example, open_with, set_count }
 import ./rules/example { example_plan }
@@ -170,21 +171,33 @@ test "each line shows its model's whole name, however alike two are" {
   }
 }
 
-type Width = Int where 320 <= it <= 2560
+test "any name shows whole at any width, with its select under it" {
+  set_time_limit(2m)
+  var rng = random.new(each(1..=6))
+  letters = ["W", "i", "7", "-", "é", "漢", "🖥", "a b"]
+  var drawn = ""
+  for _ in 0..=rng.below(20) { drawn.add(letters[rng.below(letters.size)]) }
 
-test "any name shows whole at any width, with its select under it" (drawn: Name, width: Width) {
-  set_time_limit(5m)
-
-  // No letter is wider than W, and a run of them has nowhere to wrap.
+  // A run of W's is wide, and has nowhere to wrap.
   widest = "W".repeat(60)
   tab = open_renamed(drawn, widest)
-  tab.resize(width, 900)
-  tab.click("Models")
-  shown = copy tab.texts(css("td strong"))[0]
-  tab.click("Statement")
-  expect_models_to_show(tab, [widest, shown, shown, shown])
-  selects = tab.bounding_boxes(css(".purchase select"))
-  for i, name in tab.bounding_boxes(css(".purchase span")) {
-    expect is_inside(name, selects[i]) and is_inside_vertically(name, selects[i])
+  for width in [320, 321 + rng.below(448), 769 + rng.below(479), 1248 + rng.below(1312)] {
+    tab.resize(width, 900)
+    expect_models_to_show(tab, [widest, drawn, drawn, drawn])
+    selects = tab.bounding_boxes(css(".purchase select"))
+    for i, name in tab.bounding_boxes(css(".purchase span")) {
+      expect is_inside(name, selects[i]) and is_inside_vertically(name, selects[i])
+    }
   }
+}
+
+test "a line's model is changed from its name, by the pointer or the keys" {
+  tab = open_renamed("PowerEdge R660", "PowerEdge R760")
+  tab.resize(each(320, 1280), 2400)
+  tab.point_at("Model for News feed 2018", 20.0, 15.0)
+  tab.pointer_down()
+  tab.pointer_up()
+  expect tab.is_focused("Model for News feed 2018")
+  for key in ["escape", "down"] { tab.press(key) }
+  expect tab.texts(css(".purchase span"))[0] == "Wren refurbished"
 }

@@ -6,17 +6,22 @@
 
 .purchase { display: flex; flex-wrap: wrap; align-items: center; gap: 0.2rem 0.5rem }
 .purchase strong { font-variant-numeric: tabular-nums }
-.purchase select { flex: 1 1 7rem; width: 7rem; max-width: 10.5rem; min-width: 0; text-overflow: ellipsis }
-.purchase .printed { display: none }
+.choice span { display: block; white-space: normal; overflow-wrap: anywhere }
+
+/* A select can't wrap a long name, so the name is text that lies over a blank select. */
+@media screen {
+  .choice { position: relative; flex: 1 1 7rem; max-width: 18rem }
+  .choice span { position: relative; padding: 0.4rem 1.8rem 0.4rem 0.65rem; text-align: start; pointer-events: none }
+  .choice select { position: absolute; width: 100%; height: 100%; min-height: 0; text-indent: -1000rem }
+  .choice option { text-indent: 0 }
+}
 
 /* A figure wraps only if it's too long for its place, and is never cut off. */
 .digits, .purchase strong { white-space: normal; overflow-wrap: anywhere }
 .panel :global(td .verdict) { min-width: 0 }
 
-/* A select cuts a long name short, and on paper nobody can open it. */
 @media print {
-  .purchase select { display: none }
-  .purchase .printed { display: block; white-space: normal; overflow-wrap: anywhere }
+  .choice select { display: none }
   .panel :global(tr > :last-child:not(:first-child)) { display: none }
 }
 

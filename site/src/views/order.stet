@@ -157,13 +157,15 @@ view Figure(line: Line, field: Str) {
 view ModelChoice(entry: OrderLine) {
   <div class="purchase">
     <strong>"{entry.line.count.with_commas()} ×"</strong>
-    <select
-      aria-label="Model for {entry.line.group.name}"
-      value={entry.purchase.model_id}
-      on.change={store.replace(entry.group_id, entry.purchase.with_model(value))}
-    >
-      for id, model in store.current.models { <option value={id}>{model.name}</option> }
-    </select>
-    <span class="printed">{entry.line.model.name}</span>
+    <div class="choice">
+      <select
+        aria-label="Model for {entry.line.group.name}"
+        value={entry.purchase.model_id}
+        on.change={store.replace(entry.group_id, entry.purchase.with_model(value))}
+      >
+        for id, model in store.current.models { <option value={id}>{model.name}</option> }
+      </select>
+      <span>{entry.line.model.name}</span>
+    </div>
   </div>
 }
