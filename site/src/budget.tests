@@ -135,3 +135,22 @@ test "a plan that's too large to settle says so, and is left as it was" {
   )
   expect tab.stored(:unsent, "plan") == saved
 }
+
+test "a budget that's typed and not set outlasts a visit to other screens" {
+  tab = open_tab("/")
+  tab.type("Budget", "6,000,000")
+  for screen in ["Fleet", "Models"] { tab.click(screen) }
+  tab.click("Statement")
+  expect tab.value("Budget") == "6,000,000" and costs(tab)[1] == "Budget none"
+  tab.click("Pick the lowest-carbon order")
+  wait(1s)
+  expect costs(tab)[..2] == ["Cost 5,799,700", "Budget 6,000,000"] and net(tab) == "−6,679.3 t"
+}
+
+test "a reload from any screen asks first while a budget isn't set" {
+  tab = open_tab("/")
+  tab.type("Budget", "6,000,000")
+  tab.click(each("Fleet", "Models", "Sites"))
+  tab.reload()
+  expect tab.browser_messages() == ["Leave site?"]
+}
