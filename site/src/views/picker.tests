@@ -1,5 +1,6 @@
 import test_tabs { css, open_tab, wait }
 import ../opening { costs, open_sample, set_budget }
+import ../screen { Screen }
 
 with test_tabs
 
@@ -75,4 +76,50 @@ test "a budget that's been typed or cleared doesn't move a button in the middle 
   tab.focus("Budget")
   tab.click("Pick the lowest-carbon order within budget")
   expect tab.texts(css(".kept strong")) == ["Cache"] and costs(tab).is_empty()
+}
+
+table Entry | text: Str | budget: Str? {
+  blank     | ""        | ""
+  small     | "500"     | "500"
+  commas    | "7,000"   | "7000"
+  refused   | "plenty"  | none
+}
+
+type Step = enter(Entry) | send | visit(Screen) | set_in_other_tab(Entry) | reload
+type Steps = List<Step> where it.size <= 12
+
+test "what's typed stays until it's set, and a reload asks just while it isn't" (steps: Steps) {
+  set_time_limit(2m)
+  (tab, other) = (open_sample(), open_tab("/"))
+  var saved = "", unset: Entry? = none, shown = Screen.statement, questions = 0
+  for step in steps + [:visit(:statement), :reload] {
+    match step {
+      :enter(entry) => if shown == :statement {
+        tab.type("Budget", entry.text)
+        unset = entry
+      }
+      :send => if shown == :statement {
+        tab.click("Set the budget")
+        if unset?.budget is some(budget) { (saved, unset) = (budget, none) }
+      }
+      :visit(next) => {
+        tab.click(next.title)
+        shown = next
+      }
+      :set_in_other_tab(entry) => if entry.budget is some(budget) {
+        set_budget(other, budget)
+        saved = budget
+      }
+      :reload => {
+        // A test's tab agrees to leave.
+        tab.reload()
+        if unset is not none { questions += 1 }
+        (unset, shown) = (none, :statement)
+      }
+    }
+
+    if unset?.text == saved { unset = none }
+    expect tab.browser_messages().size == questions and other.value("Budget") == saved
+    if shown == :statement { expect tab.value("Budget") == (unset?.text else saved) }
+  }
 }
