@@ -1,33 +1,52 @@
 // The budget, and the button that picks an order.
-import form_state
 import icons { Icon }
 import router
+import ../rules/costs { Budget }
 import ../store
+
+// What's typed and not set is kept here, since the field goes when another screen is shown.
+var typed_text: Text? = none
+live saved_text = if store.current.budget is some(budget) { "{budget}" } else { "" }
+
+// Once the field has the saved budget, it follows that again.
+task forget_what_is_saved {
+  run while @typed_text == @saved_text
+
+  @typed_text = none
+}
+
+task ask_before_leaving {
+  run while @typed_text is not none
+
+  await router.ask_before_leaving("Leave without saving?")
+}
+
+fn save(budget: Budget?) {
+  store.set_budget(budget)
+  @typed_text = none
+}
 
 // The budget isn't saved on leaving its field, since the bill would then grow or shrink in the
 // middle of a press, and move the button that's being pressed.
 pub view Picker() {
-  live has_typing = form_state.is_dirty("budget-form")
-
-  task ask_before_leaving {
-    run while @has_typing
-
-    await router.ask_before_leaving("Leave without saving?")
-  }
-
   <form
-    id="budget-form"
     on.submit={
-      store.set_budget(form)
+      save(form)
       form.reset()
     }
   >
     <div class="budget">
       <label>
         "Budget"
-        <input name="budget" inputmode="numeric" placeholder="None" value={store.current.budget}/>
+        <input
+          name="budget"
+          inputmode="numeric"
+          placeholder="None"
+          value={@typed_text else @saved_text}
+          on.input={@typed_text = value}
+        />
       </label>
-      <button class.primary={@has_typing} aria-label="Set the budget">"Set"</button>
+      <button class.primary={@typed_text is not none} aria-label="Set the budget">"Set"</button>
     </div>
     // What's in the field is the budget that she means, and if it's refused nothing is picked.
     <button
@@ -35,7 +54,7 @@ pub view Picker() {
       class="primary pick"
       disabled={store.current.groups.is_empty() or store.current.models.is_empty()}
       on.click={
-        store.set_budget(form)
+        save(form)
         form.reset()
         store.order_the_best()
       }

@@ -1,3 +1,4 @@
+import random
 import test_tabs { css, open_tab, wait }
 import ../opening { costs, open_sample, set_budget }
 import ../screen { Screen }
@@ -86,13 +87,29 @@ table Entry | text: Str | budget: Str? {
 }
 
 type Step = enter(Entry) | send | visit(Screen) | set_in_other_tab(Entry) | reload
-type Steps = List<Step> where it.size <= 12
 
-test "what's typed stays until it's set, and a reload asks just while it isn't" (steps: Steps) {
+fn drawn_steps(seed: Int) -> List<Step> {
+  var rng = random.new(seed), steps = List<Step>()
+  for _ in 0..40 {
+    entry = Entry.all[rng.below(Entry.all.size)]
+    steps.push(match rng.below(12) {
+      0..=3 => :enter(entry)
+      4 => :send
+      5..=7 => :visit(:statement)
+      8 | 9 => :visit(Screen.all[1 + rng.below(3)])
+      10 => :set_in_other_tab(entry)
+      else => :reload
+    })
+  }
+
+  steps + [:visit(:statement), :reload]
+}
+
+test "what's typed stays until it's set, and a reload asks just while it isn't" {
   set_time_limit(2m)
   (tab, other) = (open_sample(), open_tab("/"))
   var saved = "", unset: Entry? = none, shown = Screen.statement, questions = 0
-  for step in steps + [:visit(:statement), :reload] {
+  for step in drawn_steps(each(1..=8)) {
     match step {
       :enter(entry) => if shown == :statement {
         tab.type("Budget", entry.text)
@@ -122,4 +139,14 @@ test "what's typed stays until it's set, and a reload asks just while it isn't" 
     expect tab.browser_messages().size == questions and other.value("Budget") == saved
     if shown == :statement { expect tab.value("Budget") == (unset?.text else saved) }
   }
+}
+
+test "Undo on another screen leaves what's typed, and it can be mended in the middle" {
+  tab = open_sample()
+  set_budget(tab, "500")
+  tab.type("Budget", "700")
+  for button in ["Fleet", "Undo", "Statement"] { tab.click(button) }
+  tab.focus("Budget")
+  for key in ["home", "1", "2", "enter"] { tab.press(key) }
+  expect costs(tab)[1] == "Budget 12,700"
 }
