@@ -1,5 +1,7 @@
-import test_tabs { css }
-import ../opening { fill, open_sample, rows }
+import json
+import test_tabs { css, open_tab }
+import ../opening { costs, fill, open_sample, rows, set_budget }
+import ../rules/example { example_plan }
 
 with test_tabs
 
@@ -83,4 +85,63 @@ test "a price that's out of range, or isn't a whole number, is refused in plain 
   tab.type("Price of one", typed)
   tab.click("Save")
   expect tab.texts(css(".field-error")) == [reason] and tab.is_disabled("Undo")
+}
+
+const name_taken = "Another model has that name. Give this one a different name."
+
+test "a name that another model has is refused, and the form keeps what was typed" {
+  name = each("Condor 2S", " condor  2s ")
+  tab = open_tab("/")
+  tab.click("Models")
+  if each(false, true) {
+    tab.click("Edit Heron 1S")
+  } else {
+    tab.click("Add a model")
+    fill(tab, [("Work at full load", "300"), ("Watts at idle", "40"), ("Watts at full load", "90")])
+    fill(tab, [("kg CO₂e to build one", "900"), ("Life in years", "4")])
+  }
+
+  tab.type("Name", name)
+  tab.click("Save")
+  expect tab.texts(css(".field-error")) == [name_taken] and tab.value("Name") == name
+  expect tab.stored(:unsent, "plan") is none
+  tab.type("Name", "Condor 2S+")
+  tab.click("Save")
+  expect tab.is_visible("Edit Condor 2S+") and tab.count(css("dialog")) == 0
+}
+
+test "a model may keep its own name, in any capitals" {
+  name = each("Condor 2S", "CONDOR 2S")
+  tab = open_tab("/")
+  for button in ["Models", "Edit Condor 2S"] { tab.click(button) }
+  tab.type("Name", name)
+  tab.click("Save")
+  expect tab.is_visible("Edit {name}") and tab.count(css("dialog")) == 0
+}
+
+test "a plan with two models of one name opens as it is, until one of them is next saved" {
+  twins = json.encode(example_plan()).replace("Heron 1S", "Condor 2S")
+  tab = open_tab("/")
+  if each(false, true) {
+    tab.store(:unsent, "plan", twins)
+  } else {
+    tab.add_file("twins.json", "application/json", twins.bytes)
+    tab.type(css("[type=file]"), "twins.json")
+  }
+
+  expect tab.texts(css(".purchase span")) == List.filled(4, "Condor 2S")
+  expect tab.texts(css(".receipt .amount")) == ["−7,756.6 t"]
+  tab.click("Keep Messaging 2018")
+  tab.type("Headroom", "26")
+  set_budget(tab, "500")
+  expect tab.texts(css(".purchase strong")) == ["303 ×", "690 ×", "960 ×"]
+  expect costs(tab)[1] == "Budget 500"
+
+  tab.click("Models")
+  tab.click(css("tbody tr:nth-child({each(1, 2)}) [aria-label^=Edit]"))
+  tab.click("Save")
+  expect tab.texts(css(".field-error")) == [name_taken]
+  tab.type("Name", "Lark")
+  for button in ["Save", "Edit Condor 2S", "Save"] { tab.click(button) }
+  expect tab.is_visible("Edit Lark") and tab.count(css("dialog")) == 0
 }
