@@ -3,7 +3,7 @@ import json { Json }
 import ./costs { Budget }
 import ./days { SwitchDate, last_day_of_life }
 import ./line { Line }
-import ./machines { Count, Group, Model }
+import ./machines { Count, Group, Model, is_same_name }
 import ./sites { Site }
 import ./sizing { Headroom }
 
@@ -100,6 +100,11 @@ pub fn Plan.put_site(edit self, id: Str, site: Site) {
 pub fn Plan.put_model(edit self, id: Str, model: Model) {
   claim is_with(@models, old @models, id, model)
   claim identical(self, Plan { ..old self, models: @models })
+
+  // A model that's saved can be told from every other by its name.
+  claim if succeeds {
+    every other_id, other in @models { other_id == id or not is_same_name(other.name, model.name) }
+  }
 
   @models[id] = model
 }
