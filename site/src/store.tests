@@ -1,8 +1,8 @@
 // The page under rough handling, and with plans at the limits of what it takes.
 import test_tabs { BrowserTab, css, open_blank_tab, open_tab, wait }
 import ./opening { open_sample, open_with, rows }
-import ./rules/machines { Machine }
-import ./rules/samples { date, from_july, sample_plan, swift, valley, web }
+import ./rules/machines { Machine, is_same_name }
+import ./rules/samples { date, from_july, furnace, sample_plan, swift, valley, web }
 import ./rules/sites { Mix, Supply }
 
 with test_tabs
@@ -176,6 +176,10 @@ test "any figures that the forms accept can be drawn" (
 ) {
   var generated = sample_plan()
   generated.put_site("valley", site)
+  if is_same_name(model.name, "Furnace") {
+    generated.put_model("furnace", Model { ..furnace, name: "Oven" })
+  }
+
   generated.put_model("swift", model)
   generated.set_headroom(headroom)
   tab = open_with(generated)

@@ -7,6 +7,7 @@ import icons { Icon }
 import page
 import extra/data_table { column }
 import ../rules/machines { Model }
+import ../rules/plan { Refusal }
 import ../store
 import ../views/tables { all_rows }
 import ./parts { Figure, FormButtons, FormDialog, MachineFields, RowButtons, form_id }
@@ -66,6 +67,10 @@ view ModelForm(id: Str, on.close) {
   var draft = Draft.of(@existing)
 
   fn save(model: Model) {
+    if store.current.is_name_taken(id, model.name) {
+      fail calls.invalid(Refusal.name_taken.reason, field: "name")
+    }
+
     if store.put_model(id, model) { on.close() }
   }
 

@@ -145,3 +145,15 @@ test "a plan with two models of one name opens as it is, until one of them is ne
   for button in ["Save", "Edit Condor 2S", "Save"] { tab.click(button) }
   expect tab.is_visible("Edit Lark") and tab.count(css("dialog")) == 0
 }
+
+test "a name that another tab has just given is refused too" {
+  (tab, other) = (open_sample(), open_tab("/"))
+  for (editor, button) in [(tab, "Edit Swift"), (other, "Edit Furnace")] {
+    for it in ["Models", button] { editor.click(it) }
+    editor.type("Name", "Lark")
+  }
+
+  for editor in [other, tab] { editor.click("Save") }
+  expect tab.texts(css(".field-error")) == [name_taken]
+  expect other.texts(css("td strong")) == ["Lark", "Swift"]
+}

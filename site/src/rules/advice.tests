@@ -16,7 +16,7 @@ test "all of the best order's lines pay back, and a group is kept only if no mod
   extra: Model,
 ) {
   var best = sample_plan()
-  best.put_model("extra", extra)
+  best.put_model("extra", Model { ..extra, name: "Extra" })
   order_the_best(edit best, date("2027-07-01"))
   expect best.order_lines().all(it => payback_of(it.line) is :on(_))
 
@@ -29,7 +29,7 @@ test "all of the best order's lines pay back, and a group is kept only if no mod
 test "where all lives are the same, no other choice beats the best order" (extra: Model) {
   var best = sample_plan()
   best.put_model("furnace", Model { ..furnace, life_years: swift.life_years })
-  best.put_model("extra", Model { ..extra, life_years: swift.life_years })
+  best.put_model("extra", Model { ..extra, name: "Extra", life_years: swift.life_years })
   order_the_best(edit best, date("2027-07-01"))
 
   for group_id, _ in best.groups {
@@ -100,7 +100,7 @@ test "the order's model is the one that a slow comparison over one period finds"
 
 test "of two models that do equally well, the one that's listed first is offered" {
   var twins = sample_plan()
-  twins.put_model("twin", swift)
+  twins.put_model("twin", Model { ..swift, name: "Twin" })
   expect best_offer(twins, web, date("2027-07-01"))?.purchase == from_july("swift")
 }
 

@@ -7,15 +7,15 @@ import ./sites { Mix, Site, Supply }
 pub fn example_plan() -> Plan {
   var example = Plan()
   add_sites(edit example)
-  add_models(edit example)
   {
+    add_models(edit example)
     add_groups(edit example)
     example.replace("feed", purchase("condor", 4))
     example.replace("video", purchase("heron", 4))
     example.replace("photos", purchase("heron", 7))
     example.replace("messaging", purchase("heron", 10))
   } catch _ {
-    panic("the example names only what it has")
+    panic("the example names only what it has, and each model once")
   }
 
   example

@@ -97,8 +97,18 @@ pub fn Plan.put_site(edit self, id: Str, site: Site) {
   @sites[id] = site
 }
 
+// A plan that's read may already have two models of one name. It's only saving either that's
+// refused.
+pub fn Plan.is_name_taken(self, model_id: Str, name: Str) -> Bool {
+  @models.any((id, model) => id != model_id and is_same_name(model.name, name))
+}
+
 pub fn Plan.put_model(edit self, id: Str, model: Model) {
-  claim is_with(@models, old @models, id, model)
+  claim fails == any other_id, other in old @models {
+    other_id != id and is_same_name(other.name, model.name)
+  }
+
+  claim if fails { identical(self, old self) } else { is_with(@models, old @models, id, model) }
   claim identical(self, Plan { ..old self, models: @models })
 
   // A model that's saved can be told from every other by its name.
@@ -106,6 +116,7 @@ pub fn Plan.put_model(edit self, id: Str, model: Model) {
     every other_id, other in @models { other_id == id or not is_same_name(other.name, model.name) }
   }
 
+  if @is_name_taken(id, model.name) { fail Refusal.name_taken }
   @models[id] = model
 }
 
@@ -113,6 +124,7 @@ pub table Refusal | reason: Str {
   missing         | "That has been deleted, perhaps in another tab."
   site_in_use     | "That site still has servers. Move or delete its groups first."
   model_in_use    | "That model is on the order. Choose another for its lines first."
+  name_taken      | "Another model has that name. Give this one a different name."
   changed         | "The plan changed while its order was being picked. Pick it again."
 }
 

@@ -86,3 +86,12 @@ test "an own count is saved, and outlasts an edit, even one that makes it too fe
   plan.set_headroom(0)
   expect summary(plan)[0] == "Web at Fjord: 30 Swift"
 }
+
+test "no two models may share a name, but groups and sites may" {
+  var plan = sample_plan()
+  expect plan.put_model("new", Model { ..swift, name: " SWIFT" }) fails Refusal.name_taken
+  expect plan == sample_plan()
+  plan.put_group("twin", web)
+  plan.put_site("twin", fjord)
+  expect plan.groups["twin"].name == "Web" and plan.sites["twin"].name == "Fjord"
+}

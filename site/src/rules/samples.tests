@@ -53,9 +53,9 @@ pub fn sample_plan() -> Plan {
   var sample = Plan()
   sample.put_site("valley", valley)
   sample.put_site("fjord", fjord)
-  sample.put_model("furnace", furnace)
-  sample.put_model("swift", swift)
   {
+    sample.put_model("furnace", furnace)
+    sample.put_model("swift", swift)
     sample.put_group("web", web)
     sample.put_group("cache", Group { ..web, name: "Cache", site_id: "fjord", sunk_kg: 500 })
     sample.put_group("batch", Group { ..web, name: "Batch", count: 200, sunk_kg: 100 })
@@ -98,8 +98,8 @@ pub const rack = Group {
 pub fn rack_plan(here: Site, models: [Model]) -> Plan {
   var sample = Plan()
   sample.put_site("here", here)
-  for model in models { sample.put_model(model.name, model) }
   {
+    for model in models { sample.put_model(model.name, model) }
     sample.put_group("rack", rack)
     sample.replace("rack", Purchase { model_id: models[0].name, start: date("2027-04-01") })
   } catch _ {

@@ -1,6 +1,6 @@
 import test_tabs { css, open_tab }
 import ../opening { open_unpriced_example, open_with }
-import ../rules/machines { Group }
+import ../rules/machines { Group, Model }
 import ../rules/samples { swift, valley, web }
 
 with test_tabs
@@ -24,7 +24,7 @@ test "any one site, model or group that's left from the example is named, and no
   }
 
   for id, _ in example.models {
-    if id != left_id { hers.put_model(id, swift) }
+    if id != left_id { hers.put_model(id, Model { ..swift, name: "Her {id}" }) }
   }
 
   for id, group in example.groups {
