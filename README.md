@@ -6,22 +6,16 @@ the browser. It's written in Stet, whose pages are experimental, and has been tr
 
     stet run --watch    # serves it, with Node 22.15 or later
     stet test           # some of the tests need Chromium
+    stet test --scripts # also prints to PDF, and reads that back
     stet prove
     stet release        # writes the site to site/dist
-
-## An open question
-
-**Should your own count be allowed to fall short of the work and the headroom?** The ticket for it allows
-any count from 1, but SPEC.md says that replacement counts cover both, and the ticket doesn't lift that.
-So the rule stands. A count below the page's is refused when it's typed. One that the page's count later
-overtakes is remembered, but the line buys the page's, and says so, until yours is enough again. To buy
-fewer, lower the headroom or the group's peak work.
 
 ## Using it
 
 It opens on a made-up example. Enter your own figures under **Sites**, **Fleet** and **Models**.
 Then, on the **Statement**, press *Replace* on a group, choose its model and set the headroom. The
-bill, the chart, and the totals for each site and year follow at once.
+bill, the chart, and the totals for each site and year follow at once. Each line shows its model's whole
+name, at any width from 320 px.
 
 Press a line's name to set its switch date or count, check its arithmetic, and see how it would do with
 another model or at another site. The sheet marks the recommended model, and gives the figures that rank
@@ -30,8 +24,12 @@ none pays back. *Save and more* saves the plan, exports CSV, prints or starts em
 Undo goes back 100 steps, until you reload or another tab changes the plan.
 
 To order by the rack, or with spares, type *Your count* on a line's sheet, and press its *Set* or Enter.
-Blank goes back to the page's count. The order and the sheet mark the count as yours and give the page's
-beside it, on screen and in print. It's saved with the plan, and lasts through changes to the switch date,
+Blank goes back to the page's count. Yours may not fall short of the work and the headroom, so one below
+the page's is refused when it's typed. One that the page's later overtakes is remembered, but the line buys
+the page's, and says so, until yours is enough again. To buy fewer, lower the headroom or the group's peak work.
+
+The order and the sheet mark the count as yours and give the page's beside it, on screen and in print.
+It's saved with the plan, and lasts through changes to the switch date,
 the headroom, the group, its site and the model's figures. It's cleared when the line gets another model
 or comes off the order. The lowest-carbon button clears them all, unless it can't pick and so changes
 nothing, and one Undo brings them back.
@@ -39,6 +37,7 @@ nothing, and one Undo brings them back.
 Give the models prices, and the order, the sheet, the advice and the CSV show costs. Set a budget above
 the order, and the bill says what's left or how far it's over, and the button picks within it. The
 budget is saved by *Set*, Enter or that button, and nothing is picked while a refused one is in its field.
+One that's typed and not set stays there while you visit other screens, and a reload from any of them asks first.
 Going over never blocks an edit or changes the order. If the plan changes during a search, the pick is
 dropped, and the page says so.
 
@@ -59,6 +58,7 @@ What's proved is the arithmetic and the changes to a plan, in site/src/rules. Th
 **only tested**, and that gap applies to every rule below:
 
 - **All that you see,** on screen and in print, including the marks, warnings, rounding and charts.
+  "How the paper was checked" says more.
 - **That each form and button does the right thing,** such as clearing your count when you choose another
   model, keeping it when you set a date, and refusing one that's too few.
 - **Keeping your work:** saving, plan files, Undo, and asking before work is lost.
@@ -124,16 +124,42 @@ and *Replace* use it is only tested, as are the date that a new line gets and wh
 total cost and what's left or over are proved to be what "How it counts" says. It's proved that a bill with
 an unpriced line never counts as within budget, and that a price changes neither a line's count nor its carbon.
 
+**A model can't be saved under another model's name.** Capitals and spaces at either end are ignored, and
+a run of spaces counts as one. It's proved that saving is refused just when another model has the same name,
+and then changes nothing. Which names count as the same is only tested. So is that a saved plan or a plan
+file with such a pair still opens as it is, and asks for another name when either is next saved. Groups and
+sites may share names.
+
 **An edit changes only what it names.** That's proved, with these exceptions: deleting a group deletes its
 line or its remembered date, your count goes with its line or model, and a date is remembered while its
 group is off the order. It's also proved that a plan never refers to something that's been deleted, and that
-saving or deleting a valid group, model or site is refused only to prevent that.
+saving or deleting a valid group, model or site is refused only to prevent that, or for a model's name.
 
 The limits on each figure, such as shares that add up to 100%, are **checked at run time**, when a form
 is sent or a plan is read.
 
-The tests compare with answers worked by hand and with slow models. They only imitate a browser's crash,
-and see the printout on a screen, and not as sheets of paper.
+The tests compare with answers worked by hand and with slow models. They only imitate a browser's crash.
+
+## How the paper was checked
+
+These two rules are only tested.
+
+**The paper has every line, kept group, site, year and warning that the statement shows, and each can be
+read.** A line, a kept group, a site's card and a year's row each stay on one page, also on a line's sheet.
+The scripts in site/test have Chromium print the built page to PDF, upright with its usual margins, on Letter
+and A4. They trace each letter in the PDF to its place in the page. All the screen's text, but for its
+controls, has to be there, uncut and with nothing drawn over it, and no row or card may span two pages.
+
+- `stet test --scripts` prints the example, orders of 45 and 100 lines, and each screen and a line's sheet
+  of 6 drawn plans, which vary the lists' lengths and the names.
+- slow/paper.mjs prints every length of order from 0 to 110, one of 1,000, and 100 drawn plans. It takes
+  about ten minutes, so run it by hand after a change to the layout.
+- Some of the pages were also looked at, for their charts and spacing. Other browsers, papers and margins
+  weren't tried, and nor was a real printer.
+
+**Every date and count on paper is the one that its figures were worked from.** The statement and a line's
+sheet print no fields, so what's typed and not set isn't on paper. Printing neither sets it nor drops it.
+That's tested with the print styles on a screen.
 
 ## Its limits
 
@@ -153,6 +179,11 @@ and see the printout on a screen, and not as sheets of paper.
   them from changing unnoticed, but nobody has compared them with the IPCC's report.
 - **Two tabs can race.** If they change the plan within a few milliseconds of each other, one change
   can be lost.
+- **A count that isn't set can go without asking,** when its line gets another model or comes off the order.
+- **A tab that failed to save may stay that way.** If another tab changes the plan while the storage is
+  full, the first saves nothing more, even once there's room. It goes on saying so, and asks before a reload.
+- **The headroom slider lags with hundreds of lines.** Where it was measured, 20 quick presses of an arrow
+  key took nearly 8 seconds to catch up on 300 lines, and one press took 2 seconds on 1,000.
 
 ## How it counts
 
@@ -199,7 +230,7 @@ and see the printout on a screen, and not as sheets of paper.
 
 In site/src, rules/ has the arithmetic, with no state or views, and rules/proofs/ has the lemmas for
 the totals and the pick. store.stet has the saved plan and Undo, views/ has the statement, and editors/ has the
-other three screens.
+other three screens. site/test has the scripts that print.
 
 It uses Stet's look, data table, tabs, dialogs, menus, toasts, tooltips, icons, file button and undo.
 Stet has no chart here, so that's drawn by hand. Between the data table's cards and a wide window,
@@ -207,5 +238,7 @@ order.css lays each line out in two rows. These parts were left:
 
 - The data table's **grid**, since a record's figures limit each other and have to change together.
 - **combobox**, since a plain select suits the short lists of models and sites.
+- The menus' **Select**, for a line's model. Its name would wrap, but the browser's own select keeps a
+  phone's picker and changes by an arrow key, so order.css lays the name over that.
 - **sortable** and **panes**, since the lines' order means nothing, and a sheet shows a line's details.
 - **shortcuts**, since there are few commands, and each has a button in view.
