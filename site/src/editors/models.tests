@@ -1,5 +1,5 @@
 import json
-import test_tabs { css, open_tab }
+import test_tabs { css, open_tab, wait }
 import ../opening { costs, fill, open_sample, rows, set_budget }
 import ../rules/example { example_plan }
 
@@ -131,7 +131,11 @@ test "a plan with two models of one name opens as it is, until one of them is ne
 
   expect tab.texts(css(".purchase span")) == List.filled(4, "Condor 2S")
   expect tab.texts(css(".receipt .amount")) == ["−7,756.6 t"]
-  tab.click("Keep Messaging 2018")
+  set_budget(tab, "6000000")
+  tab.click("Pick the lowest-carbon order within budget")
+  wait(1s)
+  expect tab.texts(css(".receipt .amount")) == ["−6,679.3 t"]
+  for button in ["Undo", "Keep Messaging 2018"] { tab.click(button) }
   tab.type("Headroom", "26")
   set_budget(tab, "500")
   expect tab.texts(css(".purchase strong")) == ["303 ×", "690 ×", "960 ×"]
