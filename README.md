@@ -29,15 +29,14 @@ the page's is refused when it's typed. One that the page's later overtakes is re
 the page's, and says so, until yours is enough again. To buy fewer, lower the headroom or the group's peak work.
 
 The order and the sheet mark the count as yours and give the page's beside it, on screen and in print.
-It's saved with the plan, and lasts through changes to the switch date,
-the headroom, the group, its site and the model's figures. It's cleared when the line gets another model
-or comes off the order. The lowest-carbon button clears them all, unless it can't pick and so changes
-nothing, and one Undo brings them back.
+It's saved with the plan, and lasts through changes to the switch date, the headroom, the group, its site
+and the model's figures. It's cleared when the line gets another model or comes off the order. The
+lowest-carbon button clears them all, unless it can't pick and so changes nothing, and one Undo brings them back.
 
 Give the models prices, and the order, the sheet, the advice and the CSV show costs. Set a budget above
 the order, and the bill says what's left or how far it's over, and the button picks within it. The
 budget is saved by *Set*, Enter or that button, and nothing is picked while a refused one is in its field.
-One that's typed and not set stays there while you visit other screens, and a reload from any of them asks first.
+A budget that's typed and not set outlasts a visit to other screens, and a reload from any of them asks first.
 Going over never blocks an edit or changes the order. If the plan changes during a search, the pick is
 dropped, and the page says so.
 

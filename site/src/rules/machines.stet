@@ -5,20 +5,6 @@ import unicode
 pub type Name = Text
   where not it.is_blank() and it.char_count() <= 60, "Give a name of up to 60 characters."
 
-// Two names are the same if they differ only in capitals, or in the spaces around their words.
-pub fn is_same_name(one: Str, other: Str) -> Bool { name_key(one) == name_key(other) }
-
-fn name_key(name: Str) -> Text { unicode.name_key(unicode.words(name).join(" ")) }
-
-test is_same_name {
-  "Condor 2S", " condor  2s "     => true
-  "Condor 2S", "Condor\u{a0}\t2S" => true
-  "Élan", "e\u{301}LAN"           => true
-  "Condor 2S", "Condor 2S+"       => false
-  "Condor 2S", "Condor2S"         => false
-  "Élan", "Elan"                  => false
-}
-
 pub type Work = Int where 1 <= it <= 1_000_000_000_000, "Give a whole number from 1 to a trillion."
 pub type Watts = Int where 0 <= it <= 100_000, "Give from 0 to 100,000 watts."
 pub type Kilograms = Int where 1 <= it <= 1_000_000, "Give from 1 to 1,000,000 kg."
@@ -55,3 +41,17 @@ pub data Group {
 }
   where average_work <= peak_work, "The average work can't be more than the peak.",
     peak_work <= count * machine.capacity, "These machines can't carry that much work at peak."
+
+// Two names are the same if they differ only in capitals, or in the spaces around their words.
+pub fn is_same_name(one: Str, other: Str) -> Bool { name_key(one) == name_key(other) }
+
+fn name_key(name: Str) -> Text { unicode.name_key(unicode.words(name).join(" ")) }
+
+test is_same_name {
+  "Condor 2S", " condor  2s "     => true
+  "Condor 2S", "Condor\u{a0}\t2S" => true
+  "Élan", "e\u{301}LAN"           => true
+  "Condor 2S", "Condor 2S+"       => false
+  "Condor 2S", "Condor2S"         => false
+  "Élan", "Elan"                  => false
+}
