@@ -1,9 +1,13 @@
+import clock { FakeClock }
 import json
 import test_tabs { css, open_tab, wait }
 import ../opening { costs, fill, open_sample, rows, set_budget }
 import ../rules/example { example_plan }
 
 with test_tabs
+
+// It's January 8, 2027, which decides the switch date of a line that's picked.
+with Clock = FakeClock { ms: 1_799_398_800_000 }
 
 test "an edited model reprices its lines" {
   tab = open_sample()
