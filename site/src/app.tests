@@ -1,6 +1,8 @@
 import json
 import test_tabs { css, open_tab }
-import ./opening { fill, open_with }
+import ./helpers/opening { open_with }
+import ./helpers/reading { stamp }
+import ./helpers/steps { fill }
 import ./rules/plan { Plan }
 import ./rules/samples { sample_plan }
 
@@ -56,6 +58,6 @@ test "the hints lead from an empty plan to a first break-even date" {
   for button in ["Save", "Statement", "Replace Mail"] { tab.click(button) }
 
   // Two machines save 1 kW, or 11.76 kg a day, so they take exactly 100 days from April 1.
-  expect tab.texts(css(".stamp")) == ["Breaks even Jul 9, 2027"]
+  expect stamp(tab) == "Breaks even Jul 9, 2027"
   expect tab.count(css(".hint")) == 0
 }

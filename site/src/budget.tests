@@ -1,30 +1,25 @@
 // The lowest-carbon button with a budget, on January 8, 2027.
 import clock { FakeClock }
 import test_tabs { BrowserTab, css, open_tab, wait }
-import ./opening { costs, open_with, set_budget, set_price }
+import ./helpers/opening { january_8_ms, open_with }
+import ./helpers/reading { costs, net, stamp }
+import ./helpers/steps { pick_within_budget, set_budget, set_price }
 import ./rules/machines { Group, Model }
 import ./rules/samples { gas_site, large_fleet, rack, rack_plan, short_lived }
 
 with test_tabs
-with Clock = FakeClock { ms: 1_799_398_800_000 }
+with Clock = FakeClock { ms: january_8_ms }
 
 const button = "Pick the lowest-carbon order within budget"
 
-fn pick(tab: BrowserTab) {
-  tab.click(button)
-  wait(1s)
-}
-
 fn pick_for(tab: BrowserTab, budget: Str) {
   set_budget(tab, budget)
-  pick(tab)
+  pick_within_budget(tab)
 }
 
 fn order(tab: BrowserTab) -> List<Text> {
   tab.texts(css("#order td .link")).map(name => "{name}: {tab.value("Model for {name}")}")
 }
-
-fn net(tab: BrowserTab) -> Text { tab.texts(css(".receipt .amount")).join("") }
 
 test "the button picks the best order that fits, and one Undo reverses it" {
   tab = open_tab("/")
@@ -32,7 +27,7 @@ test "the button picks the best order that fits, and one Undo reverses it" {
   pick_for(tab, "6000000")
   expect order(tab) == ["News feed 2018: heron", "Search index 2019: heron"]
   expect costs(tab) == ["Cost 5,799,700", "Budget 6,000,000", "Left 200,300"]
-  expect net(tab) == "−6,679.3 t" and tab.texts(css(".stamp")) == ["Breaks even Dec 8, 2027"]
+  expect net(tab) == "−6,679.3 t" and stamp(tab) == "Breaks even Dec 8, 2027"
   tab.click("Undo")
   expect order(tab) == before and tab.value("Budget") == "6000000"
   expect tab.count(css(".kept .switch")) == 0
@@ -50,7 +45,7 @@ test "a second press changes nothing, and trying another budget loses no date" {
   saved = tab.stored(:unsent, "plan")
   expect order(tab) == ["News feed 2018: condor", "Search index 2019: condor"]
   expect costs(tab)[0] == "Cost 6,525,400" and net(tab) == "−8,034.6 t"
-  pick(tab)
+  pick_within_budget(tab)
   expect tab.is_visible("This is already the order that's picked for this budget.")
   expect tab.stored(:unsent, "plan") == saved
   tab.reload()
@@ -68,7 +63,7 @@ test "an unpriced model is named and stops the pick, unless there's no budget" {
   set_price(tab, "Heron 1S", "")
   set_budget(tab, each("4000000", "5000000"))
   saved = tab.stored(:unsent, "plan")
-  pick(tab)
+  pick_within_budget(tab)
   expect tab.is_visible("Give a price to Heron 1S first. The order hasn't changed.")
   expect tab.stored(:unsent, "plan") == saved
   set_budget(tab, "")
@@ -129,7 +124,7 @@ test "a plan that's too large to settle says so, and is left as it was" {
   tab = open_with(hard)
   set_budget(tab, "5000000")
   saved = tab.stored(:unsent, "plan")
-  pick(tab)
+  pick_within_budget(tab)
   expect tab.is_visible(
     "This plan is too large to settle exactly within this budget. The order hasn't changed."
   )

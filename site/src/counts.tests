@@ -1,11 +1,12 @@
 // Setting a line's count in the example, on January 8, 2027.
 import clock { FakeClock }
-import csv
 import test_tabs { BrowserTab, css, open_tab, wait }
-import ./opening { costs, open_unpriced_example, set_budget, set_count, set_price }
+import ./helpers/opening { january_8_ms, open_unpriced_example }
+import ./helpers/reading { costs, count_notes, counts, net, stamp }
+import ./helpers/steps { download_csv, set_budget, set_count, set_price, set_switch_date }
 
 with test_tabs
-with Clock = FakeClock { ms: 1_799_398_800_000 }
+with Clock = FakeClock { ms: january_8_ms }
 
 const video = "Video encoding 2021"
 
@@ -14,10 +15,6 @@ fn open_with_720() -> BrowserTab {
   set_count(tab, video, "720")
   tab
 }
-
-fn counts(tab: BrowserTab) -> List<Text> { tab.texts(css(".purchase strong")) }
-fn notes(tab: BrowserTab) -> List<Text> { tab.texts(css("#order td .own-count")) }
-fn net(tab: BrowserTab) -> Text { tab.texts(css(".receipt .amount")).join("") }
 
 // A line's manufacturing, electricity, net, date, cost and cost per tonne.
 fn figures(tab: BrowserTab, position: Int) -> Text {
@@ -28,12 +25,11 @@ test "the line, the bill and the CSV follow her count, and a reload changes none
   tab = open_with_720()
   if each(false, true) { tab.reload() }
   expect counts(tab) == ["300 ×", "720 ×", "953 ×", "715 ×"]
-  expect notes(tab) == ["Your count is 720. The page's is 685."]
+  expect count_notes(tab) == ["Your count is 720. The page's is 685."]
   expect figures(tab, 2) == "+972.0 t | −2,957.3 t | −1,985.3 t | Oct 15, 2028 | 4,248,000 | 2,140"
   expect tab.texts(css(".receipt dd"))[1] == "2,688" and costs(tab)[0] == "Cost 18,829,200"
-  expect net(tab) == "−7,614.3 t" and tab.texts(css(".stamp")) == ["Breaks even Feb 10, 2029"]
-  for button in ["Save and more", "Download the order as CSV"] { tab.click(button) }
-  expect csv.rows(tab.downloads()[0].text(), ',')[2][3..].join(",")
+  expect net(tab) == "−7,614.3 t" and stamp(tab) == "Breaks even Feb 10, 2029"
+  expect download_csv(tab)[1][3..].join(",")
     == "Heron 1S,720,25,2027-04-01,2032-03-31,972.0,-2957.3,-1985.3,2028-10-15,4248000,2140"
 }
 
@@ -49,21 +45,19 @@ test "the sheet moves her count to other sites, and ranks the models at the page
 test "a blank, or one Undo, goes back to the page's count" {
   tab = open_with_720()
   if each(false, true) { set_count(tab, video, each("", " ")) } else { tab.click("Undo") }
-  expect counts(tab)[1] == "685 ×" and notes(tab).is_empty() and net(tab) == "−7,756.6 t"
+  expect counts(tab)[1] == "685 ×" and count_notes(tab).is_empty() and net(tab) == "−7,756.6 t"
 }
 
 test "her count outlasts a new switch date" {
   tab = open_with_720()
-  tab.click(video)
-  tab.type("Switch date", "2027-07-01")
-  for button in ["Set", "Close"] { tab.click(button) }
+  set_switch_date(tab, video, "2027-07-01")
   expect counts(tab)[1] == "720 ×" and figures(tab, 2).contains("| −1,957.1 t | Jan 18, 2029 |")
 }
 
 test "her count outlasts a lower headroom" {
   tab = open_with_720()
   tab.type("Headroom", "10")
-  expect counts(tab)[1] == "720 ×" and notes(tab) == ["Your count is 720. The page's is 603."]
+  expect counts(tab)[1] == "720 ×" and count_notes(tab) == ["Your count is 720. The page's is 603."]
   expect net(tab) == "−8,336.7 t"
 }
 
@@ -79,9 +73,9 @@ test "enough spares keep a line from breaking even, and it says so" {
 test "another model buys the page's count, and so does going back to the first" {
   tab = open_with_720()
   tab.type("Model for {video}", "Condor 2S")
-  expect counts(tab)[1] == "288 ×" and notes(tab).is_empty()
+  expect counts(tab)[1] == "288 ×" and count_notes(tab).is_empty()
   tab.type("Model for {video}", "Heron 1S")
-  expect counts(tab)[1] == "685 ×" and notes(tab).is_empty()
+  expect counts(tab)[1] == "685 ×" and count_notes(tab).is_empty()
 }
 
 test "the button clears all her counts and picks as it did, and one Undo brings them back" {
@@ -96,10 +90,10 @@ test "the button clears all her counts and picks as it did, and one Undo brings 
   set_budget(tab, budget)
   tab.click(css(".pick"))
   wait(1s)
-  expect counts(tab)[0] == bought and notes(tab).is_empty()
+  expect counts(tab)[0] == bought and count_notes(tab).is_empty()
   expect costs(tab)[0] == cost and net(tab) == balance
   tab.click("Undo")
-  expect counts(tab)[..2] == ["320 ×", "720 ×"] and notes(tab).size == 2
+  expect counts(tab)[..2] == ["320 ×", "720 ×"] and count_notes(tab).size == 2
 }
 
 test "a button that can't pick leaves her count, as it does all else" {
@@ -139,7 +133,7 @@ test "the page's own count and the largest are both taken" {
   count = each("685", "1,000,000")
   set_count(tab, video, count)
   expect counts(tab)[1] == "{count} ×"
-  expect notes(tab) == ["Your count is {count}. The page's is 685."]
+  expect count_notes(tab) == ["Your count is {count}. The page's is 685."]
 }
 
 test "the field follows another tab, and another model empties it even after typing" {
@@ -160,5 +154,5 @@ test "the field follows another tab, and another model empties it even after typ
 
 test "an older plan opens with no count of hers" {
   tab = open_unpriced_example()
-  expect notes(tab).is_empty() and net(tab) == "−7,756.6 t"
+  expect count_notes(tab).is_empty() and net(tab) == "−7,756.6 t"
 }

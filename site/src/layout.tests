@@ -1,7 +1,8 @@
 // The order at each width, and on paper.
 import random
 import test_tabs { BoundingBox, BrowserTab, css, open_tab }
-import ./opening { open_unpriced_example, open_with, set_count }
+import ./helpers/opening { open_unpriced_example, open_with }
+import ./helpers/steps { set_count }
 import ./rules/example { example_plan }
 import ./rules/machines { Group, Machine, Model, Name }
 import ./rules/samples { gas_site, rack, rack_plan }

@@ -1,6 +1,7 @@
 // The page under rough handling, and with plans at the limits of what it takes.
 import test_tabs { BrowserTab, css, open_blank_tab, open_tab, wait }
-import ./opening { open_sample, open_with, rows }
+import ./helpers/opening { open_in_hawaii, open_sample, open_with }
+import ./helpers/reading { rows, stamp }
 import ./rules/machines { Machine, is_same_name }
 import ./rules/samples { date, from_july, furnace, sample_plan, swift, valley, web }
 import ./rules/sites { Mix, Supply }
@@ -60,7 +61,7 @@ test "a plan that an earlier version saved is carried on" {
   tab = open_blank_tab()
   tab.store(:local, "plan", earlier_plan)
   tab.visit("/")
-  expect tab.texts(css(".stamp")) == ["Breaks even Dec 17, 2027"]
+  expect stamp(tab) == "Breaks even Dec 17, 2027"
   tab.click("Keep Web")
   tab.reload()
   expect tab.texts(css(".kept strong")) == ["Web"]
@@ -88,14 +89,6 @@ fn new_switch_date(tab: BrowserTab) -> Text {
   tab.click("Replace Ad ranking 2025")
   tab.click("Ad ranking 2025")
   tab.value("Switch date")
-}
-
-// The tests begin at 09:00 UTC on March 1, when February has an hour to go in Hawaii.
-fn open_in_hawaii() -> BrowserTab {
-  tab = open_blank_tab()
-  tab.set_time_zone("Pacific/Honolulu")
-  tab.visit("/")
-  tab
 }
 
 test "next month is by the planner's own calendar" {

@@ -1,5 +1,7 @@
 import test_tabs { css, role }
-import ../opening { fill, open_sample, rows }
+import ../helpers/opening { open_sample }
+import ../helpers/reading { rows }
+import ../helpers/steps { fill }
 
 with test_tabs
 

@@ -1,6 +1,8 @@
 import json
 import test_tabs { css, open_tab }
-import ../opening { fill, open_sample, rows }
+import ../helpers/opening { open_sample }
+import ../helpers/reading { counts, rows }
+import ../helpers/steps { fill }
 import ../rules/samples { sample_plan }
 
 with test_tabs
@@ -23,7 +25,7 @@ test "a new group has to be able to carry its work, and can then be replaced" {
 
   tab.click("Statement")
   tab.click("Replace Mail")
-  expect tab.texts(css(".purchase strong")) == ["25 ×", "25 ×", "4 ×"]
+  expect counts(tab) == ["25 ×", "25 ×", "4 ×"]
 }
 
 test "what the old machines took to build changes nothing but its footnote" {

@@ -1,13 +1,15 @@
 import clock { FakeClock }
 import json
-import test_tabs { css, open_tab, wait }
-import ../opening { costs, fill, open_sample, rows, set_budget }
+import test_tabs { css, open_tab }
+import ../helpers/opening { january_8_ms, open_sample }
+import ../helpers/reading { costs, counts, net, rows }
+import ../helpers/steps { choose_file, fill, pick_within_budget, set_budget }
 import ../rules/example { example_plan }
 
 with test_tabs
 
 // It's January 8, 2027, which decides the switch date of a line that's picked.
-with Clock = FakeClock { ms: 1_799_398_800_000 }
+with Clock = FakeClock { ms: january_8_ms }
 
 test "an edited model reprices its lines" {
   tab = open_sample()
@@ -126,23 +128,16 @@ test "a model may keep its own name, in any capitals" {
 test "a plan with two models of one name opens as it is, until one of them is next saved" {
   twins = json.encode(example_plan()).replace("Heron 1S", "Condor 2S")
   tab = open_tab("/")
-  if each(false, true) {
-    tab.store(:unsent, "plan", twins)
-  } else {
-    tab.add_file("twins.json", "application/json", twins.bytes)
-    tab.type(css("[type=file]"), "twins.json")
-  }
-
+  if each(false, true) { tab.store(:unsent, "plan", twins) } else { choose_file(tab, twins.bytes) }
   expect tab.texts(css(".purchase span")) == List.filled(4, "Condor 2S")
-  expect tab.texts(css(".receipt .amount")) == ["−7,756.6 t"]
+  expect net(tab) == "−7,756.6 t"
   set_budget(tab, "6000000")
-  tab.click("Pick the lowest-carbon order within budget")
-  wait(1s)
-  expect tab.texts(css(".receipt .amount")) == ["−6,679.3 t"]
+  pick_within_budget(tab)
+  expect net(tab) == "−6,679.3 t"
   for button in ["Undo", "Keep Messaging 2018"] { tab.click(button) }
   tab.type("Headroom", "26")
   set_budget(tab, "500")
-  expect tab.texts(css(".purchase strong")) == ["303 ×", "690 ×", "960 ×"]
+  expect counts(tab) == ["303 ×", "690 ×", "960 ×"]
   expect costs(tab)[1] == "Budget 500"
 
   tab.click("Models")

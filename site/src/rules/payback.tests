@@ -3,30 +3,31 @@ import ./machines { Group, Life, Machine, Model }
 import ./samples { date, day, fjord, furnace, swift, valley, web }
 import ./sites { Mix, Site, Source }
 
-fn from_july(site: Site, model: Model) -> Line { Line(web, site, model, date("2027-07-01"), 25) }
+// Web is replaced on July 1, 2027.
+fn web_line(site: Site, model: Model) -> Line { Line(web, site, model, date("2027-07-01"), 25) }
 
 test "a line breaks even on the day that its manufacturing is repaid" {
   // 15 kW saves 295.2 kg a day, so 50 t takes 169.4 days.
-  expect payback_of(from_july(valley, swift)) == :on(day("2027-12-17"))
+  expect payback_of(web_line(valley, swift)) == :on(day("2027-12-17"))
 }
 
 test "a grid that gets cleaner repays more slowly" {
   // 2027 repays 54,316.8 kg of 100 t. At 255.6 kg a day, the rest takes 178.7 days.
   heavy = Model { ..swift, manufacturing_kg: 4000 }
-  expect payback_of(from_july(valley, heavy)) == :on(day("2028-06-27"))
+  expect payback_of(web_line(valley, heavy)) == :on(day("2028-06-27"))
 }
 
 test "on clean electricity, the same swap doesn't break even within its life" {
-  expect payback_of(from_july(fjord, swift)) == :too_slow
+  expect payback_of(web_line(fjord, swift)) == :too_slow
 
   // 12 kW for 1,096 days is 315,648 kWh, which repays 50 t at 158.404 g each.
-  expect intensity_needed(from_july(fjord, swift)) == 15_841
+  expect intensity_needed(web_line(fjord, swift)) == 15_841
 }
 
 test "machines that draw more, or just the same, never break even" {
-  expect payback_of(from_july(valley, furnace)) == :no_saving
-  expect payback_of(from_july(valley, Model { ..swift, machine: web.machine })) == :no_saving
-  expect intensity_needed(from_july(valley, furnace)) is none
+  expect payback_of(web_line(valley, furnace)) == :no_saving
+  expect payback_of(web_line(valley, Model { ..swift, machine: web.machine })) == :no_saving
+  expect intensity_needed(web_line(valley, furnace)) is none
 }
 
 test "an exact tie on the last day breaks even, and one more kilogram doesn't" {
@@ -39,7 +40,7 @@ test "an exact tie on the last day breaks even, and one more kilogram doesn't" {
 }
 
 test "a line can break even on its first day" {
-  expect payback_of(from_july(valley, Model { ..swift, manufacturing_kg: 1 }))
+  expect payback_of(web_line(valley, Model { ..swift, manufacturing_kg: 1 }))
     == :on(day("2027-07-01"))
 }
 

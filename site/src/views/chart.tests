@@ -1,5 +1,5 @@
 import test_tabs { BrowserTab, css }
-import ../opening { open_with }
+import ../helpers/opening { open_with }
 import ../rules/samples { sample_plan }
 
 with test_tabs

@@ -1,5 +1,6 @@
 import test_tabs { BrowserTab, css }
-import ../opening { open_sample, open_with, set_price }
+import ../helpers/opening { open_sample, open_with }
+import ../helpers/steps { set_price }
 import ../rules/example { example_plan }
 import ../rules/machines { Model }
 import ../rules/plan { Purchase }

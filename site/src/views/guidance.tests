@@ -1,5 +1,5 @@
 import test_tabs { css, open_tab }
-import ../opening { open_unpriced_example, open_with }
+import ../helpers/opening { open_unpriced_example, open_with }
 import ../rules/machines { Group, Model }
 import ../rules/samples { swift, valley, web }
 

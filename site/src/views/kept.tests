@@ -1,5 +1,6 @@
 import test_tabs { css, open_tab }
-import ../opening { open_sample, open_with, set_price }
+import ../helpers/opening { open_sample, open_with }
+import ../helpers/steps { set_price }
 import ../rules/machines { Machine, Model }
 import ../rules/plan { Plan, Purchase }
 import ../rules/samples {

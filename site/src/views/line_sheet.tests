@@ -1,5 +1,5 @@
 import test_tabs { BrowserTab, css, open_tab, role }
-import ../opening { open_sample }
+import ../helpers/opening { open_sample }
 
 with test_tabs
 

@@ -1,10 +1,9 @@
-import csv
 import test_tabs { BrowserTab, css, open_blank_tab, open_tab, wait }
-import ../opening { open_sample, open_unpriced_example, set_price }
+import ../helpers/opening { open_in_hawaii, open_sample, open_unpriced_example }
+import ../helpers/reading { counts, stamp }
+import ../helpers/steps { download_csv, set_price, set_switch_date }
 
 with test_tabs
-
-fn counts(tab: BrowserTab) -> List<Text> { tab.texts(css(".purchase strong")) }
 
 fn cells(tab: BrowserTab, position: Int) -> List<Text> {
   tab.texts(css("#order td:nth-child({position})"))
@@ -128,14 +127,8 @@ test "every line shows its switch date, and those before today say so, on screen
       "Switch date Oct 1, 2027",
     ]
     expect cells(tab, 5) == ["−5,115.3 t", "−2,127.6 t", "−1,135.6 t", "+621.9 t"]
-    expect tab.texts(css(".stamp")) == ["Breaks even Jan 28, 2029"]
+    expect stamp(tab) == "Breaks even Jan 28, 2029"
   }
-}
-
-fn set_switch_date(tab: BrowserTab, name: Str, date: Str) {
-  tab.click(name)
-  tab.type("Switch date", date)
-  for button in ["Set", "Close"] { tab.click(button) }
 }
 
 test "a date long gone is allowed and marked, and earns its savings" {
@@ -147,10 +140,7 @@ test "a date long gone is allowed and marked, and earns its savings" {
 }
 
 test "yesterday is past and today isn't, by the planner's own calendar, in a page that's left open" {
-  // The tests begin at 09:00 UTC on March 1, when February has an hour to go in Hawaii.
-  tab = open_blank_tab()
-  tab.set_time_zone("Pacific/Honolulu")
-  tab.visit("/")
+  tab = open_in_hawaii()
   set_switch_date(tab, "News feed 2018", "2027-02-27")
   set_switch_date(tab, "Video encoding 2021", "2027-02-28")
   set_switch_date(tab, "Photo cache 2020", "2027-03-01")
@@ -159,10 +149,7 @@ test "yesterday is past and today isn't, by the planner's own calendar, in a pag
   expect switch_dates(tab).map(text => text.contains("past")) == [true, true, false, false]
 }
 
-fn csv_costs(tab: BrowserTab) -> List<Text> {
-  for button in ["Save and more", "Download the order as CSV"] { tab.click(button) }
-  csv.rows(tab.downloads()[0].text(), ',')[1..].map(row => row[12..].join("|"))
-}
+fn csv_costs(tab: BrowserTab) -> List<Text> { download_csv(tab).map(row => row[12..].join("|")) }
 
 test "each line shows its cost and its cost per tonne, and the CSV has the same" {
   tab = open_tab("/")

@@ -1,5 +1,6 @@
 import test_tabs { BrowserTab, css }
-import ../opening { open_sample, open_with }
+import ../helpers/opening { open_sample, open_with }
+import ../helpers/reading { count_notes, counts }
 import ../rules/machines { Count }
 import ../rules/plan { Purchase }
 import ../rules/samples { from_july, sample_plan }
@@ -13,16 +14,13 @@ fn open_with_count(own_count: Count) -> BrowserTab {
   open_with(hers)
 }
 
-fn counts(tab: BrowserTab) -> List<Text> { tab.texts(css(".purchase strong")) }
-fn notes(tab: BrowserTab) -> List<Text> { tab.texts(css("#order td .own-count")) }
-
 test "the order and the sheet mark her count and give the page's, on screen and in print" {
   own = each(25, 30)
   note = "Your count is {own}. The page's is 25."
   tab = open_with_count(own)
   is_printing = each(false, true)
   tab.set_printing(is_printing)
-  expect counts(tab) == ["{own} ×", "25 ×"] and notes(tab) == [note]
+  expect counts(tab) == ["{own} ×", "25 ×"] and count_notes(tab) == [note]
   tab.set_printing(false)
   tab.click("Web")
   tab.set_printing(is_printing)
@@ -61,14 +59,15 @@ test "a count that the page's has overtaken isn't bought, says so, and comes bac
   tab.type("Headroom", "60")
   note = "Your count of 30 is too few for the work and the headroom, so this buys the page's 32."
   tab.reload()
-  expect counts(tab) == ["32 ×", "32 ×"] and notes(tab) == [note]
+  expect counts(tab) == ["32 ×", "32 ×"] and count_notes(tab) == [note]
   expect tab.texts(css(".receipt dd"))[1..3] == ["64", "+128.0 t"]
   tab.click("Web")
   expect tab.texts(css("dialog .own-count")) == [note] and tab.is_visible("Why 32 machines")
   expect tab.texts(css(".sums dd")) == ["8,000", "12,800", "400", "12,800", "64.0 t"]
   tab.click("Close")
   tab.type("Headroom", "50")
-  expect counts(tab) == ["30 ×", "30 ×"] and notes(tab) == ["Your count is 30. The page's is 30."]
+  expect counts(tab) == ["30 ×", "30 ×"]
+    and count_notes(tab) == ["Your count is 30. The page's is 30."]
 }
 
 test "another model clears her count, from the order or the sheet, and the same one doesn't" {
@@ -85,7 +84,7 @@ test "another model clears her count, from the order or the sheet, and the same 
     tab.click("Close")
   }
 
-  expect counts(tab)[0] == "10 ×" and notes(tab).is_empty()
+  expect counts(tab)[0] == "10 ×" and count_notes(tab).is_empty()
   tab.click("Undo")
   expect counts(tab)[0] == "30 ×"
 }
@@ -95,5 +94,5 @@ test "taking a line off the order clears her count, and its advice is for the pa
   tab.click("Keep Web")
   expect tab.texts(css(".kept p"))[0] == "Swift would save 208.6 t."
   tab.click("Replace Web")
-  expect counts(tab)[0] == "25 ×" and notes(tab).is_empty()
+  expect counts(tab)[0] == "25 ×" and count_notes(tab).is_empty()
 }

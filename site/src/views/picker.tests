@@ -1,6 +1,8 @@
 import random
-import test_tabs { css, open_tab, wait }
-import ../opening { costs, open_sample, set_budget }
+import test_tabs { css, open_tab }
+import ../helpers/opening { open_sample }
+import ../helpers/reading { costs }
+import ../helpers/steps { pick_within_budget, set_budget }
 import ../screen { Screen }
 
 with test_tabs
@@ -61,8 +63,7 @@ test "a budget that's typed over and then put back doesn't hold up the button" {
   set_budget(tab, "500")
   tab.focus("Budget")
   for key in ["end", "7", "backspace"] { tab.press(key) }
-  tab.click("Pick the lowest-carbon order within budget")
-  wait(1s)
+  pick_within_budget(tab)
   expect costs(tab) == ["Cost 0", "Budget 500", "Left 500"]
 }
 

@@ -1,25 +1,16 @@
-import csv
-import test_tabs { BrowserTab, css, open_tab, role }
-import ../opening { costs, open_sample, open_with, set_budget, set_count, set_price }
+import test_tabs { css, open_tab, role }
+import ../helpers/opening { open_sample, open_with }
+import ../helpers/reading { costs, net }
+import ../helpers/steps {
+  choose_file, choose_from_menu, download_csv, set_budget, set_count, set_price,
+}
 import ../rules/samples { gas_site, level_model, rack_plan, short_lived }
 
 with test_tabs
 
-fn pick(tab: BrowserTab, item: Str) {
-  tab.click("Save and more")
-  tab.click(item)
-}
-
-fn choose_file(tab: BrowserTab, contents: [u8]) {
-  tab.add_file("plan.json", "application/json", contents)
-  tab.type(css("input[type=file]"), "plan.json")
-}
-
-fn net(tab: BrowserTab) -> Text { tab.texts(css(".receipt .amount")).join("") }
-
 test "a saved plan opens in another browser" {
   mine = open_sample()
-  pick(mine, "Save the plan to a file")
+  choose_from_menu(mine, "Save the plan to a file")
   theirs = open_tab("/", browser: "colleague")
   choose_file(theirs, mine.downloads()[0].body)
   expect theirs.texts(role(:tabpanel)) == mine.texts(role(:tabpanel))
@@ -34,9 +25,7 @@ test "a file that isn't a plan changes nothing" {
 
 test "the CSV has each line's figures as plain numbers" {
   tab = open_sample()
-  pick(tab, "Download the order as CSV")
-  rows = csv.rows(tab.downloads()[0].text(), ',')
-  expect rows[1..].map(cells => cells.join(",")) == [
+  expect download_csv(tab).map(cells => cells.join(",")) == [
     "Web,Valley,100,Swift,25,25,2027-07-01,2030-06-30,50.0,-258.6,-208.6,2027-12-17,,",
     "Cache,Fjord,100,Swift,25,25,2027-07-01,2030-06-30,50.0,-7.6,42.4,Not within its life,,",
   ]
@@ -44,10 +33,10 @@ test "the CSV has each line's figures as plain numbers" {
 
 test "starting over asks first, and can be undone" {
   tab = open_sample()
-  pick(tab, "Start an empty plan")
+  choose_from_menu(tab, "Start an empty plan")
   tab.click("Cancel")
   expect net(tab) == "−166.2 t"
-  pick(tab, "Start an empty plan")
+  choose_from_menu(tab, "Start an empty plan")
   tab.click("Replace my plan")
   expect net(tab) == "0.0 t"
   tab.click("Undo")
@@ -79,7 +68,7 @@ test "a file that was turned down can be chosen again, and so can another after 
 
 test "the example can be loaded again" {
   tab = open_sample()
-  pick(tab, "Load the example")
+  choose_from_menu(tab, "Load the example")
   tab.click("Replace my plan")
   expect tab.texts(role(:tabpanel)) == open_tab("/", browser: "newcomer").texts(role(:tabpanel))
 }
@@ -102,7 +91,7 @@ test "prices, the budget and remembered dates go into a plan file" {
   set_price(mine, "Condor 2S", "16000")
   set_budget(mine, "9000000")
   mine.click("Keep Photo cache 2020")
-  pick(mine, "Save the plan to a file")
+  choose_from_menu(mine, "Save the plan to a file")
   theirs = open_tab("/", browser: "colleague")
   choose_file(theirs, mine.downloads()[0].body)
   expect costs(theirs) == ["Cost 13,060,000", "Budget 9,000,000", "Over by 4,060,000"]
@@ -112,7 +101,7 @@ test "prices, the budget and remembered dates go into a plan file" {
 test "her count goes into a plan file" {
   mine = open_tab("/")
   set_count(mine, "Video encoding 2021", "720")
-  pick(mine, "Save the plan to a file")
+  choose_from_menu(mine, "Save the plan to a file")
   theirs = open_tab("/", browser: "colleague")
   choose_file(theirs, mine.downloads()[0].body)
   expect net(theirs) == "−7,614.3 t" and theirs.is_visible("Your count is 720. The page's is 685.")

@@ -1,5 +1,7 @@
 import test_tabs { css, open_tab }
-import ../opening { costs, open_sample, open_unpriced_example, open_with, set_budget, set_price }
+import ../helpers/opening { open_sample, open_unpriced_example, open_with }
+import ../helpers/reading { costs, counts, net, stamp }
+import ../helpers/steps { set_budget, set_price }
 import ../rules/machines { Group }
 import ../rules/samples { from_july, sample_plan, web }
 
@@ -10,7 +12,7 @@ test "the bill totals the ordered groups, and leaves out the old machines' manuf
   // then 262.512 kg a day, so the rest takes 169.2 days.
   tab = open_sample()
   expect tab.texts(css(".receipt dd")) == ["200", "50", "+100.0 t", "−266.2 t", "−166.2 t"]
-  expect tab.texts(css(".stamp")) == ["Breaks even Jun 18, 2028"]
+  expect stamp(tab) == "Breaks even Jun 18, 2028"
   expect tab.texts(css(".losing")) == ["1 line doesn't break even."]
   expect tab.has_text(css(".sunk"), "Not counted: the 140.0 t")
 }
@@ -20,7 +22,7 @@ test "an order that doesn't break even is stamped so" {
   only_cache.keep("web")
   tab = open_with(only_cache)
   expect tab.texts(css(".receipt dd")) == ["100", "25", "+50.0 t", "−7.6 t", "+42.4 t"]
-  expect tab.texts(css(".stamp")) == ["Doesn't break even within the new machines' life"]
+  expect stamp(tab) == "Doesn't break even within the new machines' life"
 }
 
 test "a line that saves no electricity is flagged in a total that pays back, until it's taken off" {
@@ -37,7 +39,7 @@ test "with no figure for building the old machines, there's no footnote about it
   unstated.keep("cache")
   unstated.put_group("web", Group { ..web, sunk_kg: none })
   tab = open_with(unstated)
-  expect tab.texts(css(".receipt .amount")) == ["−208.6 t"] and tab.count(css(".sunk")) == 0
+  expect net(tab) == "−208.6 t" and tab.count(css(".sunk")) == 0
 }
 
 test "the bill gives its cost, and exactly the budget isn't over, on screen and in print" {
@@ -54,7 +56,7 @@ test "the bill gives its cost, and exactly the budget isn't over, on screen and 
     for is_printing in [true, false] {
       tab.set_printing(is_printing)
       expect costs(tab) == ["Cost 18,622,700", "Budget {budget}", standing]
-      expect tab.texts(css(".receipt .amount")) == ["−7,756.6 t"]
+      expect net(tab) == "−7,756.6 t"
     }
   }
 }
@@ -64,7 +66,7 @@ test "going over the budget doesn't block an edit, or change the order" {
   tab = open_tab("/")
   set_budget(tab, "18622700")
   tab.type("Headroom", "26")
-  expect tab.texts(css(".purchase strong")) == ["303 ×", "690 ×", "960 ×", "720 ×"]
+  expect counts(tab) == ["303 ×", "690 ×", "960 ×", "720 ×"]
   expect costs(tab) == ["Cost 18,770,400", "Budget 18,622,700", "Over by 147,700"]
 }
 

@@ -1,6 +1,7 @@
-import csv
 import test_tabs { css, open_tab }
-import ../opening { open_sample, open_with }
+import ../helpers/opening { open_sample, open_with }
+import ../helpers/reading { counts, net, stamp }
+import ../helpers/steps { download_csv }
 import ../rules/machines { Group, Model }
 import ../rules/samples {
   fjord, from_july, level_model, level_site, rack_plan, sample_plan, swift, web,
@@ -58,8 +59,8 @@ test "a line that falls short by a fraction of a g/kWh gets no date, and isn't p
   expect tab.texts(css("#order .verdict small")) == ["96% repaid after 5 years"]
   expect tab.texts(css("#order td .amount")) == ["+1.6 t"]
   expect tab.texts(css(".site small")) == ["11.50 g/kWh in 2027 → 11.50 in 2030"]
-  for button in ["Save and more", "Download the order as CSV", "Rack"] { tab.click(button) }
-  expect csv.rows(tab.downloads()[0].text(), ',')[1][10..] == ["1.6", "Not within its life", "", ""]
+  expect download_csv(tab)[0][10..] == ["1.6", "Not within its life", "", ""]
+  tab.click("Rack")
   expect tab.has_text(css(".conclusion"), "needs this site to average 11.86 g/kWh or more.")
   for button in ["Close", "Pick the lowest-carbon order"] { tab.click(button) }
   expect tab.texts(css(".kept p")) == ["Best kept. Even Near would add 1.6 t."]
@@ -70,11 +71,11 @@ test "the example is billed at its sites' intensities to the hundredth" {
   expect tab.texts(css(".site:last-child small")) == ["24.74 g/kWh in 2027 → 20.86 in 2035"]
   expect tab.texts(css("#order td .amount"))
     == ["−5,115.3 t", "−2,127.6 t", "−1,135.6 t", "+621.9 t"]
-  expect tab.texts(css(".purchase strong")) == ["300 ×", "685 ×", "953 ×", "715 ×"]
+  expect counts(tab) == ["300 ×", "685 ×", "953 ×", "715 ×"]
   expect tab.texts(css("#order .verdict strong"))
     == ["Mar 18, 2028", "Aug 31, 2028", "Nov 4, 2029", "Not within its life"]
-  expect tab.texts(css(".receipt .amount")) == ["−7,756.6 t"]
-  expect tab.texts(css(".stamp")) == ["Breaks even Jan 28, 2029"]
+  expect net(tab) == "−7,756.6 t"
+  expect stamp(tab) == "Breaks even Jan 28, 2029"
 }
 
 test "a mix's bar is split by its shares" {
@@ -87,7 +88,7 @@ test "the printout has every verdict, and no toolbar" {
   expect tab.is_visible("Undo")
   tab.set_printing(true)
   expect not tab.is_visible("Undo")
-  expect tab.texts(css(".stamp")) == ["Breaks even Jun 18, 2028"]
+  expect stamp(tab) == "Breaks even Jun 18, 2028"
   expect tab.texts(css(".purchase > *")) == ["25 ×", "Swift", "25 ×", "Swift"]
   expect tab.is_visible("Dec 17, 2027") and tab.is_visible("Not within its life")
 }

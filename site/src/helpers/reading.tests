@@ -1,0 +1,20 @@
+// What the page's tests read back from it.
+import test_tabs { BrowserTab, css }
+
+// The bill's net carbon.
+pub fn net(tab: BrowserTab) -> Text { tab.texts(css(".receipt .amount")).join("") }
+
+// The bill's break-even date, or that it has none.
+pub fn stamp(tab: BrowserTab) -> Text { tab.texts(css(".stamp")).join("") }
+
+// The bill's rows about money.
+pub fn costs(tab: BrowserTab) -> List<Text> { tab.texts(css(".costs > div")) }
+
+// How many machines each line of the order buys.
+pub fn counts(tab: BrowserTab) -> List<Text> { tab.texts(css(".purchase strong")) }
+
+// What the order says of each line that has a count of hers.
+pub fn count_notes(tab: BrowserTab) -> List<Text> { tab.texts(css("#order td .own-count")) }
+
+// The rows of Fleet, Models or Sites.
+pub fn rows(tab: BrowserTab) -> List<Text> { tab.texts(css("tbody tr:has(button)")) }
