@@ -1,11 +1,8 @@
 import test_tabs { css, open_tab }
 import ../helpers/opening { open_sample, open_with }
 import ../helpers/steps { set_price }
-import ../rules/machines { Machine, Model }
 import ../rules/plan { Plan, Purchase }
-import ../rules/samples {
-  date, fjord, gas_site, long_lived, rack, rack_plan, sample_plan, short_lived,
-}
+import ../rules/samples { date, fjord, gas_site, rack, sample_plan }
 import ../rules/sites { Mix }
 
 with test_tabs
@@ -26,43 +23,6 @@ test "a kept group is offered its best model, and told if even that would add ca
   tab.click("Replace Batch")
   expect tab.texts(css("#order td .amount"))[1] == "−233.6 t"
   expect tab.texts(css(".kept strong")) == ["Cache"]
-}
-
-test "the lowest-carbon order drops what doesn't pay back, adds what does, and keeps the dates" {
-  tab = open_sample()
-  tab.type("Model for Web", "Furnace")
-  tab.click("Pick the lowest-carbon order")
-  expect tab.texts(css(".kept strong")) == ["Cache"]
-  expect tab.texts(css("#order .verdict strong"))[0] == "Dec 17, 2027"
-  tab.click("Pick the lowest-carbon order")
-  expect tab.is_visible("This is already the lowest-carbon order.")
-  tab.click("Undo")
-  expect tab.texts(css(".kept strong")) == ["Batch"]
-}
-
-test "an exact tie is offered and ordered as a line that pays back" {
-  // One machine saves Cache 15,625 W, which at 24 g is exactly 3,294 kg in 366 days.
-  machine = Machine { capacity: 10_000, idle_watts: 4375, full_watts: 4375 }
-  var tied = sample_plan()
-  tied.put_model("tie", Model { name: "Tie", machine, manufacturing_kg: 3294, life_years: 1 })
-  tied.keep("cache")
-  tab = open_with(tied)
-  expect tab.texts(css(".kept p"))[0] == "Tie would save 0.0 t."
-  tab.click("Pick the lowest-carbon order")
-  expect tab.texts(css("#order .verdict strong"))[1] == "Jun 30, 2028"
-  expect tab.texts(css("#order .verdict small"))[1] == "in month 12 of 12"
-}
-
-test "a model isn't picked, advised or ordered just for being counted longer" {
-  tab = open_with(rack_plan(gas_site, [long_lived, short_lived]))
-  expect tab.texts(css("#order td .amount")) == ["−3,509.8 t"]
-  expect tab.texts(css("#order .verdict strong")) == ["May 30, 2028"]
-  tab.click("Pick the lowest-carbon order")
-  expect tab.value("Model for Rack") == "Short"
-  tab.click("Keep Rack")
-  expect tab.texts(css(".kept p")) == ["Short would save 2,722.8 t."]
-  tab.click("Replace Rack")
-  expect tab.value("Model for Rack") == "Short"
 }
 
 test "a kept group says when it lacks the headroom, on screen and in print" {
@@ -120,12 +80,6 @@ test "a remembered date that's past is marked, on screen and in print, and still
     expect tab.texts(css(".kept .switch")) == ["Switch date Jan 1, 2001 (in the past)"]
     expect tab.texts(css(".kept p"))[0] == "Swift would save 273.2 t."
   }
-}
-
-test "a group that the button takes off remembers its date too" {
-  tab = open_sample()
-  tab.click("Pick the lowest-carbon order")
-  expect tab.texts(css(".kept .titled")) == ["Cache 100 in Fjord Switch date Jul 1, 2027"]
 }
 
 test "a kept group's advice gives its purchase's cost, and a price never changes its model" {

@@ -1,11 +1,14 @@
+// The budget's field. What the button beside it picks is in ../pick.tests.
+import clock { FakeClock }
 import random
-import test_tabs { css, open_tab }
-import ../helpers/opening { open_sample }
-import ../helpers/reading { costs }
+import test_tabs { css, open_tab, wait }
+import ../helpers/opening { january_8_ms, open_sample }
+import ../helpers/reading { costs, net }
 import ../helpers/steps { pick_within_budget, set_budget }
 import ../screen { Screen }
 
 with test_tabs
+with Clock = FakeClock { ms: january_8_ms }
 
 test "a budget is saved, outlasts a reload, and is undone in one step" {
   tab = open_tab("/")
@@ -32,13 +35,6 @@ test "a budget that's out of range, or isn't a whole number, is refused in plain
   tab.type("Budget", typed)
   if each(false, true) { tab.press("enter") } else { tab.click("Set the budget") }
   expect tab.screen().contains(reason) and costs(tab)[1] == "Budget 500"
-}
-
-test "the browser asks before it leaves a budget that's still being typed" {
-  tab = open_tab("/")
-  tab.type("Budget", "500")
-  tab.reload()
-  expect tab.browser_messages() == ["Leave site?"]
 }
 
 test "nothing is picked while a refused budget is in the field, until it's mended or cleared" {
@@ -150,4 +146,36 @@ test "Undo on another screen leaves what's typed, and it can be mended in the mi
   tab.focus("Budget")
   for key in ["home", "1", "2", "enter"] { tab.press(key) }
   expect costs(tab)[1] == "Budget 12,700"
+}
+
+test "a press straight from the budget's field picks for what was typed" {
+  set_time_limit(2m)
+  tab = open_tab("/")
+  tab.resize(each(360, 600, 1280), 1200)
+  tab.type("Budget", "6000000")
+  box = tab.bounding_box("Pick the lowest-carbon order")
+  tab.point_at("Pick the lowest-carbon order", box.width / 2.0, 4.0)
+  tab.pointer_down()
+  tab.pointer_up()
+  wait(1s)
+  expect net(tab) == "−6,679.3 t"
+}
+
+test "a budget that's typed and not set outlasts a visit to other screens" {
+  tab = open_tab("/")
+  tab.type("Budget", "6,000,000")
+  for screen in ["Fleet", "Models"] { tab.click(screen) }
+  tab.click("Statement")
+  expect tab.value("Budget") == "6,000,000" and costs(tab)[1] == "Budget none"
+  tab.click("Pick the lowest-carbon order")
+  wait(1s)
+  expect costs(tab)[..2] == ["Cost 5,799,700", "Budget 6,000,000"] and net(tab) == "−6,679.3 t"
+}
+
+test "a reload from any screen asks first while a budget isn't set" {
+  tab = open_tab("/")
+  tab.type("Budget", "6,000,000")
+  tab.click(each("Statement", "Fleet", "Models", "Sites"))
+  tab.reload()
+  expect tab.browser_messages() == ["Leave site?"]
 }

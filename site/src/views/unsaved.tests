@@ -3,14 +3,6 @@ import ../helpers/opening { open_sample }
 
 with test_tabs
 
-test "Escape doesn't throw away a half-filled form" {
-  tab = open_sample()
-  for button in ["Sites", "Add a site"] { tab.click(button) }
-  tab.type("Name", "Isle")
-  tab.press("escape")
-  expect tab.count(css("dialog form")) == 1
-}
-
 // `path` is the buttons that open the form, and `text` is something to type in its `field`.
 type Form { path: List<Text>, field: Text, text: Text, send: Text = "Save" }
 

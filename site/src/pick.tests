@@ -1,15 +1,18 @@
-// The lowest-carbon button with a budget, on January 8, 2027.
+// What the lowest-carbon button picks, and what it says.
 import clock { FakeClock }
 import test_tabs { BrowserTab, css, open_tab, wait }
-import ./helpers/opening { january_8_ms, open_with }
+import ./helpers/opening { january_8_ms, open_sample, open_with }
 import ./helpers/reading { costs, net, stamp }
 import ./helpers/steps { pick_within_budget, set_budget, set_price }
-import ./rules/machines { Group, Model }
-import ./rules/samples { gas_site, large_fleet, rack, rack_plan, short_lived }
+import ./rules/machines { Group, Machine, Model }
+import ./rules/samples {
+  gas_site, large_fleet, long_lived, rack, rack_plan, sample_plan, short_lived,
+}
 
 with test_tabs
 with Clock = FakeClock { ms: january_8_ms }
 
+// A test that presses this itself goes on while the search is still running.
 const button = "Pick the lowest-carbon order within budget"
 
 fn pick_for(tab: BrowserTab, budget: Str) {
@@ -19,6 +22,49 @@ fn pick_for(tab: BrowserTab, budget: Str) {
 
 fn order(tab: BrowserTab) -> List<Text> {
   tab.texts(css("#order td .link")).map(name => "{name}: {tab.value("Model for {name}")}")
+}
+
+test "the lowest-carbon order drops what doesn't pay back, adds what does, and keeps the dates" {
+  tab = open_sample()
+  tab.type("Model for Web", "Furnace")
+  tab.click("Pick the lowest-carbon order")
+  expect tab.texts(css(".kept strong")) == ["Cache"]
+  expect tab.texts(css("#order .verdict strong"))[0] == "Dec 17, 2027"
+  tab.click("Pick the lowest-carbon order")
+  expect tab.is_visible("This is already the lowest-carbon order.")
+  tab.click("Undo")
+  expect tab.texts(css(".kept strong")) == ["Batch"]
+}
+
+test "an exact tie is offered and ordered as a line that pays back" {
+  // One machine saves Cache 15,625 W, which at 24 g is exactly 3,294 kg in 366 days.
+  machine = Machine { capacity: 10_000, idle_watts: 4375, full_watts: 4375 }
+  var tied = sample_plan()
+  tied.put_model("tie", Model { name: "Tie", machine, manufacturing_kg: 3294, life_years: 1 })
+  tied.keep("cache")
+  tab = open_with(tied)
+  expect tab.texts(css(".kept p"))[0] == "Tie would save 0.0 t."
+  tab.click("Pick the lowest-carbon order")
+  expect tab.texts(css("#order .verdict strong"))[1] == "Jun 30, 2028"
+  expect tab.texts(css("#order .verdict small"))[1] == "in month 12 of 12"
+}
+
+test "a model isn't picked, advised or ordered just for being counted longer" {
+  tab = open_with(rack_plan(gas_site, [long_lived, short_lived]))
+  expect tab.texts(css("#order td .amount")) == ["−3,509.8 t"]
+  expect tab.texts(css("#order .verdict strong")) == ["May 30, 2028"]
+  tab.click("Pick the lowest-carbon order")
+  expect tab.value("Model for Rack") == "Short"
+  tab.click("Keep Rack")
+  expect tab.texts(css(".kept p")) == ["Short would save 2,722.8 t."]
+  tab.click("Replace Rack")
+  expect tab.value("Model for Rack") == "Short"
+}
+
+test "a group that the button takes off remembers its date too" {
+  tab = open_sample()
+  tab.click("Pick the lowest-carbon order")
+  expect tab.texts(css(".kept .titled")) == ["Cache 100 in Fjord Switch date Jul 1, 2027"]
 }
 
 test "the button picks the best order that fits, and one Undo reverses it" {
@@ -71,19 +117,6 @@ test "an unpriced model is named and stops the pick, unless there's no budget" {
   expect net(tab) == "−12,137.8 t"
 }
 
-test "a press straight from the budget's field picks for what was typed" {
-  set_time_limit(2m)
-  tab = open_tab("/")
-  tab.resize(each(360, 600, 1280), 1200)
-  tab.type("Budget", "6000000")
-  box = tab.bounding_box("Pick the lowest-carbon order")
-  tab.point_at("Pick the lowest-carbon order", box.width / 2.0, 4.0)
-  tab.pointer_down()
-  tab.pointer_up()
-  wait(1s)
-  expect net(tab) == "−6,679.3 t"
-}
-
 test "an edit during the search, in this tab or another, is kept and the pick is dropped" {
   (tab, other) = (open_tab("/"), open_tab("/"))
   set_budget(tab, "6000000")
@@ -129,23 +162,4 @@ test "a plan that's too large to settle says so, and is left as it was" {
     "This plan is too large to settle exactly within this budget. The order hasn't changed."
   )
   expect tab.stored(:unsent, "plan") == saved
-}
-
-test "a budget that's typed and not set outlasts a visit to other screens" {
-  tab = open_tab("/")
-  tab.type("Budget", "6,000,000")
-  for screen in ["Fleet", "Models"] { tab.click(screen) }
-  tab.click("Statement")
-  expect tab.value("Budget") == "6,000,000" and costs(tab)[1] == "Budget none"
-  tab.click("Pick the lowest-carbon order")
-  wait(1s)
-  expect costs(tab)[..2] == ["Cost 5,799,700", "Budget 6,000,000"] and net(tab) == "−6,679.3 t"
-}
-
-test "a reload from any screen asks first while a budget isn't set" {
-  tab = open_tab("/")
-  tab.type("Budget", "6,000,000")
-  tab.click(each("Fleet", "Models", "Sites"))
-  tab.reload()
-  expect tab.browser_messages() == ["Leave site?"]
 }
