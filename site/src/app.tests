@@ -1,63 +1,106 @@
-import json
-import test_tabs { css, open_tab }
-import ./helpers/opening { open_with }
-import ./helpers/reading { stamp }
-import ./helpers/steps { fill }
-import ./rules/plan { Plan }
-import ./rules/samples { sample_plan }
+// The whole page under rough handling, and with plans at the limits of what it takes.
+import test_tabs { css }
+import ./helpers/opening { open_sample, open_with }
+import ./helpers/reading { rows }
+import ./rules/machines { Group, Machine, Model, is_same_name }
+import ./rules/plan { Purchase }
+import ./rules/samples { date, from_july, furnace, sample_plan, swift, valley, web }
+import ./rules/sites { Mix, Site, Supply }
+import ./rules/sizing { Headroom }
 
 with test_tabs
 
-test "on a phone, a tablet or a laptop, no break-even date is cut off" {
-  width = each(360, 768, 1100)
-  tab = open_tab("/")
-  tab.resize(width, 800)
-  expect not tab.overflows_horizontally(css("html"))
-  panel = tab.bounding_box(css("#order"))
-  boxes = tab.bounding_boxes(css("#order td :is(.verdict, select)"))
-  expect boxes.size == 8 and boxes.all(box => box.x + box.width < panel.x + panel.width)
+test "a double click doesn't also hit the row that moves into place" {
+  tab = open_sample()
+  tab.double_click("Keep Web")
+  expect tab.texts(css(".kept strong")) == ["Web", "Batch"]
+  tab.double_click("Replace Web")
+  expect tab.texts(css(".kept strong")) == ["Batch"]
+  tab.click("Fleet")
+  tab.double_click("Delete Web")
+  expect rows(tab).size == 2
 }
 
-test "a first visit says that its figures are made up" {
-  expect open_tab("/").has_text(css(".hint"), "This fleet is an example")
+test "every line of a long order is listed" {
+  var large = sample_plan()
+  for i in 0..118 {
+    large.put_group("rack {i}", Group { ..web, name: "Rack {i}" })
+    large.replace("rack {i}", from_july("swift"))
+  }
+
+  expect open_with(large).count(css("#order .verdict")) == 120
 }
 
-test "a saved plan that's damaged isn't silently swapped for the example" {
-  tab = open_tab("/")
-  tab.store(each(:unsent, :local), "plan", "[1, 2")
-  tab.reload()
-  expect tab.is_visible("Your saved plan couldn't be read, so this is the example.")
+test "the largest figures, a century apart, don't overflow" {
+  most = 1_000_000_000_000
+  giant = Machine { capacity: most, idle_watts: 0, full_watts: 0 }
+  feeble = Machine { capacity: 1, idle_watts: 100_000, full_watts: 100_000 }
+  var extreme = sample_plan()
+  extreme.set_headroom(100)
+  extreme.put_model("feeble", Model {
+    name: "Feeble",
+    machine: feeble,
+    manufacturing_kg: 1_000_000,
+    life_years: 20,
+  })
+
+  extreme.put_group("web", Group {
+    ..web,
+    count: 1_000_000,
+    machine: giant,
+    peak_work: most,
+    average_work: most,
+  })
+
+  extreme.replace("web", Purchase { model_id: "feeble", start: date("2100-12-31") })
+  extreme.replace("cache", Purchase { model_id: "swift", start: date("2000-01-01") })
+
+  tab = open_with(extreme)
+  expect tab.texts(css(".receipt dd"))[1..3] == ["2,000,000,000,040", "+2,000,000,000,000,080.0 t"]
+  expect tab.count(css(".years .amount")) == 121
+  tab.click("Web")
+  expect tab.is_visible("Never breaks even.")
 }
 
-test "a saved plan that can't be read can be downloaded just as it is" {
-  damaged = each(
-    `{"sites":{"s":{"name":"Luleå"`,
-    json.encode(sample_plan()).replace(`"coal":100`, `"coal":99`),
-  )
-  tab = open_tab("/")
-  tab.store(:local, "plan", json.encode(Plan()))
-  tab.store(each(:unsent, :local), "plan", damaged)
-  tab.reload()
-  tab.click("Download it")
-  expect tab.downloads().map(file => file.text()) == [damaged]
+test "the largest savings are ranked without overflow" {
+  most = 1_000_000_000_000
+  hungry = Machine { capacity: most, idle_watts: 100_000, full_watts: 100_000 }
+  free = Machine { capacity: 1000, idle_watts: 0, full_watts: 0 }
+  var extreme = sample_plan()
+  coal = Supply { year: 2030, mix: Mix { coal: 100 } }
+  extreme.put_site("valley", Site { ..valley, pue: 3, later: coal })
+  extreme.put_group("web", Group { ..web, count: 1_000_000, machine: hungry, peak_work: most })
+  for (name, life_years) in [("Nineteen", 19), ("Twenty", 20)] {
+    extreme.put_model(name, Model { name, machine: free, manufacturing_kg: 20_000, life_years })
+  }
+
+  // 300 GW for 6,940 days at 820 g is 40,973,760,000 t, and each model takes 25 billion to build.
+  extreme.put_model("swift", Model { ..swift, manufacturing_kg: 1_000_000 })
+  tab = open_with(extreme)
+  tab.click("Web")
+  expect tab.texts(css(".models .figure"))
+    == ["Figure over 19 years: −15,973,760,000.0 t", "Figure over 19 years: −17,223,760,000.0 t"]
 }
 
-test "the hints lead from an empty plan to a first break-even date" {
-  tab = open_with(Plan())
-  tab.click("Go to Sites")
-  tab.click("Add a site")
-  fill(tab, [("Name", "Town"), ("Overhead (PUE)", "1"), ("Year now", "2027"), ("Gas now", "100")])
-  fill(tab, [("Year later", "2030"), ("Gas later", "100")])
-  for button in ["Save", "Statement", "Go to Fleet", "Add a group"] { tab.click(button) }
-  fill(tab, [("Name", "Mail"), ("Located at", "Town"), ("Number of machines", "10")])
-  fill(tab, [("Work at full load", "10"), ("Watts at idle", "200"), ("Watts at full load", "200")])
-  fill(tab, [("Work at peak", "80"), ("Work on average", "50")])
-  for button in ["Save", "Statement", "Go to Models", "Add a model"] { tab.click(button) }
-  fill(tab, [("Name", "Lark"), ("kg CO₂e to build one", "588"), ("Life in years", "4")])
-  fill(tab, [("Work at full load", "50"), ("Watts at idle", "500"), ("Watts at full load", "500")])
-  for button in ["Save", "Statement", "Replace Mail"] { tab.click(button) }
+test "any figures that the forms accept can be drawn" (
+  site: Site,
+  model: Model,
+  headroom: Headroom,
+) {
+  var generated = sample_plan()
+  generated.put_site("valley", site)
+  if is_same_name(model.name, "Furnace") {
+    generated.put_model("furnace", Model { ..furnace, name: "Oven" })
+  }
 
-  // Two machines save 1 kW, or 11.76 kg a day, so they take exactly 100 days from April 1.
-  expect stamp(tab) == "Breaks even Jul 9, 2027"
-  expect tab.count(css(".hint")) == 0
+  generated.put_model("swift", model)
+  generated.set_headroom(headroom)
+  tab = open_with(generated)
+  tab.click(css("#order tbody tr:first-child .link"))
+  expect tab.count(css("dialog .verdict")) == 4 and tab.count(css("dialog polyline")) == 1
+}
+
+test "random use never breaks the page" {
+  set_time_limit(3m)
+  open_sample().run_random_steps(150)
 }

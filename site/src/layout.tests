@@ -202,3 +202,13 @@ test "a line's model is changed from its name, by the pointer or the keys" {
   for key in ["escape", "down"] { tab.press(key) }
   expect tab.texts(css(".purchase span"))[0] == "Wren refurbished"
 }
+
+test "on a phone, a tablet or a laptop, no break-even date is cut off" {
+  width = each(360, 768, 1100)
+  tab = open_tab("/")
+  tab.resize(width, 800)
+  expect not tab.overflows_horizontally(css("html"))
+  panel = tab.bounding_box(css("#order"))
+  boxes = tab.bounding_boxes(css("#order td :is(.verdict, select)"))
+  expect boxes.size == 8 and boxes.all(box => box.x + box.width < panel.x + panel.width)
+}

@@ -2,8 +2,8 @@
 import clock { FakeClock }
 import test_tabs { BrowserTab, css, open_tab, wait }
 import ./helpers/opening { january_8_ms, open_sample, open_with }
-import ./helpers/reading { costs, net, stamp }
-import ./helpers/steps { pick_within_budget, set_budget, set_price }
+import ./helpers/reading { costs, count_notes, counts, line_figures, net, stamp }
+import ./helpers/steps { pick_within_budget, set_budget, set_count, set_price }
 import ./rules/machines { Group, Machine, Model }
 import ./rules/samples {
   gas_site, large_fleet, long_lived, rack, rack_plan, sample_plan, short_lived,
@@ -162,4 +162,35 @@ test "a plan that's too large to settle says so, and is left as it was" {
     "This plan is too large to settle exactly within this budget. The order hasn't changed."
   )
   expect tab.stored(:unsent, "plan") == saved
+}
+
+test "the button clears all her counts and picks as it did, and one Undo brings them back" {
+  (budget, bought, cost, balance) = each(
+    ("", "300 ×", "Cost 17,395,800", "−12,137.8 t"),
+    ("17395800", "300 ×", "Cost 17,395,800", "−12,137.8 t"),
+    ("6000000", "715 ×", "Cost 5,799,700", "−6,679.3 t"),
+  )
+  tab = open_tab("/")
+  set_count(tab, "Video encoding 2021", "720")
+  set_count(tab, "News feed 2018", "320")
+  expect line_figures(tab, 1).contains("| −4,942.8 t |")
+    and line_figures(tab, 1).contains("| 5,056,000 |")
+  set_budget(tab, budget)
+  tab.click(css(".pick"))
+  wait(1s)
+  expect counts(tab)[0] == bought and count_notes(tab).is_empty()
+  expect costs(tab)[0] == cost and net(tab) == balance
+  tab.click("Undo")
+  expect counts(tab)[..2] == ["320 ×", "720 ×"] and count_notes(tab).size == 2
+}
+
+test "a button that can't pick leaves her count, as it does all else" {
+  tab = open_tab("/")
+  set_count(tab, "Video encoding 2021", "720")
+  set_price(tab, "Wren refurbished", "")
+  set_budget(tab, "6000000")
+  tab.click(css(".pick"))
+  wait(1s)
+  expect tab.is_visible("Give a price to Wren refurbished first. The order hasn't changed.")
+  expect counts(tab)[1] == "720 ×"
 }

@@ -16,5 +16,11 @@ pub fn counts(tab: BrowserTab) -> List<Text> { tab.texts(css(".purchase strong")
 // What the order says of each line that has a count of hers.
 pub fn count_notes(tab: BrowserTab) -> List<Text> { tab.texts(css("#order td .own-count")) }
 
+// The manufacturing, electricity, net, date, cost and cost per tonne of the line that's in this
+// position on the order, counting from 1.
+pub fn line_figures(tab: BrowserTab, position: Int) -> Text {
+  tab.texts(css("#order tbody tr:nth-child({position}) :is(.digits, .verdict strong)")).join(" | ")
+}
+
 // The rows of Fleet, Models or Sites.
 pub fn rows(tab: BrowserTab) -> List<Text> { tab.texts(css("tbody tr:has(button)")) }

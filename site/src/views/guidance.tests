@@ -1,9 +1,36 @@
 import test_tabs { css, open_tab }
 import ../helpers/opening { open_unpriced_example, open_with }
+import ../helpers/reading { stamp }
+import ../helpers/steps { fill }
 import ../rules/machines { Group, Model }
+import ../rules/plan { Plan }
 import ../rules/samples { swift, valley, web }
 
 with test_tabs
+
+test "a first visit says that its figures are made up" {
+  expect open_tab("/").has_text(css(".hint"), "This fleet is an example")
+}
+
+test "the hints lead from an empty plan to a first break-even date" {
+  tab = open_with(Plan())
+  tab.click("Go to Sites")
+  tab.click("Add a site")
+  fill(tab, [("Name", "Town"), ("Overhead (PUE)", "1"), ("Year now", "2027"), ("Gas now", "100")])
+  fill(tab, [("Year later", "2030"), ("Gas later", "100")])
+  for button in ["Save", "Statement", "Go to Fleet", "Add a group"] { tab.click(button) }
+  fill(tab, [("Name", "Mail"), ("Located at", "Town"), ("Number of machines", "10")])
+  fill(tab, [("Work at full load", "10"), ("Watts at idle", "200"), ("Watts at full load", "200")])
+  fill(tab, [("Work at peak", "80"), ("Work on average", "50")])
+  for button in ["Save", "Statement", "Go to Models", "Add a model"] { tab.click(button) }
+  fill(tab, [("Name", "Lark"), ("kg CO₂e to build one", "588"), ("Life in years", "4")])
+  fill(tab, [("Work at full load", "50"), ("Watts at idle", "500"), ("Watts at full load", "500")])
+  for button in ["Save", "Statement", "Replace Mail"] { tab.click(button) }
+
+  // Two machines save 1 kW, or 11.76 kg a day, so they take exactly 100 days from April 1.
+  expect stamp(tab) == "Breaks even Jul 9, 2027"
+  expect tab.count(css(".hint")) == 0
+}
 
 test "a bill that's still made up still says so after a change to the fleet" {
   tab = open_tab("/")

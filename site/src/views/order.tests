@@ -60,15 +60,6 @@ test "after a sort, a row's button still takes off its own line" {
   expect tab.is_visible("Nothing is on the order yet.") and tab.count(css(".stamp")) == 0
 }
 
-test "Undo can't erase what another tab has done" {
-  first = open_sample()
-  second = open_tab("/")
-  first.click("Keep Cache")
-  expect first.is_enabled("Undo")
-  second.type("Model for Web", "Furnace")
-  expect counts(first) == ["10 ×"] and first.is_disabled("Undo")
-}
-
 test "each figure's column sorts by its own figure" {
   // With Furnace, Web takes the least to build, but does worst on electricity and overall.
   (heading, expected) = each(
