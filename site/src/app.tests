@@ -1,7 +1,8 @@
 // The whole page under rough handling, and with plans at the limits of what it takes.
-import test_tabs { css }
+import test_tabs { css, open_tab }
 import ./helpers/opening { open_sample, open_with }
 import ./helpers/reading { rows }
+import ./helpers/steps { choose_from_menu }
 import ./rules/machines { Group, Machine, Model, is_same_name }
 import ./rules/plan { Purchase }
 import ./rules/samples { date, from_july, furnace, sample_plan, swift, valley, web }
@@ -19,6 +20,21 @@ test "a double click doesn't also hit the row that moves into place" {
   tab.click("Fleet")
   tab.double_click("Delete Web")
   expect rows(tab).size == 2
+}
+
+test "with an empty plan, each screen says what it lacks" {
+  tab = open_tab("/")
+  choose_from_menu(tab, "Start an empty plan")
+  expect tab.is_disabled("Pick the lowest-carbon order")
+  expect tab.is_visible("Put a group on the order to see when it pays back.")
+  expect not tab.is_visible("Site by site") and not tab.is_visible("Year by year")
+  tab.click("Fleet")
+  expect tab.is_visible("Add a site first, and then its servers.")
+    and tab.is_disabled("Add a group")
+  tab.click("Models")
+  expect tab.is_visible("There are no models yet.")
+  tab.click("Sites")
+  expect tab.is_visible("There are no sites yet.")
 }
 
 test "every line of a long order is listed" {

@@ -137,6 +137,21 @@ test "a press for a new budget takes the place of a search that's still running"
   expect order(tab) == ["Search index 2019: wren"] and net(tab) == "−1,011.0 t"
 }
 
+test "a press with the budget emptied takes the place of a search that's still running" {
+  tab = open_tab("/")
+  tab.type("Budget", "6,000,000")
+  tab.click("Pick the lowest-carbon order")
+  expect tab.is_visible("Picking…")
+  tab.type("Budget", "")
+  tab.click(button)
+  for pause in [0s, 1s] {
+    wait(pause)
+    expect costs(tab) == ["Cost 17,395,800", "Budget none"]
+    expect net(tab) == "−12,137.8 t" and stamp(tab) == "Breaks even Aug 22, 2028"
+    expect not tab.screen().contains("The plan changed") and not tab.is_visible("Picking…")
+  }
+}
+
 test "a hundred groups are picked for" {
   set_time_limit(2m)
   tab = open_with(large_fleet(100))

@@ -1,11 +1,29 @@
 // Saving the plan, and Undo.
+import clock { FakeClock }
 import json
 import test_tabs { BrowserTab, css, open_blank_tab, open_tab, wait }
-import ./helpers/opening { open_in_hawaii, open_sample, open_with }
-import ./helpers/reading { counts, stamp }
+import ./helpers/opening { january_8_ms, open_in_hawaii, open_sample, open_with }
+import ./helpers/reading { costs, counts, net, stamp }
 import ./rules/samples { sample_plan }
 
 with test_tabs
+
+// README.md's example has these steps and figures, so they mustn't depend on the day.
+test "Undo brings a line back, and another change then ends Redo"
+    with Clock = FakeClock { ms: january_8_ms } {
+  tab = open_blank_tab()
+  wait(24h * each(0, 3650))
+  tab.visit("/")
+  expect net(tab) == "−7,756.6 t"
+  tab.click("Keep Messaging 2018")
+  expect net(tab) == "−8,378.5 t" and stamp(tab) == "Breaks even Sep 13, 2028"
+  expect costs(tab)[0] == "Cost 14,404,200"
+  tab.click("Undo")
+  expect net(tab) == "−7,756.6 t" and tab.is_enabled("Redo")
+  tab.click("Keep Photo cache 2020")
+  expect net(tab) == "−6,621.0 t" and stamp(tab) == "Breaks even Nov 11, 2028"
+  expect costs(tab)[0] == "Cost 13,000,000" and tab.is_disabled("Redo")
+}
 
 test "Undo goes back 100 steps, and a reload forgets them" {
   set_time_limit(2m)

@@ -1,5 +1,8 @@
+import clock { FakeClock }
 import test_tabs { BrowserTab, css, open_tab, role }
-import ../helpers/opening { open_sample }
+import ../helpers/opening { january_8_ms, open_sample }
+import ../helpers/reading { counts, line_figures }
+import ../helpers/steps { fill }
 
 with test_tabs
 
@@ -94,4 +97,20 @@ test "a printed sheet gives the switch date that's set, and leaves what's typed 
   tab.type("Switch date", "2029-07-01")
   tab.click("Set")
   expect printed(tab) == ["Breaks even on Jan 15, 2031.", "Switch date Jul 1, 2029", "−1,863.6 t"]
+}
+
+test "setting the date leaves a typed count unset, and Close asks until that's set too"
+    with Clock = FakeClock { ms: january_8_ms } {
+  tab = open_tab("/")
+  tab.click("Video encoding 2021")
+  fill(tab, [("Your count", "720"), ("Switch date", "2026-07-01")])
+  tab.click("Set")
+  expect tab.value("Your count") == "720" and tab.is_visible("Why 685 machines")
+  expect printed(tab)
+    == ["Breaks even on Nov 22, 2027.", "Switch date Jul 1, 2026 (in the past)", "−2,201.9 t"]
+  for button in ["Close", "Keep editing", "Set your count"] { tab.click(button) }
+  expect conclusion(tab)[0] == "Breaks even on Jan 5, 2028"
+  tab.click("Close")
+  expect tab.count(css("dialog")) == 0
+  expect counts(tab)[1] == "720 ×" and line_figures(tab, 2).contains("| −2,057.3 t | Jan 5, 2028 |")
 }

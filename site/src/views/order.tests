@@ -75,6 +75,15 @@ test "each figure's column sorts by its own figure" {
   expect tab.texts(css("#order td .link")).join(" ") == expected
 }
 
+test "the order sorts by the name of the model that's bought" {
+  tab = open_tab("/")
+  tab.type("Model for Photo cache 2020", "Wren refurbished")
+  tab.type("Model for Messaging 2018", "Condor 2S")
+  tab.click("Buy")
+  expect tab.texts(css("#order td .link"))
+    == ["News feed 2018", "Messaging 2018", "Video encoding 2021", "Photo cache 2020"]
+}
+
 test "two drags of the headroom are two steps" {
   tab = open_sample()
   for headroom in ["40", "60"] {
