@@ -1,5 +1,5 @@
+import ./carbon { Micrograms }
 import ./line { Line }
-import ./meter { Micrograms }
 import ./machines { Life, Model }
 import ./samples {
   date, from_july, furnace, gas_site, level_model, long_lived, rack, rack_plan, sample_plan, swift,

@@ -1,7 +1,7 @@
 // What the order costs in money.
+import ./carbon { micrograms_per_tonne }
 import ./line { Line }
 import ./rounding { is_nearest }
-import ./wording { micrograms_per_tonne }
 
 // Whole units of the planner's currency. The dearest line is more than an Int can hold.
 pub type Money = i128

@@ -1,12 +1,11 @@
 // One line of the order: a group to retire, and the machines that take over its work.
+import ./carbon { Micrograms, micrograms_per_kg }
 import ./days { Day, SwitchDate, last_day_of_life }
 import ./machines { Count, Group, Model }
-import ./meter { Meter, Micrograms, emitted }
+import ./meter { Meter, emitted }
 import ./power { draws, watts_drawn }
 import ./sites { Site }
 import ./sizing { Headroom, Needed, covers, machines_needed }
-
-pub const micrograms_per_kg = 1_000_000_000
 
 pub type Line {
   pub readonly group: Group,

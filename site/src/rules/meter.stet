@@ -1,13 +1,8 @@
 // The carbon that one watt runs up at a site, day after day.
 import time
+import ./carbon { per_watt_day }
 import ./days { Day, first_day_of, last_day_of, year_of }
 import ./sites { Intensity, Site }
-
-// Carbon is counted in micrograms of CO2e, so that no sum ever has to be rounded.
-pub type Micrograms = i128
-
-// The micrograms that one watt emits in one day, for each hundredth of a g/kWh.
-pub const per_watt_day = 24 * 10
 
 // The micrograms that one watt emits in one day.
 pub spec fn emitted_on(site: Site, day: Int) -> Int {

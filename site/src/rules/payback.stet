@@ -1,7 +1,8 @@
 // When a line breaks even, if it ever does.
+import ./carbon { per_watt_day }
 import ./days { Day }
 import ./line { Line }
-import ./meter { per_watt_day }
+import ./meter
 
 pub type Payback =
   | on(Day)

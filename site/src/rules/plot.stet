@@ -1,10 +1,9 @@
 // Where a chart of the running balance puts things. Positions are percentages of the chart's width
 // and height, from its top left corner.
+import ./carbon { Micrograms, micrograms_per_tonne }
 import ./days { Day, first_day_of, last_day_of, year_of }
 import ./line { Line }
-import ./meter { Micrograms }
 import ./totals { Corner }
-import ./wording { micrograms_per_tonne }
 
 const most_steps = 6
 const most_year_labels = 7

@@ -1,8 +1,9 @@
 // How models with different lives are compared, for one group and switch date.
+import ./carbon { Micrograms }
 import ./days { last_day_of_life }
 import ./line { Line }
 import ./machines { Group, Life }
-import ./meter { Micrograms }
+import ./meter
 import ./plan { Plan, Purchase }
 import ./power
 

@@ -1,6 +1,6 @@
 // The exact search for one choice from each menu, with the lowest net that a budget allows.
+import ./carbon { Micrograms }
 import ./costs { Budget, Money }
-import ./meter { Micrograms }
 import ./plan { Purchase }
 
 part proofs/search

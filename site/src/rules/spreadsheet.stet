@@ -1,9 +1,9 @@
 // The statement as CSV.
 import csv
 import time { Date }
+import ./carbon { Micrograms }
 import ./costs { Money, cost_of, cost_per_tonne }
 import ./line { Line }
-import ./meter { Micrograms }
 import ./payback { payback_of }
 import ./wording { tonnes }
 

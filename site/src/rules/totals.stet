@@ -1,8 +1,8 @@
 // Several lines taken together, such as the whole order, or the part of it at one site.
 import time
+import ./carbon { Micrograms }
 import ./days { Day, first_day_of, last_day_of, year_of }
 import ./line { Bill, Line }
-import ./meter { Micrograms }
 import ./payback { Payback }
 
 part proofs/totals

@@ -1,7 +1,5 @@
 // How figures are written. Carbon is rounded here, and nowhere before.
-import ./meter { Micrograms }
-
-pub const micrograms_per_tonne = 1_000_000_000_000
+import ./carbon { Micrograms, micrograms_per_tonne }
 
 pub fn with_commas(number: i128) -> Text {
   require number >= 0

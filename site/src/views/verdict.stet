@@ -1,9 +1,9 @@
 // The small pieces that say how a line or a total comes out.
 import locale
 import time { Date }
+import ../rules/carbon { Micrograms }
 import ../rules/days { Day, month_of_life }
 import ../rules/line { Line }
-import ../rules/meter { Micrograms }
 import ../rules/payback { Payback, payback_of }
 import ../rules/wording { signed_tonnes }
 
