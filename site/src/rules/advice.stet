@@ -18,6 +18,8 @@ fn offer_for(plan: Plan, group: Group, purchase: Purchase) -> Offer {
 
 // One offer for each model, in the order that the models were added.
 pub fn offers_for(plan: Plan, group: Group, start: SwitchDate) -> List<Offer> {
+  // No model is left out of the comparison, moved ahead of an earlier one, or offered at any but
+  // the page's count.
   claim result.size == plan.models.size
   claim every at, offer in result {
     offer.purchase == Purchase { model_id: plan.models.key_at(at), start, own_count: none }
@@ -25,18 +27,6 @@ pub fn offers_for(plan: Plan, group: Group, start: SwitchDate) -> List<Offer> {
   }
 
   plan.models.map((model_id, _) => offer_for(plan, group, Purchase { model_id, start }))
-}
-
-// No model is left out of the comparison, moved ahead of an earlier one, or offered at any but the
-// page's count.
-pub proof fn every_model_is_offered(plan: Plan, group: Group, start: SwitchDate) {
-  claim if offers_for(plan, group, start) returns offers {
-    offers.map(offer => offer.purchase.model_id) == plan.models.keys() and every offer in offers {
-      offer.purchase.start == start
-        and offer.purchase.own_count is none
-        and plan.gives(group, offer.purchase, offer.line)
-    }
-  }
 }
 
 // Returns the recommended offer if any pays back, and otherwise the one that adds the least.

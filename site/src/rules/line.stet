@@ -131,7 +131,12 @@ pub fn Line.bill_by(self, day: Day) -> Bill {
   claim result.old_electricity == @old_watts * @per_watt_by(day)
   claim result.new_electricity == @new_watts * @per_watt_by(day)
   claim result.manufacturing == @charged_by(day)
+
+  // This uses no spec function, so a slip that those share with the code still can't charge or
+  // credit a line before its switch.
   claim if day < @first_day { result == Bill {} }
+
+  // The claims above cover the bill's three parts, but not how `balance` puts them together.
   claim if day >= @first_day {
     result.balance()
       == @count * @model.manufacturing_kg * 1_000_000_000

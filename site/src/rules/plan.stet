@@ -36,6 +36,15 @@ pub type Plan {
 
 pub Plan is Json
 
+// Why a plan turns down a change.
+pub table Refusal | reason: Str {
+  missing         | "That has been deleted, perhaps in another tab."
+  site_in_use     | "That site still has servers. Move or delete its groups first."
+  model_in_use    | "That model is on the order. Choose another for its lines first."
+  name_taken      | "Another model has that name. Give this one a different name."
+  changed         | "The plan changed while its order was being picked. Pick it again."
+}
+
 pub fn Plan.new() -> Plan {
   Plan { sites: Map(), models: Map(), groups: Map(), order: Map(), headroom: 25 }
 }
@@ -118,14 +127,6 @@ pub fn Plan.put_model(edit self, id: Str, model: Model) {
 
   if @is_name_taken(id, model.name) { fail Refusal.name_taken }
   @models[id] = model
-}
-
-pub table Refusal | reason: Str {
-  missing         | "That has been deleted, perhaps in another tab."
-  site_in_use     | "That site still has servers. Move or delete its groups first."
-  model_in_use    | "That model is on the order. Choose another for its lines first."
-  name_taken      | "Another model has that name. Give this one a different name."
-  changed         | "The plan changed while its order was being picked. Pick it again."
 }
 
 pub fn Plan.put_group(edit self, id: Str, group: Group) {

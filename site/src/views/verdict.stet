@@ -9,14 +9,6 @@ import ../rules/wording { signed_tonnes }
 
 pub fn date_text(day: Day) -> Text { locale.date(Date.from_day_number(day)) }
 
-pub fn verdict_text(outcome: Payback) -> Text {
-  match outcome {
-    :on(day) => date_text(day)
-    :too_slow => "Not within its life"
-    :no_saving => "Never"
-  }
-}
-
 pub view Balance(amount: Micrograms) {
   <span class="amount" class.owed={amount > 0} class.saved={amount < 0}>
     {signed_tonnes(amount)}
@@ -36,6 +28,14 @@ pub view Verdict(line: Line) {
     <span class="life" aria-hidden="true"><span style.width="{@owing_percent}%"></span></span>
     <small>{explanation(line, @outcome)}</small>
   </span>
+}
+
+fn verdict_text(outcome: Payback) -> Text {
+  match outcome {
+    :on(day) => date_text(day)
+    :too_slow => "Not within its life"
+    :no_saving => "Never"
+  }
 }
 
 fn explanation(line: Line, outcome: Payback) -> Text {
