@@ -84,7 +84,7 @@ pub spec fn best_choice(plan: Plan, group: Group, start: SwitchDate) -> Purchase
 // and one that has none gets `usual_start`.
 pub fn order_the_best(edit plan: Plan, usual_start: SwitchDate) {
   claim every id, group in old plan.groups {
-    plan.order.get(id) == best_choice(old plan, group, (old plan).start_of(id) else usual_start)
+    plan.order.get(id) == best_choice(old plan, group, (old plan).start_or(id, usual_start))
   }
 
   claim succeeds and plan.has_figures_of(old plan)
@@ -100,10 +100,10 @@ pub fn order_the_best(edit plan: Plan, usual_start: SwitchDate) {
     invariant plan.has_figures_of(before) and plan.keeps_dates_of(before)
     invariant every id, done in before.groups {
       _rest.has(id)
-        or plan.order.get(id) == best_choice(before, done, before.start_of(id) else usual_start)
+        or plan.order.get(id) == best_choice(before, done, before.start_or(id, usual_start))
     }
 
-    start = before.start_of(group_id) else usual_start
+    start = before.start_or(group_id, usual_start)
     if best_offer(before, group, start) is some(offer) and offer.pays_back() {
       plan.replace(group_id, offer.purchase)
     } else {

@@ -73,7 +73,7 @@ fn lines_of(plan: Plan) -> List<Line> { plan.order_lines().map(entry => entry.li
 
 fn recommended_order(plan: Plan, usual_start: SwitchDate) -> Plan {
   claim every id, group in plan.groups {
-    result.order.get(id) == best_choice(plan, group, plan.start_of(id) else usual_start)
+    result.order.get(id) == best_choice(plan, group, plan.start_or(id, usual_start))
   }
 
   claim result.has_figures_of(plan) and result.keeps_dates_of(plan) and result.has_no_own_counts()
@@ -148,7 +148,7 @@ fn menus_for(plan: Plan, usual_start: SwitchDate) -> List<Menu> {
   claim are_menus_for(plan, result)
   claim every at, menu in result {
     id = plan.groups.key_at(at)
-    menu == menu_of(id, offers_for(plan, plan.groups[id], plan.start_of(id) else usual_start))
+    menu == menu_of(id, offers_for(plan, plan.groups[id], plan.start_or(id, usual_start)))
   }
 
   var menus = List<Menu>()
@@ -157,7 +157,7 @@ fn menus_for(plan: Plan, usual_start: SwitchDate) -> List<Menu> {
       every choice in menu { is_choice_for(plan, at, choice) }
     }
 
-    offers = offers_for(plan, group, plan.start_of(id) else usual_start)
+    offers = offers_for(plan, group, plan.start_or(id, usual_start))
     prove every offer in offers { offer.line == plan.quote(group, offer.purchase) }
     prove every offer in offers { offer.balance == offer.line.owed_by(offer.line.last_day) }
     menu = menu_of(id, offers)

@@ -74,6 +74,15 @@ pub fn Plan.start_of(self, group_id: Str) -> SwitchDate? {
   if @order.get(group_id) is some(purchase) { purchase.start } else { @remembered.get(group_id) }
 }
 
+// The date that a group's advice and its next line are for.
+pub fn Plan.start_or(self, group_id: Str, usual_start: SwitchDate) -> SwitchDate {
+  claim if @order.get(group_id) is some(purchase) { result == purchase.start }
+  claim if @remembered.get(group_id) is some(start) { result == start }
+  claim if not @order.has(group_id) and not @remembered.has(group_id) { result == usual_start }
+
+  @start_of(group_id) else usual_start
+}
+
 // Whether each group that has a switch date in `other` has the same one here.
 pub spec fn Plan.keeps_dates_of(self, other: Plan) -> Bool {
   every id: Text {

@@ -22,7 +22,7 @@ pub view KeptGroups() {
 
 view KeptGroup(id: Str, group: Group) {
   live remembered = store.current.start_of(id)
-  live best = best_offer(store.current, group, @remembered else store.usual_start)
+  live best = best_offer(store.current, group, store.current.start_or(id, store.usual_start))
 
   <li>
     <div class="titled">
