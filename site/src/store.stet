@@ -6,11 +6,11 @@ import time
 import worker
 import extra/undo
 import widgets/toasts
-import ./rules/advice
 import ./rules/costs { Budget }
+import ./rules/days
 import ./rules/example { example_plan }
 import ./rules/machines { Group, Model }
-import ./rules/picking { pick_within }
+import ./rules/picking { pick_within, recommended_order }
 import ./rules/plan { OrderLine, Plan, Purchase, Refusal }
 import ./rules/sites { Site }
 import ./rules/sizing { Headroom }
@@ -18,7 +18,7 @@ import ./rules/sizing { Headroom }
 var history = undo.History<Plan>.new(max_steps: 100)
 var is_sliding = false
 pub var today = local_today()
-pub live usual_start = advice.usual_start(@today)
+pub live usual_start = days.usual_start(@today)
 
 fn local_today() -> time.Date { locale.local_date(Clock.now()) else time.date(Clock.now()) }
 
@@ -100,7 +100,7 @@ pub action order_the_best() {
 
   (before, start) = (copy @current, @usual_start)
   budget = before.budget else {
-    change(it => advice.order_the_best(edit it, start))
+    change(it => it = recommended_order(it, start))
     if @current == before { toasts.show("This is already the lowest-carbon order.") }
     return
   }

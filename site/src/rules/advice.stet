@@ -1,12 +1,11 @@
-// Which purchase does the most good.
-import time { Date }
+// Which purchase does the most good for one group.
 import ./days { SwitchDate }
 import ./machines { Group }
 import ./payback { payback_of }
 import ./plan { Plan, Purchase }
 import ./ranking { Offer, common_period, outdoes, winner_among, wins }
 
-fn offer_for(plan: Plan, group: Group, purchase: Purchase) -> Offer {
+pub fn offer_for(plan: Plan, group: Group, purchase: Purchase) -> Offer {
   claim result.purchase == purchase and result.line == plan.quote(group, purchase)
   claim result.balance == plan.quote(group, purchase).final_bill().balance()
   claim result.pays_back() == (payback_of(result.line) is :on(_))
@@ -72,48 +71,4 @@ pub fn best_offer(plan: Plan, group: Group, start: SwitchDate) -> Offer? {
   }
 
   best
-}
-
-// Returns the best purchase for a group, or none if no model pays back.
-pub spec fn best_choice(plan: Plan, group: Group, start: SwitchDate) -> Purchase? {
-  offer = try best_offer(plan, group, start)
-  if offer.balance > 0 { none } else { offer.purchase }
-}
-
-// Gives each group its best model, or keeps it if none pays back. A group keeps its switch date,
-// and one that has none gets `usual_start`.
-pub fn order_the_best(edit plan: Plan, usual_start: SwitchDate) {
-  claim every id, group in old plan.groups {
-    plan.order.get(id) == best_choice(old plan, group, (old plan).start_or(id, usual_start))
-  }
-
-  claim succeeds and plan.has_figures_of(old plan)
-  claim plan.keeps_dates_of(old plan) and plan.has_no_own_counts()
-
-  // Nothing that adds carbon is left on the order.
-  claim every id, purchase in plan.order {
-    offer_for(old plan, plan.groups[id], purchase).balance <= 0
-  }
-
-  before = copy plan
-  for group_id, group in before.groups {
-    invariant plan.has_figures_of(before) and plan.keeps_dates_of(before)
-    invariant every id, done in before.groups {
-      _rest.has(id)
-        or plan.order.get(id) == best_choice(before, done, before.start_or(id, usual_start))
-    }
-
-    start = before.start_or(group_id, usual_start)
-    if best_offer(before, group, start) is some(offer) and offer.pays_back() {
-      plan.replace(group_id, offer.purchase)
-    } else {
-      plan.keep(group_id)
-    }
-  }
-}
-
-// A new line switches on the first of next month, or as near to that as a plan allows.
-pub fn usual_start(today: Date) -> SwitchDate {
-  months = (today.year * 12 + today.month).clamp(2000 * 12, 2100 * 12 + 11)
-  Date { year: months / 12, month: months % 12 + 1, day: 1 }
 }

@@ -1,47 +1,11 @@
 import ./carbon { Micrograms }
 import ./line { Line }
 import ./machines { Life, Model }
+import ./picking { recommended_order }
 import ./samples {
-  date, from_july, furnace, gas_site, level_model, long_lived, rack, rack_plan, sample_plan, swift,
-  web,
+  date, from_july, gas_site, level_model, long_lived, rack, rack_plan, sample_plan, swift, web,
 }
 import ./sites { Site }
-import ./totals
-
-fn balance(plan: Plan) -> Micrograms {
-  totals.final_bill(plan.order_lines().map(it => it.line)).balance()
-}
-
-test "all of the best order's lines pay back, and a group is kept only if no model would" (
-  extra: Model,
-) {
-  var best = sample_plan()
-  best.put_model("extra", Model { ..extra, name: "Extra" })
-  order_the_best(edit best, date("2027-07-01"))
-  expect best.order_lines().all(it => payback_of(it.line) is :on(_))
-
-  for group_id, group in best.groups {
-    could_pay = best.models.any((id, _) => payback_of(best.quote(group, from_july(id))) is :on(_))
-    expect best.order.has(group_id) == could_pay
-  }
-}
-
-test "where all lives are the same, no other choice beats the best order" (extra: Model) {
-  var best = sample_plan()
-  best.put_model("furnace", Model { ..furnace, life_years: swift.life_years })
-  best.put_model("extra", Model { ..extra, name: "Extra", life_years: swift.life_years })
-  order_the_best(edit best, date("2027-07-01"))
-
-  for group_id, _ in best.groups {
-    var other = copy best
-    other.keep(group_id)
-    expect balance(best) <= balance(other)
-    for model_id, _ in best.models {
-      other.replace(group_id, from_july(model_id))
-      expect balance(best) <= balance(other)
-    }
-  }
-}
 
 // There are few choices of each figure, so that ties and near things are common.
 type Pick { watts: u8, yearly_kg: u8, life_years: Life }
@@ -88,13 +52,12 @@ test "the order's model is the one that a slow comparison over one period finds"
 ) {
   start = date("2000-01-01").plus_days(offset % 36_500) else panic("that's in range")
   models = List.filled_by(4, i => model_for(i, picks[i]))
-  var best = rack_plan(site, models)
+  var plan = rack_plan(site, models)
 
   // Rack has to be new to the order, or it would remember April 1.
-  best.delete_group("rack")
-  best.put_group("rack", rack)
-  order_the_best(edit best, start)
-  expect best.order.get("rack")?.model_id
+  plan.delete_group("rack")
+  plan.put_group("rack", rack)
+  expect recommended_order(plan, start).order.get("rack")?.model_id
     == slow_winner(models.map(model => Line(rack, site, model, start, 25)), start)
 }
 
@@ -119,11 +82,4 @@ test "a difference that's too small to show still decides, whichever was added f
   brief = level_model("Brief", 400, 200, 1)
   three = rack_plan(gas_site, each([heavy, light, brief], [brief, light, heavy]))
   expect best_offer(three, rack, date("2027-04-01"))?.purchase.model_id == "Light"
-}
-
-test "a new line switches on the first of next month" {
-  expect usual_start(date("2027-01-31")) == date("2027-02-01")
-  expect usual_start(date("2027-12-01")) == date("2028-01-01")
-  expect usual_start(date("1970-01-01")) == date("2000-01-01")
-  expect usual_start(date("2100-12-01")) == date("2100-12-01")
 }

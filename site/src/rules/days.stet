@@ -33,6 +33,12 @@ pub fn last_day_of_life(start: SwitchDate, years: Life) -> Day {
   anniversary.day_number() - 1
 }
 
+// A new line switches on the first of next month, or as near to that as a plan allows.
+pub fn usual_start(today: Date) -> SwitchDate {
+  months = (today.year * 12 + today.month).clamp(2000 * 12, 2100 * 12 + 11)
+  Date { year: months / 12, month: months % 12 + 1, day: 1 }
+}
+
 // The month that begins on `first_day` is month 1.
 pub fn month_of_life(first_day: Day, day: Day) -> Int {
   Date.from_day_number(first_day).months_until(Date.from_day_number(day)) + 1

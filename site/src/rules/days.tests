@@ -14,3 +14,10 @@ test end_of_life {
   "2096-02-29", 4  => "2100-02-27"
   "2100-12-31", 20 => "2120-12-30"
 }
+
+test "a new line switches on the first of next month" {
+  expect usual_start(date("2027-01-31")) == date("2027-02-01")
+  expect usual_start(date("2027-12-01")) == date("2028-01-01")
+  expect usual_start(date("1970-01-01")) == date("2000-01-01")
+  expect usual_start(date("2100-12-01")) == date("2100-12-01")
+}

@@ -1,15 +1,79 @@
-// The lowest-carbon order that a budget allows.
-import ./advice { best_choice, offers_for, order_the_best }
+// The order that the lowest-carbon button picks: `recommended_order` with no budget, and
+// `pick_within` with one.
+import ./advice { best_offer, offer_for, offers_for }
 import ./costs { Budget, Money, cost_of, known_cost, spending_on }
 import ./days { SwitchDate }
 import ./line { Line }
-import ./machines { Life, Name }
-import ./plan { OrderLine, Plan }
+import ./machines { Group, Life, Name }
+import ./plan { OrderLine, Plan, Purchase }
 import ./ranking { Offer, common_period, has_lower_figure, is_ranked_above }
 import ./search { Choice, Menu, best_selection, is_selection, is_unbeaten, total_cost, total_net }
 import ./sizing { covers }
 
 part proofs/picking
+
+// Returns the best purchase for a group, or none if no model pays back.
+spec fn best_choice(plan: Plan, group: Group, start: SwitchDate) -> Purchase? {
+  offer = try best_offer(plan, group, start)
+  if offer.balance > 0 { none } else { offer.purchase }
+}
+
+// The pick when there's no budget.
+pub fn recommended_order(plan: Plan, usual_start: SwitchDate) -> Plan {
+  claim every id, group in plan.groups {
+    result.order.get(id) == best_choice(plan, group, plan.start_or(id, usual_start))
+  }
+
+  claim result.has_figures_of(plan) and result.keeps_dates_of(plan) and result.has_no_own_counts()
+  claim every entry in result.order_lines() { entry.line.owed_by(entry.line.last_day) <= 0 }
+
+  var recommended = copy plan
+  follow_the_advice(edit recommended, usual_start) catch _ {
+    panic("it orders only what the plan has")
+  }
+
+  prove every entry in recommended.order_lines() {
+    entry.line.owed_by(entry.line.last_day) <= 0
+  } by {
+    prove recommended.order.has(entry.group_id)
+      and recommended.order[entry.group_id] == entry.purchase
+    prove entry.line.final_bill().balance() <= 0
+  }
+
+  recommended
+}
+
+// Gives each group its best model, or keeps it if none pays back. A group keeps its switch date,
+// and one that has none gets `usual_start`.
+fn follow_the_advice(edit plan: Plan, usual_start: SwitchDate) {
+  claim every id, group in old plan.groups {
+    plan.order.get(id) == best_choice(old plan, group, (old plan).start_or(id, usual_start))
+  }
+
+  claim succeeds and plan.has_figures_of(old plan)
+  claim plan.keeps_dates_of(old plan) and plan.has_no_own_counts()
+
+  // Nothing that adds carbon is left on the order.
+  claim every id, purchase in plan.order {
+    offer_for(old plan, plan.groups[id], purchase).balance <= 0
+  }
+
+  before = copy plan
+  for group_id, group in before.groups {
+    invariant plan.has_figures_of(before) and plan.keeps_dates_of(before)
+    invariant every id, done in before.groups {
+      _rest.has(id)
+        or plan.order.get(id) == best_choice(before, done, before.start_or(id, usual_start))
+    }
+
+    start = before.start_or(group_id, usual_start)
+    if best_offer(before, group, start) is some(offer) and offer.pays_back() {
+      plan.replace(group_id, offer.purchase)
+    } else {
+      plan.keep(group_id)
+    }
+  }
+}
 
 // README.md says what size of plan this settles, and how long it takes to give up.
 const max_search_steps = 10_000_000
@@ -70,30 +134,6 @@ pub fn pick_within(
 }
 
 fn lines_of(plan: Plan) -> List<Line> { plan.order_lines().map(entry => entry.line) }
-
-fn recommended_order(plan: Plan, usual_start: SwitchDate) -> Plan {
-  claim every id, group in plan.groups {
-    result.order.get(id) == best_choice(plan, group, plan.start_or(id, usual_start))
-  }
-
-  claim result.has_figures_of(plan) and result.keeps_dates_of(plan) and result.has_no_own_counts()
-  claim every entry in result.order_lines() { entry.line.owed_by(entry.line.last_day) <= 0 }
-
-  var recommended = copy plan
-  order_the_best(edit recommended, usual_start) catch _ {
-    panic("it orders only what the plan has")
-  }
-
-  prove every entry in recommended.order_lines() {
-    entry.line.owed_by(entry.line.last_day) <= 0
-  } by {
-    prove recommended.order.has(entry.group_id)
-      and recommended.order[entry.group_id] == entry.purchase
-    prove entry.line.final_bill().balance() <= 0
-  }
-
-  recommended
-}
 
 // Whether each group's place on the order is a choice from its menu, and no selection from the
 // menus that fits would have a lower net on the bill, or the same net for less.
@@ -210,7 +250,7 @@ fn menu_of(group_id: Str, offers: [Offer]) -> Menu {
     menu.push(Choice {
       group_id,
       purchase: offer.purchase,
-      cost: price_of(offer),
+      cost: line_cost(offer),
       net: offer.balance,
     })
   }
@@ -223,15 +263,15 @@ fn is_passed_over(offers: [Offer], at: Int, years: Life) -> Bool {
   require 0 <= at < offers.size and offers[at].pays_back() and common_period(offers) == years
   claim result == not is_allowed(offers, at)
 
-  cost = price_of(offers[at])
+  cost = line_cost(offers[at])
   for i, other in offers {
-    if price_of(other) <= cost and is_ranked_above(offers, i, at, years) { return true }
+    if line_cost(other) <= cost and is_ranked_above(offers, i, at, years) { return true }
   }
 
   false
 }
 
-fn price_of(offer: Offer) -> Money { cost_of(offer.line) else panic("every model has a price") }
+fn line_cost(offer: Offer) -> Money { cost_of(offer.line) else panic("every model has a price") }
 
 fn with_picks(plan: Plan, picks: [Choice]) -> Plan {
   proved require every at, pick in picks { is_choice_for(plan, at, pick) }

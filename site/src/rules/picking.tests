@@ -1,8 +1,9 @@
 import ./example { example_plan }
-import ./machines { Count, Group, Model, Price }
-import ./plan { Purchase }
+import ./machines { Count, Model, Price }
+import ./payback { payback_of }
 import ./samples {
-  date, gas_site, large_fleet, level_model, long_lived, rack, rack_plan, short_lived,
+  date, from_july, furnace, gas_site, large_fleet, level_model, long_lived, rack, rack_plan,
+  sample_plan, short_lived, swift,
 }
 import ./wording { tonnes, with_commas }
 
@@ -15,6 +16,37 @@ fn picked(plan: Plan, budget: Budget) -> Plan {
 }
 
 fn net(plan: Plan) -> i128 { lines_of(plan).sum(line => line.final_bill().balance()) }
+
+test "all of the best order's lines pay back, and a group is kept only if no model would" (
+  extra: Model,
+) {
+  var plan = sample_plan()
+  plan.put_model("extra", Model { ..extra, name: "Extra" })
+  best = recommended_order(plan, date("2027-07-01"))
+  expect best.order_lines().all(it => payback_of(it.line) is :on(_))
+
+  for group_id, group in best.groups {
+    could_pay = best.models.any((id, _) => payback_of(best.quote(group, from_july(id))) is :on(_))
+    expect best.order.has(group_id) == could_pay
+  }
+}
+
+test "where all lives are the same, no other choice beats the best order" (extra: Model) {
+  var plan = sample_plan()
+  plan.put_model("furnace", Model { ..furnace, life_years: swift.life_years })
+  plan.put_model("extra", Model { ..extra, name: "Extra", life_years: swift.life_years })
+  best = recommended_order(plan, date("2027-07-01"))
+
+  for group_id, _ in best.groups {
+    var other = copy best
+    other.keep(group_id)
+    expect net(best) <= net(other)
+    for model_id, _ in best.models {
+      other.replace(group_id, from_july(model_id))
+      expect net(best) <= net(other)
+    }
+  }
+}
 
 fn bill(plan: Plan) -> Text {
   "{with_commas(spending_on(lines_of(plan)).known)} for {tonnes(net(plan))}"
