@@ -3,14 +3,12 @@ import locale
 import router
 import storage
 import time
-import worker
 import extra/undo
 import widgets/toasts
 import ./rules/costs { Budget }
 import ./rules/days
 import ./rules/example { example_plan }
 import ./rules/machines { Group, Model }
-import ./rules/picking { pick_within, recommended_order }
 import ./rules/plan { OrderLine, Plan, Purchase, Refusal }
 import ./rules/sites { Site }
 import ./rules/sizing { Headroom }
@@ -68,67 +66,38 @@ pub fn order_line(group_id: Str) -> OrderLine? {
   @order_lines.first_where(entry => entry.group_id == group_id)
 }
 
-// Makes one step that can be undone. If the plan refuses it, this says why and returns false.
-fn change(make_change: pure fn(edit Plan) fails Refusal) -> ignorable Bool {
+// Makes one step that can be undone, or none if `make_change` fails. That's given the newest saved
+// plan, even if this tab hasn't yet heard of it.
+pub fn change<E>(make_change: pure fn(edit Plan) fails E) fails E {
   before = copy @current
-  @saved.change(make_change) catch refusal {
+  @saved.change(make_change)
+  if @current != before { @history.record(before) }
+  @is_sliding = false
+}
+
+// If the plan refuses the change, this says why and returns false.
+fn attempt(make_change: pure fn(edit Plan) fails Refusal) -> ignorable Bool {
+  change(make_change) catch refusal {
     toasts.show(refusal.reason, kind: :error)
     return false
   }
 
-  if @current != before { @history.record(before) }
-  @is_sliding = false
   true
 }
 
 pub fn load(next: Plan) { change(it => it = copy next) }
 
-pub fn replace(group_id: Str, purchase: Purchase) { change(it => it.replace(group_id, purchase)) }
+pub fn replace(group_id: Str, purchase: Purchase) { attempt(it => it.replace(group_id, purchase)) }
 pub fn keep(group_id: Str) { change(it => it.keep(group_id)) }
 
-pub fn put_site(id: Str, site: Site) -> Bool { change(it => it.put_site(id, site)) }
-pub fn delete_site(id: Str) { change(it => it.delete_site(id)) }
-pub fn put_group(id: Str, group: Group) -> Bool { change(it => it.put_group(id, group)) }
+pub fn put_site(id: Str, site: Site) -> Bool { attempt(it => it.put_site(id, site)) }
+pub fn delete_site(id: Str) { attempt(it => it.delete_site(id)) }
+pub fn put_group(id: Str, group: Group) -> Bool { attempt(it => it.put_group(id, group)) }
 pub fn delete_group(id: Str) { change(it => it.delete_group(id)) }
-pub fn put_model(id: Str, model: Model) -> Bool { change(it => it.put_model(id, model)) }
-pub fn delete_model(id: Str) { change(it => it.delete_model(id)) }
+pub fn put_model(id: Str, model: Model) -> Bool { attempt(it => it.put_model(id, model)) }
+pub fn delete_model(id: Str) { attempt(it => it.delete_model(id)) }
 
 pub fn set_budget(budget: Budget?) { change(it => it.set_budget(budget)) }
-
-pub action order_the_best() {
-  restart if running
-
-  (before, start) = (copy @current, @usual_start)
-  budget = before.budget else {
-    change(it => it = recommended_order(it, start))
-    if @current == before { toasts.show("This is already the lowest-carbon order.") }
-    return
-  }
-
-  // The search can take seconds, and the page stays in use meanwhile.
-  match await worker.run(() => pick_within(before, budget, start)) {
-    some(:picked(after)) => adopt(after, before)
-    some(:unpriced(names)) => explain("Give a price to {names.join(", ")} first.")
-    some(:too_large) => explain("This plan is too large to settle exactly within this budget.")
-    none => explain("The search couldn't be started. Check your connection, and try again.")
-  }
-}
-
-// An order that was picked for `before` would erase any later edit, and might not fit the budget.
-fn adopt(picked: Plan, before: Plan) {
-  change(it => {
-    if it != before { fail Refusal.changed }
-    it = copy picked
-  })
-
-  if picked == before and @current == before {
-    toasts.show("This is already the order that's picked for this budget.")
-  }
-}
-
-fn explain(reason: Str) {
-  toasts.show("{reason} The order hasn't changed.", kind: :error, duration: 15s)
-}
 
 // A whole drag of the slider is one step, which `end_slide` finishes.
 pub fn slide_headroom(headroom: Headroom) {

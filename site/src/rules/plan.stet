@@ -42,7 +42,6 @@ pub table Refusal | reason: Str {
   site_in_use     | "That site still has servers. Move or delete its groups first."
   model_in_use    | "That model is on the order. Choose another for its lines first."
   name_taken      | "Another model has that name. Give this one a different name."
-  changed         | "The plan changed while its order was being picked. Pick it again."
 }
 
 pub fn Plan.new() -> Plan {

@@ -1,6 +1,7 @@
 // The budget, and the button that picks an order.
 import icons { Icon }
 import router
+import ../pick
 import ../rules/costs { Budget }
 import ../store
 
@@ -56,14 +57,14 @@ pub view Picker() {
       on.click={
         save(form)
         form.reset()
-        store.order_the_best()
+        pick.start()
       }
     >
       <Icon name={icons.leaf}/>
       "Pick the lowest-carbon order{if store.current.budget is none { "" } else { " within budget" }}"
     </button>
     <p class="muted" role="status">
-      if store.order_the_best.running { "Picking…" }
+      if pick.start.running { "Picking…" }
     </p>
   </form>
 }
