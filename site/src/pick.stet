@@ -1,6 +1,7 @@
 // What the lowest-carbon button does and says. rules/picking.stet works out the order.
 import worker
 import widgets/toasts
+import ./calendar
 import ./rules/costs { Budget }
 import ./rules/picking { pick_within, recommended_order }
 import ./rules/plan { Plan }
@@ -16,14 +17,14 @@ pub action start() {
 }
 
 fn pick_recommended() {
-  (before, usual_start) = (copy store.current, store.usual_start)
+  (before, usual_start) = (copy store.current, calendar.usual_start)
   store.change(it => it = recommended_order(it, usual_start))
   if store.current == before { toasts.show("This is already the lowest-carbon order.") }
 }
 
 // The search can take seconds, and the page stays in use meanwhile.
 fn search_within(budget: Budget) {
-  (before, usual_start) = (copy store.current, store.usual_start)
+  (before, usual_start) = (copy store.current, calendar.usual_start)
   match await worker.run(() => pick_within(before, budget, usual_start)) {
     some(:picked(after)) => adopt(after, before)
     some(:unpriced(names)) => explain("Give a price to {names.join(", ")} first.")

@@ -1,32 +1,16 @@
-// The page's state, which is the saved plan and what follows from it.
-import locale
+// The saved plan, what follows from it, and Undo.
 import router
 import storage
-import time
 import extra/undo
 import widgets/toasts
 import ./rules/costs { Budget }
-import ./rules/days
 import ./rules/example { example_plan }
 import ./rules/machines { Group, Model }
 import ./rules/plan { OrderLine, Plan, Purchase, Refusal }
 import ./rules/sites { Site }
-import ./rules/sizing { Headroom }
 
 var history = undo.History<Plan>.new(max_steps: 100)
-var is_sliding = false
-pub var today = local_today()
-pub live usual_start = days.usual_start(@today)
-
-fn local_today() -> time.Date { locale.local_date(Clock.now()) else time.date(Clock.now()) }
-
-// The page may be left open past midnight.
-task follow_the_calendar {
-  loop {
-    await sleep(1m)
-    @today = local_today()
-  }
-}
+var is_step_open = false
 
 // Unlike :local, the area :unsent outlasts a killed browser. Earlier versions of the page saved in
 // :local, so what's there stands in until the first change.
@@ -36,7 +20,7 @@ live saved = storage.slot("plan", @earlier.value, area: :unsent, on.outside_chan
 // After another tab's change, Undo here would erase that tab's work.
 fn forget_steps() {
   @history.clear()
-  @is_sliding = false
+  @is_step_open = false
 }
 
 // If the storage is full, the latest changes are only in this tab.
@@ -72,7 +56,7 @@ pub fn change<E>(make_change: pure fn(edit Plan) fails E) fails E {
   before = copy @current
   @saved.change(make_change)
   if @current != before { @history.record(before) }
-  @is_sliding = false
+  @is_step_open = false
 }
 
 // If the plan refuses the change, this says why and returns false.
@@ -99,22 +83,22 @@ pub fn delete_model(id: Str) { attempt(it => it.delete_model(id)) }
 
 pub fn set_budget(budget: Budget?) { change(it => it.set_budget(budget)) }
 
-// A whole drag of the slider is one step, which `end_slide` finishes.
-pub fn slide_headroom(headroom: Headroom) {
-  if @is_sliding {
-    @saved.change(it => it.set_headroom(headroom))
+// All the changes that are made this way are one step, until `end_step` or any other change.
+pub fn continue_step(make_change: pure fn(edit Plan)) {
+  if @is_step_open {
+    @saved.change(make_change)
   } else {
-    change(it => it.set_headroom(headroom))
-    @is_sliding = true
+    change(make_change)
+    @is_step_open = true
   }
 }
 
-pub fn end_slide() { @is_sliding = false }
+pub fn end_step() { @is_step_open = false }
 
 pub fn step_back() {
   var restored = copy @current
   if @history.undo(edit restored) { @saved.set(restored) }
-  @is_sliding = false
+  @is_step_open = false
 }
 
 pub fn step_forward() {

@@ -2,7 +2,7 @@
 import clock { FakeClock }
 import json
 import test_tabs { BrowserTab, css, open_blank_tab, open_tab, wait }
-import ./helpers/opening { january_8_ms, open_in_hawaii, open_sample, open_with }
+import ./helpers/opening { january_8_ms, open_sample, open_with }
 import ./helpers/reading { costs, counts, net, stamp }
 import ./rules/samples { sample_plan }
 
@@ -109,22 +109,6 @@ test "the browser asks before leaving, for as long as a change couldn't be saved
   tab.reload()
   expect (tab.texts(css(".kept strong")) == shown) == has_room_again
   expect tab.browser_messages().has("Leave site?") == not has_room_again
-}
-
-fn new_switch_date(tab: BrowserTab) -> Text {
-  tab.click("Replace Ad ranking 2025")
-  tab.click("Ad ranking 2025")
-  tab.value("Switch date")
-}
-
-test "next month is by the planner's own calendar" {
-  expect new_switch_date(open_in_hawaii()) == "2027-03-01"
-}
-
-test "next month moves on in a page that's left open" {
-  tab = open_in_hawaii()
-  wait(61m)
-  expect new_switch_date(tab) == "2027-04-01"
 }
 
 test "Undo can't erase what another tab has done" {

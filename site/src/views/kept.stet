@@ -1,5 +1,6 @@
 // The groups that aren't on the order, and what replacing each would do.
 import icons { Icon }
+import ../calendar
 import ../rules/advice { best_offer }
 import ../rules/costs { cost_of }
 import ../rules/machines { Group }
@@ -22,7 +23,7 @@ pub view KeptGroups() {
 
 view KeptGroup(id: Str, group: Group) {
   live remembered = store.current.start_of(id)
-  live best = best_offer(store.current, group, store.current.start_or(id, store.usual_start))
+  live best = best_offer(store.current, group, store.current.start_or(id, calendar.usual_start))
 
   <li>
     <div class="titled">

@@ -1,7 +1,3 @@
-.headroom { display: flex; align-items: center; gap: 0.75rem; max-width: 100%; white-space: nowrap }
-.headroom output { display: inline-block; min-width: 2.6em; font-weight: 700 }
-.headroom input { width: 10rem; min-width: 0 }
-
 .buy { display: grid; grid-template-columns: minmax(0, 1fr); gap: 0.2rem }
 
 .purchase { display: flex; flex-wrap: wrap; align-items: center; gap: 0.2rem 0.5rem }

@@ -5,10 +5,11 @@ import time
 import extra/data_table { column }
 import ../rules/costs { cost_of, cost_per_tonne }
 import ../rules/line { Line }
-import ../rules/plan { OrderLine }
 import ../rules/payback { payback_of }
+import ../rules/plan { OrderLine }
 import ../rules/wording { signed_tonnes, with_commas }
 import ../store
+import ./headroom { HeadroomSlider }
 import ./kept { KeptGroups }
 import ./line_sheet { LineSheet }
 import ./own_count { CountNote }
@@ -101,21 +102,6 @@ pub view Order() {
   if @opened is some(entry) {
     <LineSheet key={entry.group_id} entry={entry} on.close={@opened_id = none}/>
   }
-}
-
-view HeadroomSlider() {
-  <label class="headroom">
-    <span>"Headroom " <output>"{store.current.headroom}%"</output></span>
-    <input
-      type="range"
-      aria-label="Headroom"
-      min="0"
-      max="100"
-      value={store.current.headroom}
-      on.input={store.slide_headroom(value)}
-      on.change={store.end_slide()}
-    />
-  </label>
 }
 
 view Cell(entry: OrderLine, field: Str) {
