@@ -1,8 +1,8 @@
 // The saved plan, what follows from it, and Undo.
-import router
 import storage
 import extra/undo
 import widgets/toasts
+import ./leaving
 import ./rules/costs { Budget }
 import ./rules/example { example_plan }
 import ./rules/machines { Group, Model }
@@ -24,11 +24,7 @@ fn forget_steps() {
 }
 
 // If the storage is full, the latest changes are only in this tab.
-task ask_before_losing_changes {
-  run while @saved.has_failed
-
-  await router.ask_before_leaving("Leave without saving?")
-}
+live _question = leaving.ask_while(@saved.has_failed)
 
 pub live current = @saved.value
 pub live is_unreadable = @saved.is_unreadable or (@saved.found is none and @earlier.is_unreadable)

@@ -1,6 +1,6 @@
 // The budget, and the button that picks an order.
 import icons { Icon }
-import router
+import ../leaving
 import ../pick
 import ../rules/costs { Budget }
 import ../store
@@ -16,11 +16,7 @@ task forget_what_is_saved {
   @typed_text = none
 }
 
-task ask_before_leaving {
-  run while @typed_text is not none
-
-  await router.ask_before_leaving("Leave without saving?")
-}
+live _question = leaving.ask_while(@typed_text is not none)
 
 fn save(budget: Budget?) {
   store.set_budget(budget)

@@ -1,14 +1,10 @@
 // What's typed in a form isn't in the plan until it's sent, so Undo can't bring it back.
-import router
 import widgets/dialog
+import ../leaving
 
 // Asks before the typing in a form is lost, to `close` or to leaving the page.
 pub helper typing_guard(has_typing: Bool, on.close) {
-  task ask_before_leaving {
-    run while has_typing
-
-    await router.ask_before_leaving("Leave without saving?")
-  }
+  live _question = leaving.ask_while(has_typing)
 
   pub action close() {
     skip if running
