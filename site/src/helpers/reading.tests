@@ -24,3 +24,13 @@ pub fn line_figures(tab: BrowserTab, position: Int) -> Text {
 
 // The rows of Fleet, Models or Sites.
 pub fn rows(tab: BrowserTab) -> List<Text> { tab.texts(css("tbody tr:has(button)")) }
+
+// The sentences at the top of the open sheet.
+pub fn conclusion(tab: BrowserTab) -> List<Text> {
+  tab.texts(css(".conclusion")).join("").split_text(". ").list().map(sentence => "{sentence}")
+}
+
+// One column of the order.
+pub fn cells(tab: BrowserTab, position: Int) -> List<Text> {
+  tab.texts(css("#order td:nth-child({position})"))
+}

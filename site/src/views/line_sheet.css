@@ -4,13 +4,7 @@
 header { display: flex; align-items: start; justify-content: space-between; gap: 1rem; overflow-wrap: anywhere }
 
 .lead { display: flex; flex-wrap: wrap; align-items: start; gap: 1rem 2.5rem }
-form { display: flex; flex-direction: row; align-items: end; gap: 0.4rem }
-form button { align-self: end }
 .settings { display: flex; flex-wrap: wrap; align-items: start; gap: 1rem 1.5rem }
-.count { display: grid; grid-template-columns: 8rem auto }
-.count button { grid-area: 1 / 2 }
-.count input { width: 100%; min-width: 0 }
-.count :global(.field-error) { grid-column: 1 / -1; width: 0; min-width: 100%; margin: 0 }
 .conclusion { flex: 1 1 18rem }
 .conclusion strong { display: block; font-size: 1.2rem }
 .printed { display: none }

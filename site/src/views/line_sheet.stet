@@ -1,31 +1,26 @@
 // One line of the order in full, in a sheet beside the statement.
-import calls
-import form_state
 import icons { Icon }
 import widgets/dialog
 import ../rules/days { SwitchDate }
 import ../rules/line { Line }
-import ../rules/machines { Count }
 import ../rules/payback { intensity_needed, payback_of }
-import ../rules/plan { OrderLine, Purchase }
+import ../rules/plan { OrderLine }
 import ../rules/wording { from_hundredths, tonnes }
-import ../store
 import ./chart { Chart }
 import ./comparisons { Comparisons }
-import ./own_count { CountNote }
-import ./switch_day { SwitchDay }
+import ./own_count { CountForm, CountNote, has_typed_count }
+import ./switch_day { SwitchDateForm, SwitchDay }
 import ./unsaved { typing_guard }
 import ./verdict { date_text }
 import ./workings { Workings }
 import ./years { YearTable }
 
-const count_form_id = "count-form"
-
 pub view LineSheet(entry: OrderLine, on.close) {
+  // unsaved.stet says why the date is kept here, and the count in its form.
   var typed_date: SwitchDate? = entry.purchase.start
+  live has_typed_date = @typed_date != entry.purchase.start
+  live guard = typing_guard(@has_typed_date or has_typed_count(), on.close: on.close())
   live alone: List<Line> = [copy entry.line]
-  live has_typing = @typed_date != entry.purchase.start or form_state.is_dirty(count_form_id)
-  live guard = typing_guard(@has_typing, on.close: on.close())
 
   line = entry.line
 
@@ -63,60 +58,6 @@ pub view LineSheet(entry: OrderLine, on.close) {
       </section>
     </div>
   </dialog.Sheet>
-}
-
-// A date field passes through other valid dates as it's typed, so this saves only when it's sent.
-view SwitchDateForm(entry: OrderLine, edit typed: SwitchDate?) {
-  task follow_saved_date {
-    restart on entry.purchase.start
-
-    @typed = entry.purchase.start
-  }
-
-  fn save() {
-    start = @typed else return
-    store.replace(entry.group_id, Purchase { ..entry.purchase, start })
-  }
-
-  <form on.submit={save()}>
-    <label>"Switch date" <input type="date" required value={edit @typed}/></label>
-    <button class.primary={@typed != entry.purchase.start}>"Set"</button>
-  </form>
-}
-
-// A count is for one model, so this is keyed to start afresh for another.
-view CountForm(entry: OrderLine) {
-  fn save(own_count: Count?) {
-    line = entry.line
-    if own_count is some(own) and own < line.needed {
-      reason = "It takes at least {line.needed.with_commas()} to cover the peak work with {line.headroom}% headroom."
-      fail calls.invalid(reason, field: "own_count")
-    }
-
-    store.replace(entry.group_id, Purchase { ..entry.purchase, own_count })
-  }
-
-  <form
-    id={count_form_id}
-    class="count"
-    on.submit={
-      save(form)
-      form.reset()
-    }
-  >
-    <label>
-      "Your count"
-      <input
-        name="own_count"
-        inputmode="numeric"
-        placeholder={entry.line.needed.with_commas()}
-        value={entry.purchase.own_count}
-      />
-    </label>
-    <button class.primary={form_state.is_dirty(count_form_id)} aria-label="Set your count">
-      "Set"
-    </button>
-  </form>
 }
 
 view Conclusion(line: Line) {

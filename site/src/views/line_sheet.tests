@@ -1,7 +1,7 @@
 import clock { FakeClock }
 import test_tabs { BrowserTab, css, open_tab, role }
 import ../helpers/opening { january_8_ms, open_sample }
-import ../helpers/reading { counts, line_figures }
+import ../helpers/reading { conclusion, counts, line_figures }
 import ../helpers/steps { fill }
 
 with test_tabs
@@ -14,10 +14,6 @@ test "a line's sheet shows how its figures were reached" {
   expect tab.texts(css(".rack p"))
     == ["100 old at 50% load: 25.0 kW", "26 new at 48% load: 10.2 kW"]
   expect tab.count(css(".rack span")) == 63 and tab.count(css(".rack.new span")) == 13
-}
-
-fn conclusion(tab: BrowserTab) -> List<Text> {
-  tab.texts(css(".conclusion")).join("").split_text(". ").list().map(sentence => "{sentence}")
 }
 
 test "the sheet says how each kind of line ends" {
@@ -45,20 +41,6 @@ test "the sheet says how each kind of line ends" {
   ]
 }
 
-test "a later switch meets a cleaner grid, and a date that's blank or out of range changes nothing" {
-  // At 490 g, 15 kW saves 176.4 kg a day, so 50 t takes 283.4 days.
-  tab = open_sample()
-  tab.click("Web")
-  for typed in ["2030-01-01", "1999-12-31", ""] {
-    tab.type("Switch date", typed)
-    tab.click("Set")
-    expect conclusion(tab)[0] == "Breaks even on Oct 11, 2030"
-  }
-
-  for button in ["Close", "Discard", "Web"] { tab.click(button) }
-  expect tab.value("Switch date") == "2030-01-01"
-}
-
 test "the sheet closes for good if another tab takes its line off the order" {
   first = open_sample()
   first.click("Web")
@@ -67,15 +49,6 @@ test "the sheet closes for good if another tab takes its line off the order" {
   second.click("Keep Web")
   second.click("Replace Web")
   expect not first.is_visible(role(:dialog))
-}
-
-test "an open sheet follows a switch date that another tab sets" {
-  (first, second) = (open_sample(), open_tab("/"))
-  for tab in [first, second] { tab.click("Web") }
-  second.type("Switch date", "2028-02-29")
-  second.click("Set")
-  expect first.value("Switch date") == "2028-02-29"
-  expect conclusion(first)[1].ends_with("life ends on Feb 27, 2031")
 }
 
 // The sheet's switch date, break-even date and net, as they're printed.

@@ -1,13 +1,9 @@
-import test_tabs { BrowserTab, css, open_blank_tab, open_tab, wait }
-import ../helpers/opening { open_in_hawaii, open_sample, open_unpriced_example }
-import ../helpers/reading { counts, stamp }
-import ../helpers/steps { download_csv, set_price, set_switch_date }
+import test_tabs { BrowserTab, css, open_tab }
+import ../helpers/opening { open_sample, open_unpriced_example }
+import ../helpers/reading { cells, counts }
+import ../helpers/steps { download_csv, set_price }
 
 with test_tabs
-
-fn cells(tab: BrowserTab, position: Int) -> List<Text> {
-  tab.texts(css("#order td:nth-child({position})"))
-}
 
 test "each line shows its size, its carbon, and its break-even date or that it has none" {
   tab = open_sample()
@@ -65,44 +61,6 @@ test "the order sorts by the name of the model that's bought" {
   tab.click("Buy")
   expect tab.texts(css("#order td .link"))
     == ["News feed 2018", "Messaging 2018", "Video encoding 2021", "Photo cache 2020"]
-}
-
-fn switch_dates(tab: BrowserTab) -> List<Text> { tab.texts(css("#order .switch")) }
-
-test "every line shows its switch date, and those before today say so, on screen and in print" {
-  // The tests begin on March 1, and this is July 1.
-  tab = open_blank_tab()
-  wait(24h * 122)
-  tab.visit("/")
-  for is_printing in [false, true] {
-    tab.set_printing(is_printing)
-    expect switch_dates(tab) == [
-      "Switch date Apr 1, 2027 (in the past)",
-      "Switch date Apr 1, 2027 (in the past)",
-      "Switch date Jul 1, 2027",
-      "Switch date Oct 1, 2027",
-    ]
-    expect cells(tab, 5) == ["−5,115.3 t", "−2,127.6 t", "−1,135.6 t", "+621.9 t"]
-    expect stamp(tab) == "Breaks even Jan 28, 2029"
-  }
-}
-
-test "a date long gone is allowed and marked, and earns its savings" {
-  // 15 kW for 1,095 days at 820 g is 323.2 t.
-  tab = open_sample()
-  set_switch_date(tab, "Web", "2001-01-01")
-  expect switch_dates(tab) == ["Switch date Jan 1, 2001 (in the past)", "Switch date Jul 1, 2027"]
-  expect cells(tab, 5)[0] == "−273.2 t"
-}
-
-test "yesterday is past and today isn't, by the planner's own calendar, in a page that's left open" {
-  tab = open_in_hawaii()
-  set_switch_date(tab, "News feed 2018", "2027-02-27")
-  set_switch_date(tab, "Video encoding 2021", "2027-02-28")
-  set_switch_date(tab, "Photo cache 2020", "2027-03-01")
-  expect switch_dates(tab).map(text => text.contains("past")) == [true, false, false, false]
-  wait(61m)
-  expect switch_dates(tab).map(text => text.contains("past")) == [true, true, false, false]
 }
 
 fn csv_costs(tab: BrowserTab) -> List<Text> { download_csv(tab).map(row => row[12..].join("|")) }

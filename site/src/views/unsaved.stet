@@ -1,4 +1,11 @@
 // What's typed in a form isn't in the plan until it's sent, so Undo can't bring it back.
+//
+// The editors and her count leave it in their forms, and ask `form_state` whether there is any. Do
+// that unless it has to behave otherwise, as these two do:
+// - A typed switch date gives way to one that another tab sets, where a typed count stays. So its
+//   field is tied to a var, which follows the saved date and is compared with it.
+// - A typed budget outlasts its form, which goes when another screen is shown. So its text is in a
+//   var at the top of picker.stet.
 import widgets/dialog
 import ../leaving
 

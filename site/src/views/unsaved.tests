@@ -121,3 +121,22 @@ test "nothing that's typed and not set, or refused, changes the paper, and print
 
   expect tab.is_disabled("Undo")
 }
+
+test "another tab's date takes the place of a typed one, but its count or budget doesn't" {
+  (form, theirs, shown) = each(
+    (date_form, "2030-01-01", "2030-01-01"),
+    (count_form, "40", count_form.text),
+    (budget_form, "700", budget_form.text),
+  )
+  (tab, other) = (open_form(form), open_tab("/"))
+  tab.type(form.field, form.text)
+
+  // No field is rewritten while it has the focus.
+  tab.focus(form.send)
+  for button in form.path { other.click(button) }
+  other.type(form.field, theirs)
+  other.click(form.send)
+  expect tab.value(form.field) == shown
+  tab.reload()
+  expect tab.browser_messages().has("Leave site?") == (shown != theirs)
+}
