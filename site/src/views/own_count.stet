@@ -44,7 +44,7 @@ pub view CountForm(entry: OrderLine) {
     on.submit={
       save(form)
 
-      // Once a field has been typed in, it follows the saved count only after a reset.
+      // Until it's reset, the form still counts what was just saved as typing.
       form.reset()
     }
   >

@@ -18,9 +18,12 @@ task forget_what_is_saved {
 
 live _question = leaving.ask_while(@typed_text is not none)
 
-fn save(budget: Budget?) {
+// Either button saves what's in the field, which is the budget that she means. If that's refused,
+// this isn't called, so nothing is picked.
+fn send(budget: Budget?, then_pick: Bool = false) {
   store.set_budget(budget)
   @typed_text = none
+  if then_pick { pick.start() }
 }
 
 // The budget isn't saved on leaving its field, since the bill would then grow or shrink in the
@@ -28,7 +31,9 @@ fn save(budget: Budget?) {
 pub view Picker() {
   <form
     on.submit={
-      save(form)
+      send(form)
+
+      // The field would otherwise go on showing "7,000" as it was typed, and not as it's saved.
       form.reset()
     }
   >
@@ -45,16 +50,11 @@ pub view Picker() {
       </label>
       <button class.primary={@typed_text is not none} aria-label="Set the budget">"Set"</button>
     </div>
-    // What's in the field is the budget that she means, and if it's refused nothing is picked.
     <button
-      type="button"
       class="primary pick"
+      name="then_pick"
+      value="true"
       disabled={store.current.groups.is_empty() or store.current.models.is_empty()}
-      on.click={
-        save(form)
-        form.reset()
-        pick.start()
-      }
     >
       <Icon name={icons.leaf}/>
       "Pick the lowest-carbon order{if store.current.budget is none { "" } else { " within budget" }}"

@@ -47,6 +47,13 @@ test "nothing is picked while a refused budget is in the field, until it's mende
   expect tab.is_visible("Replace Messaging 2018") and tab.count(css(".field-error")) == 0
 }
 
+test "after either button, the field shows the budget as it's saved" {
+  tab = open_tab("/")
+  tab.type("Budget", "7,000")
+  tab.click(each("Set the budget", "Pick the lowest-carbon order"))
+  expect tab.value("Budget") == "7000"
+}
+
 test "the field follows a budget that another tab sets" {
   (first, second) = (open_tab("/"), open_tab("/"))
   set_budget(first, "500")
