@@ -2,9 +2,9 @@ import widgets/dialog
 import widgets/tabs
 import widgets/toasts
 import widgets/tooltips
-import ./editors/electricity { Sites }
 import ./editors/fleet { Fleet }
 import ./editors/models { Models }
+import ./editors/sites { Sites }
 import ./screen { Screen }
 import ./store
 import ./views/guidance { NextStep }

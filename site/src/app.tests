@@ -6,7 +6,7 @@ import ./helpers/steps { choose_from_menu }
 import ./rules/machines { Group, Machine, Model, is_same_name }
 import ./rules/plan { Purchase }
 import ./rules/samples { date, from_july, furnace, sample_plan, swift, valley, web }
-import ./rules/sites { Mix, Site, Supply }
+import ./rules/sites as site_rules { Mix, Site, Supply }
 import ./rules/sizing { Headroom }
 
 with test_tabs
