@@ -3,19 +3,18 @@ import calls
 import editing { Draft }
 import fields
 import form_state
-import icons { Icon }
-import page
 import extra/data_table { column }
 import ../rules/machines { Group }
 import ../store
 import ../views/tables { all_rows }
-import ./parts { Figure, FormButtons, FormDialog, MachineFields, RowButtons, form_id }
+import ./parts {
+  EditorForm, EditorScreen, MachineFields, RowButtons, WithCommas, buttons_column, close_form,
+}
 
 data Row { id: Text, site: Text, group: Group }
 pub Row is fields.Fields
 
 pub view Fleet() {
-  var edited_id: Text? = none
   var query = all_rows
   live has_no_sites = store.current.sites.is_empty()
   live rows = store.current.groups.map((id, group) => Row {
@@ -33,20 +32,17 @@ pub view Fleet() {
     column("group.machine.full_watts", "Full load (W)"),
     column("group.peak_work", "Peak work"),
     column("group.average_work", "Average work"),
-    data_table.actions_column("Actions", width: 96),
+    buttons_column,
   ]
   live table = data_table.table(@rows, row => row.id, @columns, @query, on.query: @query = value)
 
-  <section class="panel" tabindex="-1">
-    <header>
-      <hgroup>
-        <h2>"Servers you own"</h2>
-        <p>"A group is servers of one kind, at one site, that share one job."</p>
-      </hgroup>
-      <button class="primary" disabled={@has_no_sites} on.click={@edited_id = page.uuid()}>
-        <Icon name={icons.plus}/>"Add a group"
-      </button>
-    </header>
+  <EditorScreen
+    title="Servers you own"
+    about="A group is servers of one kind, at one site, that share one job."
+    noun="group"
+    can_add={not @has_no_sites}
+    form={GroupForm}
+  >
     <data_table.Table
       table={@table}
       label="Groups"
@@ -61,76 +57,65 @@ pub view Fleet() {
       view cell(row, field) {
         match field {
           "actions" => <RowButtons
+            id={row.id}
             name={row.group.name}
-            on.edit={@edited_id = row.id}
             on.delete={store.delete_group(row.id)}
           />
           "group.name" => <strong>{row.group.name}</strong>
           "site" => "{row.site}"
-          else => <Figure digits={@table.cell_text(row, field)}/>
+          else => <WithCommas digits={@table.cell_text(row, field)}/>
         }
       }
     </data_table.Table>
-  </section>
-  if @edited_id is some(id) {
-    <GroupForm key={id} id={id} on.close={@edited_id = none}/>
-  }
+  </EditorScreen>
 }
 
-view GroupForm(id: Str, on.close) {
+view GroupForm(id: Str) {
   live existing = store.current.groups.get(id)
   var draft = Draft.of(@existing)
 
   fn save(group: Group) {
-    if store.put_group(id, group) { on.close() }
+    if store.put_group(id, group) { close_form() }
   }
 
-  // Taking an Edit makes the form stop and show any change that another tab has made meanwhile.
   fn save_edit(entered: calls.Edit<Group>) { save(form_state.typed(entered)) }
 
-  <FormDialog
-    title={if @existing is none { "New group" } else { "Edit group" }}
-    on.close={on.close()}
+  <EditorForm
+    noun="group"
+    is_new={@existing is none}
+    edits={edit @draft}
+    key={id}
+    on.submit={if @existing is none { save(form) } else { save_edit(form) }}
   >
-    <form
-      id={form_id}
-      edits={edit @draft}
-      key={id}
-      on.submit={if @existing is none { save(form) } else { save_edit(form) }}
-    >
-      <div class="fields">
-        <label>"Name" <input value={edit @draft.name}/></label>
-        <label>
-          "Located at"
-          <select value={edit @draft.site_id} required>
-            <option value="">"Choose a site"</option>
-            for site_id, site in store.current.sites {
-              <option value={site_id}>{site.name}</option>
-            }
-          </select>
-        </label>
-        <label>"Number of machines" <input inputmode="numeric" value={edit @draft.count}/></label>
-      </div>
-      <MachineFields machine={edit @draft.machine}/>
-      <fieldset class="fields">
-        <legend>"The whole group"</legend>
-        <label>"Work at peak" <input inputmode="numeric" value={edit @draft.peak_work}/></label>
-        <label>
-          "Work on average" <input inputmode="numeric" value={edit @draft.average_work}/>
-        </label>
-        <small class="muted">
-          "The peak decides how many to buy, and the average decides the electricity."
-        </small>
-      </fieldset>
-      <div class="fields">
-        <label>
-          "kg CO₂e to build one" <input inputmode="numeric" value={edit @draft.sunk_kg}/>
-        </label>
-        <small class="muted">
-          "Optional. It's already emitted, so it never counts as a saving."
-        </small>
-      </div>
-      <FormButtons on.cancel={on.close()}/>
-    </form>
-  </FormDialog>
+    <div class="fields">
+      <label>"Name" <input value={edit @draft.name}/></label>
+      <label>
+        "Located at"
+        <select value={edit @draft.site_id} required>
+          <option value="">"Choose a site"</option>
+          for site_id, site in store.current.sites {
+            <option value={site_id}>{site.name}</option>
+          }
+        </select>
+      </label>
+      <label>"Number of machines" <input inputmode="numeric" value={edit @draft.count}/></label>
+    </div>
+    <MachineFields machine={edit @draft.machine}/>
+    <fieldset class="fields">
+      <legend>"The whole group"</legend>
+      <label>"Work at peak" <input inputmode="numeric" value={edit @draft.peak_work}/></label>
+      <label>
+        "Work on average" <input inputmode="numeric" value={edit @draft.average_work}/>
+      </label>
+      <small class="muted">
+        "The peak decides how many to buy, and the average decides the electricity."
+      </small>
+    </fieldset>
+    <div class="fields">
+      <label>
+        "kg CO₂e to build one" <input inputmode="numeric" value={edit @draft.sunk_kg}/>
+      </label>
+      <small class="muted">"Optional. It's already emitted, so it never counts as a saving."</small>
+    </div>
+  </EditorForm>
 }

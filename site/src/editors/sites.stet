@@ -3,20 +3,17 @@ import calls
 import editing { Draft }
 import fields
 import form_state
-import icons { Icon }
-import page
 import extra/data_table { column }
 import ../rules/sites { Share, Site, Source, Supply }
 import ../store
 import ../views/mix { MixBar, MixLegend, SourceName }
 import ../views/tables { all_rows }
-import ./parts { FormButtons, FormDialog, RowButtons, form_id }
+import ./parts { EditorForm, EditorScreen, RowButtons, buttons_column, close_form }
 
 data Row { id: Text, site: Site }
 pub Row is fields.Fields
 
 pub view Sites() {
-  var edited_id: Text? = none
   var query = all_rows
   live rows = store.current.sites.map((id, site) => Row { id, site })
   live columns = [
@@ -24,22 +21,16 @@ pub view Sites() {
     column("site.pue", "PUE"),
     column("now", "Mix now", has_data: false),
     column("later", "Mix later", has_data: false),
-    data_table.actions_column("Actions", width: 96),
+    buttons_column,
   ]
   live table = data_table.table(@rows, row => row.id, @columns, @query, on.query: @query = value)
 
-  <section class="panel" tabindex="-1">
-    <header>
-      <hgroup>
-        <h2>"Sites and their electricity"</h2>
-        <p>
-          "A site moves from its mix now to its later one in equal yearly steps, and then stays there."
-        </p>
-      </hgroup>
-      <button class="primary" on.click={@edited_id = page.uuid()}>
-        <Icon name={icons.plus}/>"Add a site"
-      </button>
-    </header>
+  <EditorScreen
+    title="Sites and their electricity"
+    about="A site moves from its mix now to its later one in equal yearly steps, and then stays there."
+    noun="site"
+    form={SiteForm}
+  >
     <data_table.Table
       table={@table}
       label="Sites and their electricity"
@@ -52,18 +43,15 @@ pub view Sites() {
           "now" => <SupplyCell supply={row.site.now}/>
           "later" => <SupplyCell supply={row.site.later}/>
           else => <RowButtons
+            id={row.id}
             name={row.site.name}
-            on.edit={@edited_id = row.id}
             on.delete={store.delete_site(row.id)}
           />
         }
       }
     </data_table.Table>
     <MixLegend/>
-  </section>
-  if @edited_id is some(id) {
-    <SiteForm key={id} id={id} on.close={@edited_id = none}/>
-  }
+  </EditorScreen>
 }
 
 view SupplyCell(supply: Supply) {
@@ -73,44 +61,38 @@ view SupplyCell(supply: Supply) {
   </div>
 }
 
-view SiteForm(id: Str, on.close) {
+view SiteForm(id: Str) {
   live existing = store.current.sites.get(id)
   var draft = Draft.of(@existing)
 
   fn save(site: Site) {
-    if store.put_site(id, site) { on.close() }
+    if store.put_site(id, site) { close_form() }
   }
 
-  // Taking an Edit makes the form stop and show any change that another tab has made meanwhile.
   fn save_edit(entered: calls.Edit<Site>) { save(form_state.typed(entered)) }
 
-  <FormDialog
-    title={if @existing is none { "New site" } else { "Edit site" }}
-    on.close={on.close()}
+  <EditorForm
+    noun="site"
+    is_new={@existing is none}
+    edits={edit @draft}
+    key={id}
+    on.submit={if @existing is none { save(form) } else { save_edit(form) }}
   >
-    <form
-      id={form_id}
-      edits={edit @draft}
-      key={id}
-      on.submit={if @existing is none { save(form) } else { save_edit(form) }}
-    >
-      <div class="fields">
-        <label>"Name" <input value={edit @draft.name}/></label>
-        <label>"Overhead (PUE)" <input inputmode="decimal" value={edit @draft.pue}/></label>
-        <small class="muted">
-          "At a PUE of 1.15, cooling and losses add 15% to what the servers draw."
-        </small>
-      </div>
-      <div class="supplies">
-        <SupplyFields period="now" supply={edit @draft.now}/>
-        <SupplyFields period="later" supply={edit @draft.later}/>
-      </div>
-      <button type="button" class="link" on.click={@draft.later.mix = @draft.now.mix}>
-        "Use the same mix later"
-      </button>
-      <FormButtons on.cancel={on.close()}/>
-    </form>
-  </FormDialog>
+    <div class="fields">
+      <label>"Name" <input value={edit @draft.name}/></label>
+      <label>"Overhead (PUE)" <input inputmode="decimal" value={edit @draft.pue}/></label>
+      <small class="muted">
+        "At a PUE of 1.15, cooling and losses add 15% to what the servers draw."
+      </small>
+    </div>
+    <div class="supplies">
+      <SupplyFields period="now" supply={edit @draft.now}/>
+      <SupplyFields period="later" supply={edit @draft.later}/>
+    </div>
+    <button type="button" class="link" on.click={@draft.later.mix = @draft.now.mix}>
+      "Use the same mix later"
+    </button>
+  </EditorForm>
 }
 
 view SupplyFields(period: Str, edit supply: Draft<Supply>) {
