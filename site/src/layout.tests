@@ -2,10 +2,12 @@
 import random
 import test_tabs { BoundingBox, BrowserTab, css, open_tab }
 import ./helpers/opening { open_unpriced_example, open_with }
+import ./helpers/reading { cells }
 import ./helpers/steps { set_count }
 import ./rules/example { example_plan }
 import ./rules/machines { Group, Machine, Model, Name }
 import ./rules/samples { gas_site, rack, rack_plan }
+import ./views/order { Column }
 
 with test_tabs
 
@@ -22,12 +24,13 @@ fn is_inside_vertically(inner: BoundingBox, outer: BoundingBox) -> Bool {
 
 // A card draws a label beside its figure, a line of two rows draws it above, and a table has
 // headings.
-fn is_labeled(tab: BrowserTab, position: Int, width: Int) -> Bool {
-  cell = tab.bounding_box(css("#order tbody tr:first-child td:nth-child({position})"))
-  figure = tab.bounding_box(css("#order tbody tr:first-child td:nth-child({position}) > *"))
+fn is_labeled(tab: BrowserTab, column: Column, width: Int) -> Bool {
+  selector = "#order tbody tr:first-child td[data-label='{column.heading}']"
+  cell = tab.bounding_box(css(selector))
+  figure = tab.bounding_box(css("{selector} > *"))
   if width <= 768 { return figure.x > cell.x + 80.0 }
   if width < 1248 { return figure.y > cell.y + 12.0 }
-  is_inside(figure, tab.bounding_box(css("#order th:nth-child({position})")))
+  is_inside(figure, tab.bounding_box(css("#order th[aria-label='{column.heading}']")))
 }
 
 fn expect_all_to_show(tab: BrowserTab, count: Int) {
@@ -43,17 +46,18 @@ test "at any width and on paper, each figure shows on one line, with its label" 
   set_time_limit(2m)
   has_costs = each(false, true)
   tab = if has_costs { open_tab("/") } else { open_unpriced_example() }
-  figures = if has_costs { 6 } else { 4 }
+  var figures: List<Column> = [:manufacturing, :electricity, :net, :break_even]
+  if has_costs { figures += [:cost, :cost_per_tonne] }
   for width in widths {
     tab.resize(width, 900)
-    expect_all_to_show(tab, 4 * (figures + 2))
+    expect_all_to_show(tab, 4 * (figures.size + 2))
     expect tab.bounding_boxes(css(".digits")).all(box => box.height < 30.0)
-    for position in 3..3 + figures { expect is_labeled(tab, position, width) }
+    for column in figures { expect is_labeled(tab, column, width) }
   }
 
   tab.resize(720, 1000)
   tab.set_printing(true)
-  expect_all_to_show(tab, 4 * (figures + 2))
+  expect_all_to_show(tab, 4 * (figures.size + 2))
   expect tab.bounding_boxes(css(".digits")).all(box => box.height < 20.0)
   expect tab.texts(css("#order th")).join(", ")
     == "Retire, Buy, Manufacturing, Electricity, Net, Breaks even"
@@ -91,8 +95,7 @@ test "between cards and columns, the headings still sort" {
   tab = open_tab("/")
   tab.resize(900, 900)
   tab.click("Cost")
-  expect tab.texts(css("#order td:nth-child(7)"))
-    == ["4,041,500", "4,218,500", "4,740,000", "5,622,700"]
+  expect cells(tab, :cost) == ["4,041,500", "4,218,500", "4,740,000", "5,622,700"]
 }
 
 test "the models' prices are in view at any width" {

@@ -1,5 +1,6 @@
 // What the page's tests read back from it.
 import test_tabs { BrowserTab, css }
+import ../views/order { Column }
 
 // The bill's net carbon.
 pub fn net(tab: BrowserTab) -> Text { tab.texts(css(".receipt .amount")).join("") }
@@ -9,6 +10,11 @@ pub fn stamp(tab: BrowserTab) -> Text { tab.texts(css(".stamp")).join("") }
 
 // The bill's rows about money.
 pub fn costs(tab: BrowserTab) -> List<Text> { tab.texts(css(".costs > div")) }
+
+// One column of the order.
+pub fn cells(tab: BrowserTab, column: Column) -> List<Text> {
+  tab.texts(css("#order td[data-label='{column.heading}']"))
+}
 
 // How many machines each line of the order buys.
 pub fn counts(tab: BrowserTab) -> List<Text> { tab.texts(css(".purchase strong")) }
@@ -28,9 +34,4 @@ pub fn rows(tab: BrowserTab) -> List<Text> { tab.texts(css("tbody tr:has(button)
 // The sentences at the top of the open sheet.
 pub fn conclusion(tab: BrowserTab) -> List<Text> {
   tab.texts(css(".conclusion")).join("").split_text(". ").list().map(sentence => "{sentence}")
-}
-
-// One column of the order.
-pub fn cells(tab: BrowserTab, position: Int) -> List<Text> {
-  tab.texts(css("#order td:nth-child({position})"))
 }

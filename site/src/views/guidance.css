@@ -3,6 +3,8 @@
 .method { padding: 0.75rem clamp(0.9rem, 2.5vw, 1.5rem); break-inside: avoid }
 dl { display: grid; grid-template-columns: repeat(auto-fit, minmax(14rem, 1fr)); align-items: start; gap: 1rem 2rem; font-size: 0.82rem }
 dl > div { display: block }
-dl > div:nth-last-child(-n + 3) { grid-column: 1 / -1 }
 dt { color: var(--foreground); font-weight: 700 }
 dd { margin: 0; color: var(--muted-foreground) }
+
+/* A long rule gets a row of its own, since it would tower over the short ones beside it. */
+.long { grid-column: 1 / -1 }

@@ -57,7 +57,7 @@ pub view Method() {
         "A site's intensity in each year is counted to a hundredth. "
         "Rounding can make a total differ from its parts in the last digit."
       </Rule>
-      <Rule title="Your own count">
+      <Rule title="Your own count" is_long={true}>
         "The page's count is the fewest machines that cover the peak and the headroom. Set your "
         "own on a line's sheet, and all of them are built, paid for and switched on, sharing the "
         "same average work. It can't be less than the page's, and while a later change makes it "
@@ -65,14 +65,14 @@ pub view Method() {
         "the line off the order, and by the lowest-carbon button. The ranking, the list of models "
         "and a kept group's advice use the page's counts."
       </Rule>
-      <Rule title="The recommended model">
+      <Rule title="The recommended model" is_long={true}>
         "Models that break even within their own life are compared over the shortest of those "
         "lives. A model's figure is its electricity against the old machines over that period, "
         "plus the period's share of its manufacturing. The lowest wins, and a tie goes to the "
         "model that was added first. The figure only ranks: bills, dates and savings charge all "
         "the manufacturing, and run for the model's own life."
       </Rule>
-      <Rule title="Picking within a budget">
+      <Rule title="Picking within a budget" is_long={true}>
         "A line costs its count times the price, and every model needs one. If the recommended "
         "models all fit, they're the order. Otherwise each group is kept, or replaced whole by a "
         "model that breaks even, passing over any model if one ranked above it would cost no more. "
@@ -84,6 +84,6 @@ pub view Method() {
   </section>
 }
 
-view Rule(title: Str, children: view()) {
-  <div><dt>{title}</dt><dd>children()</dd></div>
+view Rule(title: Str, is_long: Bool = false, children: view()) {
+  <div class.long={is_long}><dt>{title}</dt><dd>children()</dd></div>
 }

@@ -1,3 +1,5 @@
+/* The data table gives a column's heading to its th as aria-label, and to each td as data-label. */
+
 .buy { display: grid; grid-template-columns: minmax(0, 1fr); gap: 0.2rem }
 
 .purchase { display: flex; flex-wrap: wrap; align-items: center; gap: 0.2rem 0.5rem }
@@ -18,7 +20,7 @@
 
 @media print {
   .choice select { display: none }
-  .panel :global(tr > :last-child:not(:first-child)) { display: none }
+  .panel :global(tr > :is([aria-label="Actions"], [data-label="Actions"])) { display: none }
 }
 
 /* In a wide window and on paper, the columns are side by side. */
@@ -27,7 +29,7 @@
   .purchase strong { min-width: 3.6em; text-align: end }
   .panel :global(td .verdict) { min-width: 9.5rem }
   .panel :global(tr > :not(:first-child, :last-child)) { padding-inline: 0.4rem }
-  .panel :global(tr > :nth-child(6):not(:last-child)) { padding-inline-start: 1.5rem }
+  .panel :global(tr > :is([aria-label="Breaks even"], [data-label="Breaks even"])) { padding-inline-start: 1.5rem }
 }
 
 @media screen and (width >= 78rem) {
@@ -45,7 +47,7 @@
 
   .panel :global(tr:has(.link)) { display: grid; grid-template-columns: repeat(5, minmax(0, 1fr)); align-items: start; gap: 0.6rem 1rem; padding: 0.75rem 0 }
   .panel :global(td:not(:first-child, :last-child)::before) { content: attr(data-label); display: block; color: var(--muted-foreground); font-size: 0.8rem }
-  .panel :global(td:nth-child(2)) { grid-area: 1 / 2 / auto / span 2 }
-  .panel :global(td:nth-child(6)) { grid-area: 1 / 4 / auto / span 2; padding-inline-end: 3rem }
-  .panel :global(td:last-child:not(:first-child)) { position: absolute; inset: 0.5rem 0 auto auto }
+  .panel :global(td[data-label="Buy"]) { grid-area: 1 / 2 / auto / span 2 }
+  .panel :global(td[data-label="Breaks even"]) { grid-area: 1 / 4 / auto / span 2; padding-inline-end: 3rem }
+  .panel :global(td[data-label="Actions"]) { position: absolute; inset: 0.5rem 0 auto auto }
 }

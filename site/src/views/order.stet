@@ -2,7 +2,7 @@
 import fields
 import icons { Icon }
 import time
-import extra/data_table { column }
+import extra/data_table
 import ../rules/costs { cost_of, cost_per_tonne }
 import ../rules/line { Line }
 import ../rules/payback { payback_of }
@@ -28,7 +28,29 @@ task forget_removed_line {
   @opened_id = none
 }
 
-// The table sorts by these, and each cell is drawn from the line itself.
+// order.css and the tests find a column by its heading.
+pub table Column | heading: Str {
+  group          | "Retire"
+  model          | "Buy"
+  manufacturing  | "Manufacturing"
+  electricity    | "Electricity"
+  net            | "Net"
+  break_even     | "Breaks even"
+  cost           | "Cost"
+  cost_per_tonne | "Cost per tonne"
+  actions        | "Actions"
+}
+
+fn Column.for_table(self, shows_costs: Bool) -> data_table.Column {
+  match self {
+    :group => data_table.column(@name, @heading, cell_class: "wrap")
+    :cost | :cost_per_tonne => data_table.column(@name, @heading, hidden: not shows_costs)
+    :actions => data_table.actions_column(@heading)
+    else => data_table.column(@name, @heading)
+  }
+}
+
+// A column sorts by the field that has its name. Its cells are drawn from the line itself.
 data Row {
   id: Text,
   group: Text,
@@ -64,17 +86,7 @@ fn row_of(entry: OrderLine) -> Row {
 
 pub view Order() {
   var query = all_rows
-  live columns = [
-    column("group", "Retire", cell_class: "wrap"),
-    column("model", "Buy"),
-    column("manufacturing", "Manufacturing"),
-    column("electricity", "Electricity"),
-    column("net", "Net"),
-    column("break_even", "Breaks even"),
-    column("cost", "Cost", hidden: not store.shows_costs),
-    column("cost_per_tonne", "Cost per tonne", hidden: not store.shows_costs),
-    data_table.actions_column("Actions"),
-  ]
+  live columns = Column.all.map(column => column.for_table(store.shows_costs))
   live table = data_table.table(
     store.order_lines.map(row_of),
     row => row.id,
@@ -94,7 +106,8 @@ pub view Order() {
     <Picker/>
     <data_table.Table table={@table} label="Order lines" empty="Nothing is on the order yet.">
       view cell(row, field) {
-        if store.order_line(row.id) is some(entry) { <Cell entry={entry} field={field}/> }
+        column = Column.from_name(field) else panic("the table has only these columns")
+        if store.order_line(row.id) is some(entry) { <Cell entry={entry} column={column}/> }
       }
     </data_table.Table>
     <KeptGroups/>
@@ -104,21 +117,28 @@ pub view Order() {
   }
 }
 
-view Cell(entry: OrderLine, field: Str) {
+view Cell(entry: OrderLine, column: Column) {
   line = entry.line
 
-  match field {
-    "group" => <div class="titled">
+  match column {
+    :group => <div class="titled">
       <button class="link" on.click={@opened_id = entry.group_id}>{line.group.name}</button>
       <small>"{line.group.count.with_commas()} in {line.site.name}"</small>
     </div>
-    "model" => <div class="buy">
+    :model => <div class="buy">
       <ModelChoice entry={entry}/>
       <CountNote line={line}/>
       <SwitchDay start={entry.purchase.start}/>
     </div>
-    "break_even" => <Verdict line={line}/>
-    "actions" => <button
+    :manufacturing => <span class="digits">{signed_tonnes(line.manufacturing())}</span>
+    :electricity => <span class="digits">
+      {signed_tonnes(-line.final_bill().electricity_saved())}
+    </span>
+    :net => <span class="digits"><Balance amount={line.final_bill().balance()}/></span>
+    :break_even => <Verdict line={line}/>
+    :cost => <span class="digits">{cost_of(line).map(with_commas) else "Unpriced"}</span>
+    :cost_per_tonne => <span class="digits">{cost_per_tonne(line).map(with_commas) else "–"}</span>
+    :actions => <button
       class="ghost icon"
       aria-label="Keep {line.group.name}"
       data-tip="Take off the order"
@@ -126,17 +146,6 @@ view Cell(entry: OrderLine, field: Str) {
     >
       <Icon name={icons.x}/>
     </button>
-    else => <span class="digits"><Figure line={line} field={field}/></span>
-  }
-}
-
-view Figure(line: Line, field: Str) {
-  match field {
-    "manufacturing" => "{signed_tonnes(line.manufacturing())}"
-    "electricity" => "{signed_tonnes(-line.final_bill().electricity_saved())}"
-    "net" => <Balance amount={line.final_bill().balance()}/>
-    "cost" => if cost_of(line) is some(cost) { "{with_commas(cost)}" } else { "Unpriced" }
-    else => if cost_per_tonne(line) is some(cost) { "{with_commas(cost)}" } else { "–" }
   }
 }
 

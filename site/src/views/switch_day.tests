@@ -20,7 +20,7 @@ test "every line shows its switch date, and those before today say so, on screen
       "Switch date Jul 1, 2027",
       "Switch date Oct 1, 2027",
     ]
-    expect cells(tab, 5) == ["−5,115.3 t", "−2,127.6 t", "−1,135.6 t", "+621.9 t"]
+    expect cells(tab, :net) == ["−5,115.3 t", "−2,127.6 t", "−1,135.6 t", "+621.9 t"]
     expect stamp(tab) == "Breaks even Jan 28, 2029"
   }
 }
@@ -30,7 +30,7 @@ test "a date long gone is allowed and marked, and earns its savings" {
   tab = open_sample()
   set_switch_date(tab, "Web", "2001-01-01")
   expect switch_dates(tab) == ["Switch date Jan 1, 2001 (in the past)", "Switch date Jul 1, 2027"]
-  expect cells(tab, 5)[0] == "−273.2 t"
+  expect cells(tab, :net)[0] == "−273.2 t"
 }
 
 test "yesterday is past and today isn't, by the planner's own calendar, in a page that's left open" {
