@@ -20,7 +20,8 @@ keeping the old machines. These steps give the same figures on any day.
 3. Take Photo cache 2020 off instead. That line did pay back, so the bill nets only −6,621.0 t. It
    breaks even on Nov 11, 2028, and costs 13,000,000.
 
-If you've changed the plan already, first choose *Load the example* under *Save and more*.
+If you've changed the plan already, first choose *Load the example* under *Save and more*. If you can't
+see the **×**, widen the window (see "Its limits").
 
 ## Plan your own order
 
@@ -230,6 +231,7 @@ the date is never left blank. The rest of the CSV is **only tested**, and so are
 - **The sources' intensities are unchecked.** They were written from memory. A claim and a test keep
   them from changing unnoticed, but nobody has compared them with the IPCC's report.
 - **A switch date has to be from 2000 to 2100.** Any other is refused without giving that range.
+- **A line's × is hidden in a window from 769 to 1,247 px wide.** It shows in a wider or a narrower one.
 - **Two tabs can race.** If they change the plan within a few milliseconds of each other, one change
   can be lost.
 - **Typing on a sheet can go without asking.** A count that isn't set goes when its line gets another
