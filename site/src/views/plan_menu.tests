@@ -1,7 +1,9 @@
 import test_tabs { css, open_tab, role }
 import ../helpers/opening { open_sample, open_with }
 import ../helpers/reading { costs, net }
-import ../helpers/steps { choose_file, choose_from_menu, download_csv, set_budget, set_count, set_price }
+import ../helpers/steps {
+  choose_file, choose_from_menu, download_csv, set_budget, set_count, set_price,
+}
 import ../rules/samples { gas_site, level_model, rack_plan, short_lived }
 
 with test_tabs
